@@ -1,0 +1,30 @@
+// Signing up and signing in. The server library hashes passwords and slows down guessing.
+import net
+import server/account
+import server/credentials
+import server/rules
+import ./commands { Login }
+import ./refusal { Refusal }
+import ./state { database }
+
+pub fn join(login: Login) {
+  hash = account.check_and_hash(login.password, account.PasswordRules {}) catch e {
+    fail if e.status == 400 { Refusal.weak_password } else { Refusal.busy }
+  }
+
+  database.change(rules.no_caller(), (state, _) => state.add_player(login.name, hash))
+}
+
+pub fn check_password(socket: net.Conn, login: Login) {
+  password = credentials.wrap_password(login.name, login.password)
+  match account.authenticate_conn(socket, password, name => find_player(name)) {
+    :known(_) => {}
+    :unknown | :bad | :expired | :bad_with_reason(_) => fail Refusal.wrong_password
+    :down | :failed(_) => fail Refusal.busy
+  }
+}
+
+// Returns the name, the password's hash and the role, which is the same for every player.
+fn find_player(name: Str) -> (Text, Text, Int)? {
+  (name, try database.state().password_hash(name), 0)
+}

@@ -1,0 +1,86 @@
+// These tests run the real main on a simulated network, disk and clock.
+import tasks
+import server/scenarios { checkpoint, power_loss, send_sigterm, start, write_bytes }
+import ./pages
+
+with scenarios
+
+fn with_server(scenario: fn()) {
+  scenarios.run(main, settings: ["--listen", "127.0.0.1:8090"], scenario)
+}
+
+// Sends a line on the named connection, which stays open. Returns the answer, which is empty if
+// there wasn't one.
+fn send(connection: Str, line: Str) -> Text {
+  received = write_bytes(connection, "{line}\n", 10s).bytes().utf8_lossy()
+  received.trim_prefix(pages.greeting).trim()
+}
+
+// Each player has a connection with their own name.
+fn join(names: [Str]) {
+  for name in names {
+    expect send(name, "join {name} sealing wax") == "Welcome, {name}."
+  }
+}
+
+// ## Players and connections
+
+test "a player's name and password survive a power failure" {
+  with_server(() => {
+    join(["ada"])
+    power_loss()
+    start([])
+    expect send("thief", "join Ada another secret")
+      == "Refused: that name is taken. If it's yours, use login."
+    expect send("later", "LOGIN Ada sealing wax") == "Welcome back, ada."
+  })
+}
+
+test "a wrong name or password closes the connection" {
+  with_server(() => {
+    join(["ada"])
+    for line in ["login ada sealing was", "login bob sealing wax"] {
+      answer = write_bytes(line, "{line}\n", 10s)
+      expect answer.bytes().contains("Refused: the name or the password is wrong.")
+      expect answer.is_closed()
+    }
+  })
+}
+
+test "joining takes a plain name and a good password" {
+  with_server(() => {
+    expect send("a", "join ada") == "Refused: the form is: join NAME PASSWORD"
+    expect send("a", "join a*a sealing wax").starts_with("Refused: a name is")
+    expect send("a", "join ada wax").starts_with("Refused: a password needs")
+    expect send("a", "join ada iloveyou").starts_with("Refused: a password needs")
+  })
+}
+
+test "when two people join under one name at once, only one gets it" {
+  with_server(() => {
+    answers =
+      simulate(only: [], () => tasks.map_index(2, i => send("{i}", "join ada secret no {i}")))
+    expect answers.sorted()
+      == ["Refused: that name is taken. If it's yours, use login.", "Welcome, ada."]
+  })
+}
+
+test "a first line that isn't a command closes the connection, but a later one is forgiven" {
+  with_server(() => {
+    expect write_bytes("stranger", "EHLO there\njoin ada sealing wax\n", 10s).is_closed()
+    join(["ada"])
+    expect send("ada", "hlep") == "Refused: that isn't a command. Type help to see them."
+    expect send("ada", "help \u{1b}[2J").starts_with("Refused: a line has to be UTF-8")
+    expect send("ada", "\r\nquit\r") == "Goodbye."
+  })
+}
+
+test "a shutdown doesn't wait for an idle player" {
+  with_server(() => {
+    join(["ada"])
+    since = checkpoint()
+    send_sigterm()
+    expect since.exit_codes() == [0]
+    expect checkpoint().at - since.at < 1000
+  })
+}

@@ -1,0 +1,97 @@
+// Handles one connection: it reads each line, runs its command, and sends the answer. A change is
+// only confirmed once it's safely on disk.
+import error
+import net
+import tasks
+import server/account
+import server/listener
+import ./accounts
+import ./commands { Command }
+import ./names { Name }
+import ./pages
+import ./refusal { Refusal }
+
+const max_line_size = 1_000
+
+pub const options: listener.Options = listener.Options {
+  idle_timeout: 5m,
+  shutdown_timeout: 4s,
+  files_per_connection: 0,
+  limits: tasks.Limits { cpu: :per_slice(10s), memory: (8 << 20) + account.hash_memory_bytes },
+}
+
+type Session { player: Name? = none, has_sent_command: Bool = false, is_over: Bool = false }
+
+pub fn handle_connection(edit connection: listener.Connection) {
+  var session = Session {}
+  send_page(edit connection, pages.greeting)
+  while not session.is_over {
+    connection.mark_idle()  // A shutdown doesn't wait for a connection that is between requests.
+    line = connection.read_line(max_line_size)
+    if line.trim().is_empty() { continue }
+    answer = session.answer(connection.socket, line)
+    send_page(edit connection, answer)
+  }
+}
+
+// A blank line follows each page, and there's none inside one, so a client can tell where it ends.
+fn send_page(edit connection: listener.Connection, page: Str) { connection.send("{page}\n\n") }
+
+fn Session.answer(edit self, socket: net.Conn, line: [u8]) -> Text {
+  {
+    command = commands.parse(commands.read_text(line))
+    @has_sent_command = true
+    @run(socket, command)
+  } catch e {
+    match e {
+      Refusal(refusal) => @refuse(refusal)
+      error.Error(failure) => {
+        Log.line("can't save a change: {failure}")
+        if failure.had_no_effect() { return @refuse(:busy) }
+        "The post office can't tell whether that was saved. Look before you send it again."
+      }
+    }
+  }
+}
+
+fn Session.refuse(edit self, refusal: Refusal) -> Text {
+  // A client that opens with something else may be speaking another protocol, so its later lines
+  // mustn't run as commands.
+  is_stranger = refusal is :not_a_command | :unreadable and not @has_sent_command
+  @is_over = is_stranger or refusal is :wrong_password
+  ending = if @is_over { "\nThe counter closes. Connect again to carry on." } else { "" }
+  "Refused: {refusal.explanation()}{ending}"
+}
+
+fn Session.run(edit self, socket: net.Conn, command: Command) -> Text {
+  match command {
+    :help => pages.help
+    :quit => {
+      @is_over = true
+      "Goodbye."
+    }
+    :join(login) => {
+      accounts.join(login)
+      @player = login.name
+      "Welcome, {login.name}."
+    }
+    :login(login) => {
+      accounts.check_password(socket, login)
+      @player = login.name
+      "Welcome back, {login.name}."
+    }
+  }
+}
+
+// The listener calls this whenever a connection ends, unless handle_connection returned normally.
+pub fn send_goodbye(socket: net.Conn, reason: listener.EndReason) {
+  goodbye = match reason {
+    :full => "The post office is full. Come back later."
+    :draining => "The post office is closing. Your post is safe."
+    :idle => "You've been quiet for a while, so the counter closes."
+    :too_long => "That line is too long, so the counter closes."
+    :stopped(_) | :closed | :aborted => return
+  }
+
+  _ = Net.write(socket, "{goodbye}\n\n")
+}
