@@ -1,0 +1,147 @@
+// What a reply can require of a letter, when a letter meets it, and when no letter could.
+
+// `written` is what the player typed. It's only for showing, and `words` is what counts.
+pub data Phrase { written: Text, words: List<Text> }
+
+pub type Requirement = quote(Phrase) | object(Phrase) | unmentioned(Text)
+
+// A letter's words in order, and the names of the objects that it encloses.
+pub data Contents { words: List<Text>, objects: List<List<Text>> }
+
+// ## Meeting a requirement
+
+pub spec fn meets(words: [Text], objects: [List<Text>], requirement: Requirement) -> Bool {
+  match requirement {
+    :quote(quote) => any at in 0..=words.size { appears_at(words, quote.words, at) }
+    :object(object) => objects.has(object.words)
+    :unmentioned(word) => not words.has(word) and every name in objects { not name.has(word) }
+  }
+}
+
+spec fn appears_at(words: [Text], quote: [Text], at: Int) -> Bool {
+  0 <= at <= words.size - quote.size and every i in 0..quote.size { words[at + i] == quote[i] }
+}
+
+pub fn Contents.satisfies(self, requirement: Requirement) -> Bool {
+  claim result == meets(@words, @objects, requirement)
+
+  match requirement {
+    :quote(quote) => has_quote(@words, quote.words)
+    :object(object) => @objects.has(object.words)
+    :unmentioned(word) => not (@words.has(word) or @objects.any(name => name.has(word)))
+  }
+}
+
+fn has_quote(words: [Text], quote: [Text]) -> Bool {
+  claim result == any at in 0..=words.size { appears_at(words, quote, at) }
+
+  for start in 0..words.size - quote.size + 1 {
+    invariant every at in 0..start { not appears_at(words, quote, at) }
+
+    if words[start..].starts_with(quote) {
+      prove appears_at(words, quote, start)
+      return true
+    }
+  }
+
+  false
+}
+
+// ## Contradictions
+
+// One requirement puts a word in the letter, and another says that it was never mentioned.
+pub data Contradiction { word: Text, needed_by: Requirement }
+
+pub spec fn needs(requirement: Requirement, word: Text) -> Bool {
+  requirement is :quote(phrase) | :object(phrase) and phrase.words.has(word)
+}
+
+pub spec fn is_consistent(requirements: [Requirement]) -> Bool {
+  every complaint in requirements {
+    if complaint is :unmentioned(word) {
+      every other in requirements { not needs(other, word) }
+    }
+  }
+}
+
+pub fn find_contradiction(requirements: [Requirement]) -> Contradiction? {
+  claim (result is none) == is_consistent(requirements)
+
+  for complaint in requirements {
+    :unmentioned(word) = complaint else continue
+    for other in requirements {
+      if other is :quote(phrase) | :object(phrase) and phrase.words.has(word) {
+        return Contradiction { word, needed_by: other }
+      }
+    }
+  }
+
+  none
+}
+
+// Nothing is called a contradiction if some letter could meet it.
+pub proof fn no_letter_meets_a_contradiction(
+  requirements: [Requirement],
+  words: [Text],
+  objects: [List<Text>],
+) {
+  require every requirement in requirements { meets(words, objects, requirement) }
+  claim is_consistent(requirements)
+}
+
+// The plainest letter is the quotations end to end, with the objects enclosed.
+spec fn plainest_words(requirements: [Requirement]) -> [Text] {
+  claim every word in result {
+    any requirement in requirements { needs(requirement, word) }
+  }
+
+  last = requirements.last() else return []
+  earlier = plainest_words(requirements[..requirements.size - 1])
+  if last is :quote(quote) { earlier + quote.words } else { earlier }
+}
+
+spec fn plainest_objects(requirements: [Requirement]) -> [List<Text>] {
+  claim every requirement in requirements {
+    if requirement is :object(object) { result.has(object.words) }
+  }
+
+  claim every name in result {
+    any requirement in requirements { requirement is :object(object) and object.words == name }
+  }
+
+  last = requirements.last() else return []
+  earlier = plainest_objects(requirements[..requirements.size - 1])
+  if last is :object(object) { earlier + [object.words] } else { earlier }
+}
+
+// Each quotation starts where the ones before it end.
+proof fn plainest_has_quote(requirements: [Requirement], index: Int) {
+  require 0 <= index < requirements.size
+  claim if requirements[index] is :quote(quote) {
+    appears_at(
+      plainest_words(requirements),
+      quote.words,
+      plainest_words(requirements[..index]).size,
+    )
+  }
+
+  earlier = requirements[..requirements.size - 1]
+  if index < earlier.size {
+    plainest_has_quote(earlier, index)
+    prove earlier[..index] == requirements[..index]
+  }
+}
+
+// No contradiction is missed, since the plainest letter meets whatever has none.
+pub proof fn some_letter_meets_the_rest(requirements: [Requirement]) {
+  require is_consistent(requirements)
+  claim every requirement in requirements {
+    meets(plainest_words(requirements), plainest_objects(requirements), requirement)
+  }
+
+  prove every index in 0..requirements.size {
+    meets(plainest_words(requirements), plainest_objects(requirements), requirements[index])
+  } by {
+    plainest_has_quote(requirements, index)
+  }
+}
