@@ -1,3 +1,5 @@
+import ./limits { max_letter_size, max_marks_per_reply, max_reply_size }
+
 // Every reason that the post office gives for turning a request down. A refusal changes nothing.
 pub type Refusal =
   | not_a_command
@@ -8,6 +10,15 @@ pub type Refusal =
   | weak_password
   | wrong_password
   | busy
+  | stray_mark(Char)
+  | unclosed_mark
+  | empty_mark
+  | not_one_word(Text)
+  | no_marks
+  | too_many_marks
+  | reply_too_long
+  | letter_too_long
+  | blank_letter
 
 pub fn Refusal.explanation(self) -> Text {
   match self {
@@ -19,5 +30,14 @@ pub fn Refusal.explanation(self) -> Text {
     :weak_password => "a password needs 8 characters or more, and can't be a common one."
     :wrong_password => "the name or the password is wrong."
     :busy => "the post office can't see to that now. Try again later."
+    :stray_mark(char) => "the mark {char} is out of place. Marks come in pairs, one pair at a time."
+    :unclosed_mark => "a mark is opened and never closed."
+    :empty_mark => "a pair of marks has no word in it."
+    :not_one_word(text) => "~{text}~ has to be a single word."
+    :no_marks => `a reply has to mark a "quotation", an [object] or an unmentioned ~word~.`
+    :too_many_marks => "a reply can mark up to {max_marks_per_reply} claims."
+    :reply_too_long => "a reply can be up to {max_reply_size.with_commas()} bytes long."
+    :letter_too_long => "a letter can be up to {max_letter_size.with_commas()} bytes long."
+    :blank_letter => "a letter needs some words."
   }
 }

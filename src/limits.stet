@@ -1,0 +1,8 @@
+// The post office's sizes and quotas. SPEC.md gives none, so these are meant to be generous.
+
+pub const max_reply_size = 1_000  // in bytes
+pub const max_marks_per_reply = 10
+pub const max_replies_per_letter = 8
+
+// A letter has room for every mark of all its replies, so requirements never fail to fit.
+pub const max_letter_size = max_replies_per_letter * max_reply_size

@@ -1,0 +1,64 @@
+import ./requirements { find_contradiction }
+
+test "each mark in a reply is a requirement" {
+  reply = `Thanks for [a Brass  key]. "The tide, was late", you say, with no word of ~Mother~.`
+  expect read_reply(reply) == [
+    :object(Phrase { written: "a Brass key", words: ["brass", "key"] }),
+    :quote(Phrase { written: "The tide, was late", words: ["the", "tide", "was", "late"] }),
+    :unmentioned("mother"),
+  ]
+  expect read_reply("“so soon”") == read_reply(`"so soon"`)
+}
+
+test "a reply whose marks are unclear is refused" {
+  expect read_reply("Thanks for the key.") fails :no_marks
+  expect read_reply(each(`"so soon`, "[key", "~rain~ ~snow")) fails :unclosed_mark
+  expect read_reply("~rain~ key]") fails :stray_mark(']')
+  expect read_reply(`"take the [key]"`) fails :stray_mark('[')
+  expect read_reply(each(`""`, "[ ]", "~?~")) fails :empty_mark
+  expect read_reply("~red rain~") fails :not_one_word("red rain")
+}
+
+test "a reply and a letter may be as large as their limits, and no larger" {
+  expect read_reply("~a~".repeat(10).pad_end(1_000)).size == 10
+  expect read_reply("~a~".repeat(11)) fails :too_many_marks
+  expect read_reply("~a~".pad_end(1_001)) fails :reply_too_long
+  expect read_letter("a ".repeat(4_000)).words.size == 4_000
+  expect read_letter("a".repeat(8_001)) fails :letter_too_long
+}
+
+test "a letter marks only its enclosures" {
+  expect read_letter(`Take "the [Brass key] ~ now.`)
+    == Contents { words: ["take", "the", "brass", "key", "now"], objects: [["brass", "key"]] }
+  expect read_letter("Take the [key") fails :unclosed_mark
+  expect read_letter("...") fails :blank_letter
+}
+
+// The proof that consistent requirements can be met is about words. This shows that those words
+// can be typed, whatever characters they're made of.
+test "a reply's own quotations and objects make a letter that satisfies it" (parts: List<Marked>) {
+  var reply = "", letter = ""
+  for part in parts.first_items(max_marks_per_reply) {
+    marked = "{part.mark.openers.char_list()[0]}{part.text}{part.mark.closers.char_list()[0]}"
+    _ = read_reply(reply + marked) catch _ { continue }
+    reply.add(marked)
+    if part.mark is not :unmentioned { letter.add(marked) }
+  }
+
+  if letter.is_empty() { return }
+  requirements = read_reply(reply)
+  if find_contradiction(requirements) is not none { return }
+
+  // An object's article isn't part of its name, so a writer would leave it out if it's forbidden.
+  is_article_forbidden = requirements.any(it => it is :unmentioned("a" | "an" | "the"))
+  for requirement in requirements {
+    if is_article_forbidden and requirement is :unmentioned(_) { continue }
+    expect read_letter(letter).satisfies(requirement)
+  }
+}
+
+test "an object can be enclosed when its article is never mentioned" {
+  for requirement in read_reply("[the key] ~the~") {
+    expect read_letter("[key]").satisfies(requirement)
+  }
+}
