@@ -1,10 +1,18 @@
 // Turns the lines that a player types into commands.
+import ./limits { longest_journey, shortest_journey, usual_journey }
 import ./names { Name, parse_name }
 import ./refusal { Refusal }
 
 pub data Login { name: Name, password: Text }
 
-pub type Command = help | quit | join(Login) | login(Login)
+pub type Command =
+  | help
+  | quit
+  | join(Login)
+  | login(Login)
+  | read(Int)
+  | first_reply(journey: Duration, text: Text)
+  | further_reply(number: Int, text: Text)
 
 // What one player types reaches other players' terminals, so it can't hold control characters.
 pub fn read_text(line: [u8]) -> Text {
@@ -20,6 +28,8 @@ pub fn parse(line: Str) -> Command {
     "quit" => :quit
     "join" => :join(parse_login(rest, "join NAME PASSWORD"))
     "login" => :login(parse_login(rest, "login NAME PASSWORD"))
+    "read" => :read(parse_number(rest) else fail Refusal.usage("read NUMBER"))
+    "reply" => parse_reply(rest)
     else => fail Refusal.not_a_command
   }
 }
@@ -33,4 +43,26 @@ fn parse_login(text: Str, form: Str) -> Login {
   (name, password) = split_first_word(text)
   if password.is_empty() { fail Refusal.usage(form) }
   Login { name: parse_name(name) else fail Refusal.bad_name, password }
+}
+
+fn parse_number(word: Str) -> Int? { word.trim_prefix("#").parse_digits(10) }
+
+// A first word that looks like a number is never taken as text, since a mistyped one would send
+// the reply to the wrong letter, and a reply can't be taken back.
+fn parse_reply(text: Str) -> Command {
+  (first, rest) = split_first_word(text)
+  if first.is_empty() { fail Refusal.usage("reply [NUMBER or TIME] TEXT") }
+  if first[0] is not '0'..='9' | '#' { return :first_reply(usual_journey, text) }
+  if parse_number(first) is some(number) { return :further_reply(number, rest) }
+  :first_reply(parse_journey(first) else fail Refusal.bad_journey, rest)
+}
+
+fn parse_journey(word: Str) -> Duration? {
+  for (suffix, unit) in [("m", 1m), ("h", 1h), ("d", 24h)] {
+    count = word.strip_suffix(suffix) else continue
+    journey = unit * try count.parse_digits(10)
+    if shortest_journey <= journey <= longest_journey { return journey }
+  }
+
+  none
 }

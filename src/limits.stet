@@ -6,3 +6,8 @@ pub const max_replies_per_letter = 8
 
 // A letter has room for every mark of all its replies, so requirements never fail to fit.
 pub const max_letter_size = max_replies_per_letter * max_reply_size
+
+// How long after its first reply a letter's postmark falls due.
+pub const shortest_journey = 1m
+pub const usual_journey = 24h
+pub const longest_journey = 24h * 7

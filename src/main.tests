@@ -84,3 +84,53 @@ test "a shutdown doesn't wait for an idle player" {
     expect checkpoint().at - since.at < 1000
   })
 }
+
+// ## Replies
+
+test "replies gather on a missing letter, and anyone can read what they require" {
+  with_server(() => {
+    join(["ada", "bob"])
+    expect send("ada", `reply 2h Thanks for the [brass key]. So "the tide was late"?`)
+      .starts_with("Your reply has arrived first.\nLetter 1 is missing.")
+    expect send("bob", "reply 1 I saw the [brass key]. Nothing about ~Mother~!")
+      .starts_with("Your reply joins the others.")
+    expect send("guest", "read 1") == """
+      Letter 1 is missing. Its postmark is 2027-03-01 11:00 UTC, due in 1h 59m.
+      ada replies:
+        | Thanks for the [brass key]. So "the tide was late"?
+      bob replies:
+        | I saw the [brass key]. Nothing about ~Mother~!
+      The letter must:
+        - enclose [brass key]
+        - say "the tide was late"
+        - never mention ~mother~
+      """
+  })
+}
+
+test "a refused reply says why, and takes no number" {
+  with_server(() => {
+    expect send("guest", "reply ~tide~").starts_with("Refused: only correspondents can post.")
+    join(["ada"])
+    expect send("ada", `reply "low tide" ~tide~`)
+      == `Refused: no letter could say "low tide" and never mention ~tide~.`
+    expect send("ada", "reply 1 ~tide~") == "Refused: there's no letter 1."
+    expect send("ada", "reply ~tide~").contains("Letter 1 is missing.")
+  })
+}
+
+test "of two contradictory replies posted at once, only one is accepted" {
+  with_server(() => {
+    join(["ada", "bob"])
+    _ = send("ada", "reply ~snow~")
+    answers = simulate(
+      only: [],
+      () => tasks.map(
+        [("ada", `reply 1 "rain"`), ("bob", "reply 1 ~rain~")],
+        ((name, line)) => send(name, line),
+      ),
+    )
+    expect answers.count(answer => answer.starts_with("Your reply joins")) == 1
+    expect answers.has(`Refused: no letter could say "rain" and never mention ~rain~.`)
+  })
+}

@@ -1,4 +1,8 @@
 // The text that players read. Each page is whole lines, without the last one's line ending.
+import ./layout { date_and_time, in_margin, time_left, wrap }
+import ./letters { Missing, Post }
+import ./requirements { Requirement }
+import ./state { State }
 
 pub const greeting = """
   REPLIES ARRIVE FIRST
@@ -9,5 +13,32 @@ pub const greeting = """
 pub const help = """
   join NAME PASSWORD    become a correspondent
   login NAME PASSWORD   come back as one
+  reply TEXT            answer a new letter, which falls due in a day
+  reply 30m TEXT        the same, but due in 30m, 2h, 7d or the like
+  reply 3 TEXT          add your answer to those that letter 3 has
+  read 3                read letter 3's replies, and what they require
   quit                  leave
   """
+
+pub fn letter(state: State, number: Int, now: Moment) -> Text {
+  missing = state.traveling_letter(number)
+  [
+    "Letter {number} is missing. Its postmark is {date_and_time(missing.due)}, {due(missing, now)}.",
+    replies(missing.replies),
+    "The letter must:",
+    checklist(missing.requirements),
+  ].join("\n")
+}
+
+fn due(missing: Missing, now: Moment) -> Text {
+  if missing.is_overdue(now) { "now due" } else { "due in {time_left(missing.due - now)}" }
+}
+
+fn replies(posts: [Post]) -> Text {
+  posts.map(post => "{post.author} replies:\n{in_margin(post.text)}").join("\n")
+}
+
+// Several replies may make the same claim, and it's listed once.
+fn checklist(requirements: [Requirement]) -> Text {
+  Set.of(requirements.map(it => wrap(it.describe(), "  - ", "    "))).keys().join("\n")
+}

@@ -1,4 +1,5 @@
-import ./limits { max_letter_size, max_marks_per_reply, max_reply_size }
+import ./limits { max_letter_size, max_marks_per_reply, max_replies_per_letter, max_reply_size }
+import ./requirements { Contradiction }
 
 // Every reason that the post office gives for turning a request down. A refusal changes nothing.
 pub type Refusal =
@@ -19,6 +20,12 @@ pub type Refusal =
   | reply_too_long
   | letter_too_long
   | blank_letter
+  | signed_out
+  | bad_journey
+  | no_such_letter(Int)
+  | too_late
+  | too_many_replies
+  | contradiction(Contradiction)
 
 pub fn Refusal.explanation(self) -> Text {
   match self {
@@ -39,5 +46,12 @@ pub fn Refusal.explanation(self) -> Text {
     :reply_too_long => "a reply can be up to {max_reply_size.with_commas()} bytes long."
     :letter_too_long => "a letter can be up to {max_letter_size.with_commas()} bytes long."
     :blank_letter => "a letter needs some words."
+    :signed_out => "only correspondents can post. Use join or login first."
+    :bad_journey => "after reply comes a letter's number, a time from 1m to 7d, or your text."
+    :no_such_letter(number) => "there's no letter {number}."
+    :too_late => "the postmark has fallen due."
+    :too_many_replies => "a letter can have up to {max_replies_per_letter} replies."
+    :contradiction(found) =>
+      "no letter could {found.needed_by.describe()} and never mention ~{found.word}~."
   }
 }

@@ -5,6 +5,15 @@ pub data Phrase { written: Text, words: List<Text> }
 
 pub type Requirement = quote(Phrase) | object(Phrase) | unmentioned(Text)
 
+// Completes the sentence "The letter must …".
+pub fn Requirement.describe(self) -> Text {
+  match self {
+    :quote(quote) => "say \"{quote.written}\""
+    :object(object) => "enclose [{object.written}]"
+    :unmentioned(word) => "never mention ~{word}~"
+  }
+}
+
 // A letter's words in order, and the names of the objects that it encloses.
 pub data Contents { words: List<Text>, objects: List<List<Text>> }
 

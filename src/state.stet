@@ -1,12 +1,18 @@
 // All that the post office saves.
 import server/saved_state
 import server/store
+import ./letters { Missing, Reply }
 import ./names { Name }
 import ./refusal { Refusal }
 
 data Player { password_hash: Text }
 
-pub type State { players: store.Table<Text, Player> = store.Table() }
+pub type State {
+  players: store.Table<Text, Player> = store.Table(),
+  // Letters are numbered from 1, in the order of their first replies.
+  last_number: Int = 0,
+  pub readonly traveling: store.Table<Int, Missing> = store.Table(),
+}
 
 pub State is store.Tables
 
@@ -27,4 +33,25 @@ pub fn State.password_hash(self, name: Str) -> Text? { @players.get(name)?.passw
 pub fn State.add_player(edit self, name: Name, password_hash: Str) {
   if @players.has(name) { fail Refusal.name_taken }
   @players.insert(name, Player { password_hash })
+}
+
+// ## Replies
+
+pub fn State.traveling_letter(self, number: Int) -> Missing {
+  @traveling.get(number) else fail Refusal.no_such_letter(number)
+}
+
+// Sets a new letter traveling, and returns its number.
+pub fn State.post_first_reply(edit self, reply: Reply, journey: Duration) -> Int {
+  var missing = Missing(reply.post.posted + journey)
+  missing.add_reply(reply)
+  @last_number += 1
+  @traveling.insert(@last_number, missing)
+  @last_number
+}
+
+pub fn State.post_further_reply(edit self, number: Int, reply: Reply) {
+  var missing = @traveling_letter(number)
+  missing.add_reply(reply)
+  @traveling.put(number, missing)
 }

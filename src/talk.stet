@@ -7,11 +7,14 @@ import server/account
 import server/listener
 import ./accounts
 import ./commands { Command }
+import ./limits { max_letter_size }
 import ./names { Name }
 import ./pages
+import ./posting
 import ./refusal { Refusal }
+import ./state { database }
 
-const max_line_size = 1_000
+const max_line_size = max_letter_size + 1_000  // The rest is room for the command.
 
 pub const options: listener.Options = listener.Options {
   idle_timeout: 5m,
@@ -80,8 +83,13 @@ fn Session.run(edit self, socket: net.Conn, command: Command) -> Text {
       @player = login.name
       "Welcome back, {login.name}."
     }
+    :read(number) => pages.letter(database.state(), number, Clock.now())
+    :first_reply(journey, text) => posting.first_reply(@author(), journey, text)
+    :further_reply(number, text) => posting.further_reply(@author(), number, text)
   }
 }
+
+fn Session.author(self) -> Name { @player else fail Refusal.signed_out }
 
 // The listener calls this whenever a connection ends, unless handle_connection returned normally.
 pub fn send_goodbye(socket: net.Conn, reason: listener.EndReason) {

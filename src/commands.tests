@@ -1,0 +1,13 @@
+test "a reply begins with a letter's number, a time, or neither" {
+  expect parse("reply So ~soon~?") == :first_reply(24h, "So ~soon~?")
+  expect parse("reply 90m 3 cheers") == :first_reply(90m, "3 cheers")
+  expect parse(each("reply 3 So", " REPLY  #3  So ")) == :further_reply(3, "So")
+  expect parse("reply") fails :usage(_)
+}
+
+test "a journey takes from a minute to a week" {
+  expect parse("reply 1m So") == :first_reply(1m, "So")
+  expect parse(each("reply 7d So", "reply 168h So")) == :first_reply(168h, "So")
+  time = each("0m", "8d", "10081m", "30s", "3,4", "#", "9223372036854775807d", "9".repeat(30))
+  expect parse("reply {time} So") fails :bad_journey
+}

@@ -1,0 +1,44 @@
+// The pieces that pages are made of.
+import time
+import unicode
+import unicode/wrapping
+
+const page_width = 76
+
+// Wraps the text to the page. `first` begins its first row, and `rest` each of the others.
+pub fn wrap(text: Str, first: Str, rest: Str) -> Text {
+  width = F64(page_width - first.size)
+  var rows = List<Text>()
+  for index, row in wrapping.at_spaces(text, width, word => F64(unicode.display_width(word))) {
+    rows.push("{if index == 0 { first } else { rest }}{row}".trim_end())
+  }
+
+  rows.join("\n")
+}
+
+// Every row of a player's text has a margin, so it can't pass for the post office's own.
+pub fn in_margin(text: Str) -> Text { wrap(text, "  | ", "  | ") }
+
+pub fn date_and_time(moment: Moment) -> Text {
+  clock = time.time_of_day(moment)
+  "{time.date(moment)} {clock.hour.zero_pad(2)}:{clock.minute.zero_pad(2)} UTC"
+}
+
+// Rounds down, so that nobody is told that they have longer than they do.
+pub fn time_left(left: Duration) -> Text {
+  seconds = left.seconds()
+  (days, hours, minutes) = (seconds / 86_400, seconds / 3_600 % 24, seconds / 60 % 60)
+  if days > 0 { return "{days}d {hours}h" }
+  if hours > 0 { return "{hours}h {minutes}m" }
+  "{minutes}m {seconds % 60}s"
+}
+
+expect in_margin("Dear Ada,\n\nRefused: no.") == "  | Dear Ada,\n  |\n  | Refused: no."
+expect wrap("ab ".repeat(25), "- ", "  ") == "- {"ab ".repeat(24)}ab"
+expect wrap("ab ".repeat(26), "- ", "  ") == "- {"ab ".repeat(24)}ab\n  ab"
+
+test time_left {
+  59_999ms => "0m 59s"
+  90m      => "1h 30m"
+  49h      => "2d 1h"
+}

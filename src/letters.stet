@@ -1,0 +1,51 @@
+// The rules for one missing letter. Its fields can only be changed here.
+import server/store
+import ./limits { max_replies_per_letter }
+import ./marks
+import ./names { Name }
+import ./refusal { Refusal }
+import ./requirements { Requirement, find_contradiction, is_consistent }
+
+// Something that a player wrote.
+pub data Post { author: Name, text: Text, posted: Moment }
+
+pub type Reply { pub readonly post: Post, pub readonly requirements: List<Requirement> }
+
+pub fn Reply.new(take post: Post) -> Reply {
+  Reply { requirements: marks.read_reply(post.text), post }
+}
+
+// A letter that has replies, and that nobody has written. `due` is its postmark.
+pub type Missing {
+  pub readonly due: Moment,
+  pub readonly replies: List<Post> = [],
+  pub readonly requirements: List<Requirement> = [],
+}
+  // It has no contradiction, so it can always be written.
+  // allow(slow-guard): the limits on replies and their marks keep the list short.
+  claim is_consistent(@requirements)
+
+pub Missing is store.Row
+
+pub fn Missing.new(due: Moment) -> Missing { Missing { due } }
+
+pub fn Missing.is_overdue(self, now: Moment) -> Bool { now >= @due }
+
+pub fn Missing.add_reply(edit self, reply: Reply) {
+  claim succeeds
+    == (reply.post.posted < old @due
+      and (old @replies).size < max_replies_per_letter
+      and is_consistent(old @requirements + reply.requirements))
+  claim if succeeds {
+    @due == old @due
+      and @replies == old @replies + [reply.post]
+      and @requirements == old @requirements + reply.requirements
+  }
+
+  if @is_overdue(reply.post.posted) { fail Refusal.too_late }
+  if @replies.size >= max_replies_per_letter { fail Refusal.too_many_replies }
+  requirements = @requirements + reply.requirements
+  if find_contradiction(requirements) is some(found) { fail Refusal.contradiction(found) }
+  @replies.push(reply.post)
+  @requirements = requirements
+}

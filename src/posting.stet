@@ -1,0 +1,20 @@
+// The commands that post something. Each is one change to the state, and returns its answer.
+import server/rules
+import ./letters { Post, Reply }
+import ./names { Name }
+import ./pages
+import ./state { database }
+
+pub fn first_reply(author: Name, journey: Duration, text: Str) -> Text {
+  database.change(rules.no_caller(), (state, tx) => {
+    number = state.post_first_reply(Reply(Post { author, text, posted: tx.now }), journey)
+    "Your reply has arrived first.\n{pages.letter(state, number, tx.now)}"
+  })
+}
+
+pub fn further_reply(author: Name, number: Int, text: Str) -> Text {
+  database.change(rules.no_caller(), (state, tx) => {
+    state.post_further_reply(number, Reply(Post { author, text, posted: tx.now }))
+    "Your reply joins the others.\n{pages.letter(state, number, tx.now)}"
+  })
+}
