@@ -4,7 +4,7 @@ import ./limits { max_replies_per_letter }
 import ./marks
 import ./names { Name }
 import ./refusal { Refusal }
-import ./requirements { Requirement, find_contradiction, is_consistent }
+import ./requirements { Phrase, Requirement, find_contradiction, is_consistent }
 
 // Something that a player wrote.
 pub data Post { author: Name, text: Text, posted: Moment }
@@ -30,6 +30,15 @@ pub Missing is store.Row
 pub fn Missing.new(due: Moment) -> Missing { Missing { due } }
 
 pub fn Missing.is_overdue(self, now: Moment) -> Bool { now >= @due }
+
+// The objects that its replies give thanks for.
+pub fn Missing.objects(self) -> List<Phrase> {
+  @requirements.filter_map(it => if it is :object(object) { object } else { none })
+}
+
+pub spec fn Missing.is_promised(self, name: List<Text>) -> Bool {
+  any requirement in @requirements { requirement is :object(object) and object.words == name }
+}
 
 pub fn Missing.add_reply(edit self, reply: Reply) {
   claim succeeds

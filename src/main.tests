@@ -134,3 +134,20 @@ test "of two contradictory replies posted at once, only one is accepted" {
     expect answers.has(`Refused: no letter could say "rain" and never mention ~rain~.`)
   })
 }
+
+test "when two new letters are promised one object at once, only one gets it" {
+  with_server(() => {
+    join(["ada", "bob"])
+    answers = simulate(only: [], () => tasks.map(["ada", "bob"], name => send(name, "reply [cup]")))
+    expect answers.count(answer => answer.starts_with("Your reply has arrived")) == 1
+    expect answers.has("Refused: [cup] is promised to letter 1, which is still traveling.")
+  })
+}
+
+test "two replies to one letter can give thanks for the same object" {
+  with_server(() => {
+    join(["ada", "bob"])
+    _ = send("ada", "reply [cup] [a cup]")
+    expect send("bob", "reply 1 [the cup]").starts_with("Your reply joins")
+  })
+}

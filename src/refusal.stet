@@ -26,6 +26,7 @@ pub type Refusal =
   | too_late
   | too_many_replies
   | contradiction(Contradiction)
+  | object_promised(name: Text, number: Int)
 
 pub fn Refusal.explanation(self) -> Text {
   match self {
@@ -53,5 +54,7 @@ pub fn Refusal.explanation(self) -> Text {
     :too_many_replies => "a letter can have up to {max_replies_per_letter} replies."
     :contradiction(found) =>
       "no letter could {found.needed_by.describe()} and never mention ~{found.word}~."
+    :object_promised(name, number) =>
+      "[{name}] is promised to letter {number}, which is still traveling."
   }
 }
