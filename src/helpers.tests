@@ -1,3 +1,4 @@
+import ./exchanges { Letter }
 import ./letters { Post, Reply }
 import ./names { Name }
 
@@ -8,3 +9,7 @@ pub fn post(author: Str, text: Str, minute: Int = 0) -> Post {
 }
 
 pub fn reply(author: Str, text: Str, minute: Int = 0) -> Reply { Reply(post(author, text, minute)) }
+
+pub fn letter(author: Str, text: Str, minute: Int = 0) -> Letter {
+  Letter(post(author, text, minute))
+}

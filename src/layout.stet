@@ -19,6 +19,11 @@ pub fn wrap(text: Str, first: Str, rest: Str) -> Text {
 // Every row of a player's text has a margin, so it can't pass for the post office's own.
 pub fn in_margin(text: Str) -> Text { wrap(text, "  | ", "  | ") }
 
+// Several replies may make the same claim, so a repeated item is listed once.
+pub fn bullets(items: [Text]) -> Text {
+  Set.of(items).keys().map(item => wrap(item, "  - ", "    ")).join("\n")
+}
+
 pub fn date_and_time(moment: Moment) -> Text {
   clock = time.time_of_day(moment)
   "{time.date(moment)} {clock.hour.zero_pad(2)}:{clock.minute.zero_pad(2)} UTC"

@@ -51,7 +51,7 @@ pub fn Missing.add_reply(edit self, reply: Reply) {
       and @requirements == old @requirements + reply.requirements
   }
 
-  if @is_overdue(reply.post.posted) { fail Refusal.too_late }
+  if @is_overdue(reply.post.posted) { fail Refusal.reply_too_late }
   if @replies.size >= max_replies_per_letter { fail Refusal.too_many_replies }
   requirements = @requirements + reply.requirements
   if find_contradiction(requirements) is some(found) { fail Refusal.contradiction(found) }

@@ -20,7 +20,7 @@ test "a reply may repeat a claim" {
 
 test "a letter takes up to eight replies, until its postmark falls due" {
   var missing = missing_with(List.filled(7, "~snow~"[..]))
-  expect missing.add_reply(reply("bob", "~hail~", minute: 10)) fails :too_late
+  expect missing.add_reply(reply("bob", "~hail~", minute: 10)) fails :reply_too_late
   missing.add_reply(reply("bob", "~hail~", minute: 9))
   expect missing.add_reply(reply("bob", "~hail~", minute: 9)) fails :too_many_replies
 }

@@ -1,5 +1,5 @@
 // The text that players read. Each page is whole lines, without the last one's line ending.
-import ./layout { date_and_time, in_margin, time_left, wrap }
+import ./layout { bullets, date_and_time, in_margin, time_left }
 import ./letters { Missing, Post }
 import ./requirements { Requirement }
 import ./state { State }
@@ -38,7 +38,4 @@ fn replies(posts: [Post]) -> Text {
   posts.map(post => "{post.author} replies:\n{in_margin(post.text)}").join("\n")
 }
 
-// Several replies may make the same claim, and it's listed once.
-fn checklist(requirements: [Requirement]) -> Text {
-  Set.of(requirements.map(it => wrap(it.describe(), "  - ", "    "))).keys().join("\n")
-}
+fn checklist(requirements: [Requirement]) -> Text { bullets(requirements.map(it => it.describe())) }

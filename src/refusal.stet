@@ -1,5 +1,8 @@
+import ./layout { bullets }
 import ./limits { max_letter_size, max_marks_per_reply, max_replies_per_letter, max_reply_size }
-import ./requirements { Contradiction }
+import ./requirements { Contradiction, Requirement }
+
+pub data Unmet { number: Int, requirement: Requirement }
 
 // Every reason that the post office gives for turning a request down. A refusal changes nothing.
 pub type Refusal =
@@ -23,10 +26,13 @@ pub type Refusal =
   | signed_out
   | bad_journey
   | no_such_letter(Int)
-  | too_late
+  | reply_too_late
   | too_many_replies
   | contradiction(Contradiction)
   | object_promised(name: Text, number: Int)
+  | too_late(Int)
+  | own_reply(Int)
+  | unmet(List<Unmet>)
 
 pub fn Refusal.explanation(self) -> Text {
   match self {
@@ -50,11 +56,18 @@ pub fn Refusal.explanation(self) -> Text {
     :signed_out => "only correspondents can post. Use join or login first."
     :bad_journey => "after reply comes a letter's number, a time from 1m to 7d, or your text."
     :no_such_letter(number) => "there's no letter {number}."
-    :too_late => "the postmark has fallen due."
+    :reply_too_late => "the postmark has fallen due."
     :too_many_replies => "a letter can have up to {max_replies_per_letter} replies."
     :contradiction(found) =>
       "no letter could {found.needed_by.describe()} and never mention ~{found.word}~."
     :object_promised(name, number) =>
       "[{name}] is promised to letter {number}, which is still traveling."
+    :too_late(number) => "letter {number}'s postmark has fallen due."
+    :own_reply(number) => "you replied to letter {number}, so someone else has to write it."
+    :unmet(unmet) => "your letter doesn't fit its replies.\n{list_unmet(unmet)}"
   }
+}
+
+fn list_unmet(unmet: [Unmet]) -> Text {
+  bullets(unmet.map(it => "letter {it.number} must {it.requirement.describe()}"))
 }

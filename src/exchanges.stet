@@ -1,0 +1,68 @@
+// When a written letter is accepted, and what it then becomes on the wall.
+import server/store
+import ./letters { Missing, Post }
+import ./marks
+import ./refusal { Refusal, Unmet }
+import ./requirements { Contents, meets }
+
+pub type Letter { pub readonly post: Post, pub readonly contents: Contents }
+
+pub fn Letter.new(take post: Post) -> Letter {
+  Letter { contents: marks.read_letter(post.text), post }
+}
+
+// The letter is in time, is from another player, and meets every requirement.
+pub spec fn Letter.fits(self, missing: Missing) -> Bool {
+  @post.posted < missing.due
+    and missing.replies.all(reply => reply.author != @post.author)
+    and missing.requirements.all(it => meets(@contents.words, @contents.objects, it))
+}
+
+pub data Numbered { number: Int, missing: Missing }
+
+// A letter, with the replies of all the missing letters that it turned out to be. `complete` is
+// the only way to make one.
+pub type Exchange {
+  pub readonly numbers: List<Int>,
+  pub readonly letter: Post,
+  pub readonly replies: List<Post>,
+}
+
+pub Exchange is store.Row
+
+pub fn complete(letter: Letter, awaited: [Numbered]) -> Exchange {
+  claim succeeds == every one in awaited { letter.fits(one.missing) }
+  claim if succeeds {
+    result.letter == letter.post
+      and result.numbers == awaited.map(one => one.number)
+      and is_permutation(result.replies, awaited.flat_map(one => one.missing.replies))
+      and every i in 1..result.replies.size {
+        result.replies[i - 1].posted <= result.replies[i].posted
+      }
+  }
+
+  for one in awaited { check_may_write(letter.post, one) }
+  unmet = awaited.flat_map(one => unmet_by(letter.contents, one))
+  if not unmet.is_empty() { fail Refusal.unmet(unmet) }
+  Exchange {
+    numbers: awaited.map(one => one.number),
+    letter: letter.post,
+    replies: awaited.flat_map(one => one.missing.replies).sorted_by(reply => reply.posted),
+  }
+}
+
+fn check_may_write(post: Post, awaited: Numbered) {
+  if awaited.missing.is_overdue(post.posted) { fail Refusal.too_late(awaited.number) }
+  if awaited.missing.replies.any(reply => reply.author == post.author) {
+    fail Refusal.own_reply(awaited.number)
+  }
+}
+
+fn unmet_by(contents: Contents, awaited: Numbered) -> List<Unmet> {
+  claim result.is_empty()
+    == awaited.missing.requirements.all(it => meets(contents.words, contents.objects, it))
+
+  awaited.missing.requirements
+    .filter(requirement => not contents.satisfies(requirement))
+    .map(requirement => Unmet { number: awaited.number, requirement })
+}

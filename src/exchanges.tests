@@ -1,0 +1,31 @@
+import ./helpers { at_minute, letter, reply }
+
+// Letter 1 has replies from ada and cy, and letter 2 has one from bob that came between them.
+fn awaited() -> List<Numbered> {
+  var first = Missing(at_minute(10)), second = Missing(at_minute(20))
+  first.add_reply(reply("ada", `"low tide"`, minute: 1))
+  second.add_reply(reply("bob", "[cup]", minute: 2))
+  first.add_reply(reply("cy", "~rain~", minute: 3))
+  [Numbered { number: 1, missing: first }, Numbered { number: 2, missing: second }]
+}
+
+test "one letter completes several, and their replies follow it in the order they were posted" {
+  exchange = complete(letter("dee", "At LOW, tide I found a [cup].", minute: 9), awaited())
+  expect exchange.numbers == [1, 2]
+  expect exchange.replies.map(reply => reply.author) == ["ada", "bob", "cy"]
+}
+
+test "a letter is refused with all that it misses" {
+  expect complete(letter("dee", "Low is the tide. Rain fills my cup."), awaited()) fails :unmet([
+    Unmet { number: 1, .. },
+    Unmet { number: 1, .. },
+    Unmet { number: 2, .. },
+  ])
+  expect complete(letter("dee", "low tide"), awaited()) fails :unmet([Unmet { number: 2, .. }])
+}
+
+test "a letter has to come before each postmark, and from none of those who replied" {
+  expect complete(letter("dee", "low tide [cup]", minute: 10), awaited()) fails :too_late(1)
+  expect complete(letter("cy", "low tide [cup]"), awaited()) fails :own_reply(1)
+  expect complete(letter("bob", "low tide [cup]"), awaited()) fails :own_reply(2)
+}
