@@ -1,5 +1,5 @@
 // Turns the lines that a player types into commands.
-import ./limits { longest_journey, shortest_journey, usual_journey }
+import ./limits { longest_journey, max_letters_at_once, shortest_journey, usual_journey }
 import ./names { Name, parse_name }
 import ./refusal { Refusal }
 
@@ -13,6 +13,8 @@ pub type Command =
   | read(Int)
   | first_reply(journey: Duration, text: Text)
   | further_reply(number: Int, text: Text)
+  | write(numbers: List<Int>, text: Text)
+  | wall(page: Int?)
 
 // What one player types reaches other players' terminals, so it can't hold control characters.
 pub fn read_text(line: [u8]) -> Text {
@@ -30,6 +32,8 @@ pub fn parse(line: Str) -> Command {
     "login" => :login(parse_login(rest, "login NAME PASSWORD"))
     "read" => :read(parse_number(rest) else fail Refusal.usage("read NUMBER"))
     "reply" => parse_reply(rest)
+    "write" => parse_write(rest)
+    "wall" => :wall(parse_page(rest, "wall [PAGE]"))
     else => fail Refusal.not_a_command
   }
 }
@@ -46,6 +50,11 @@ fn parse_login(text: Str, form: Str) -> Login {
 }
 
 fn parse_number(word: Str) -> Int? { word.trim_prefix("#").parse_digits(10) }
+
+fn parse_page(text: Str, form: Str) -> Int? {
+  if text.is_empty() { return none }
+  some(text.parse_digits(10) else fail Refusal.usage(form))
+}
 
 // A first word that looks like a number is never taken as text, since a mistyped one would send
 // the reply to the wrong letter, and a reply can't be taken back.
@@ -65,4 +74,15 @@ fn parse_journey(word: Str) -> Duration? {
   }
 
   none
+}
+
+fn parse_write(text: Str) -> Command {
+  (list, rest) = split_first_word(text)
+  var numbers = Set<Int>()
+  for word in list.split(',') {
+    numbers.add(parse_number(word) else fail Refusal.usage("write NUMBER[,NUMBER...] TEXT"))
+  }
+
+  if numbers.size > max_letters_at_once { fail Refusal.too_many_letters }
+  :write(numbers.keys().sorted(), rest)
 }

@@ -24,6 +24,13 @@ pub fn bullets(items: [Text]) -> Text {
   Set.of(items).keys().map(item => wrap(item, "  - ", "    ")).join("\n")
 }
 
+// Gives "Letter 3", or "Letters 3, 4 and 7".
+pub fn letters_numbered(numbers: [Int]) -> Text {
+  last = numbers.last() else panic("an exchange has a number")
+  if numbers.size == 1 { return "Letter {last}" }
+  "Letters {numbers[..numbers.size - 1].map(number => "{number}").join(", ")} and {last}"
+}
+
 pub fn date_and_time(moment: Moment) -> Text {
   clock = time.time_of_day(moment)
   "{time.date(moment)} {clock.hour.zero_pad(2)}:{clock.minute.zero_pad(2)} UTC"
@@ -41,6 +48,8 @@ pub fn time_left(left: Duration) -> Text {
 expect in_margin("Dear Ada,\n\nRefused: no.") == "  | Dear Ada,\n  |\n  | Refused: no."
 expect wrap("ab ".repeat(25), "- ", "  ") == "- {"ab ".repeat(24)}ab"
 expect wrap("ab ".repeat(26), "- ", "  ") == "- {"ab ".repeat(24)}ab\n  ab"
+
+expect letters_numbered([3, 4, 7]) == "Letters 3, 4 and 7"
 
 test time_left {
   59_999ms => "0m 59s"

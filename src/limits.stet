@@ -3,6 +3,7 @@
 pub const max_reply_size = 1_000  // in bytes
 pub const max_marks_per_reply = 10
 pub const max_replies_per_letter = 8
+pub const max_letters_at_once = 10  // the missing letters that one written letter can be
 
 // A letter has room for every mark of all its replies, so requirements never fail to fit.
 pub const max_letter_size = max_replies_per_letter * max_reply_size

@@ -1,5 +1,6 @@
 // The commands that post something. Each is one change to the state, and returns its answer.
 import server/rules
+import ./exchanges { Letter }
 import ./letters { Post, Reply }
 import ./names { Name }
 import ./pages
@@ -17,4 +18,12 @@ pub fn further_reply(author: Name, number: Int, text: Str) -> Text {
     state.post_further_reply(number, Reply(Post { author, text, posted: tx.now }))
     "Your reply joins the others.\n{pages.letter(state, number, tx.now)}"
   })
+}
+
+pub fn letter(author: Name, numbers: [Int], text: Str) -> Text {
+  exchange = database.change(rules.no_caller(), (state, tx) => {
+    state.post_letter(numbers, Letter(Post { author, text, posted: tx.now }))
+  })
+
+  "Your letter fits, and goes up on the wall.\n{pages.exchange(exchange)}"
 }

@@ -1,5 +1,7 @@
 import ./layout { bullets }
-import ./limits { max_letter_size, max_marks_per_reply, max_replies_per_letter, max_reply_size }
+import ./limits {
+  max_letter_size, max_letters_at_once, max_marks_per_reply, max_replies_per_letter, max_reply_size,
+}
 import ./requirements { Contradiction, Requirement }
 
 pub data Unmet { number: Int, requirement: Requirement }
@@ -25,11 +27,14 @@ pub type Refusal =
   | blank_letter
   | signed_out
   | bad_journey
+  | no_such_page(last: Int)
   | no_such_letter(Int)
   | reply_too_late
   | too_many_replies
   | contradiction(Contradiction)
   | object_promised(name: Text, number: Int)
+  | too_many_letters
+  | already_written(Int)
   | too_late(Int)
   | own_reply(Int)
   | unmet(List<Unmet>)
@@ -55,6 +60,7 @@ pub fn Refusal.explanation(self) -> Text {
     :blank_letter => "a letter needs some words."
     :signed_out => "only correspondents can post. Use join or login first."
     :bad_journey => "after reply comes a letter's number, a time from 1m to 7d, or your text."
+    :no_such_page(last) => "there's no such page. The last is {last}."
     :no_such_letter(number) => "there's no letter {number}."
     :reply_too_late => "the postmark has fallen due."
     :too_many_replies => "a letter can have up to {max_replies_per_letter} replies."
@@ -62,6 +68,8 @@ pub fn Refusal.explanation(self) -> Text {
       "no letter could {found.needed_by.describe()} and never mention ~{found.word}~."
     :object_promised(name, number) =>
       "[{name}] is promised to letter {number}, which is still traveling."
+    :too_many_letters => "one letter can stand for up to {max_letters_at_once} missing ones."
+    :already_written(number) => "letter {number} has been written. It's on the wall."
     :too_late(number) => "letter {number}'s postmark has fallen due."
     :own_reply(number) => "you replied to letter {number}, so someone else has to write it."
     :unmet(unmet) => "your letter doesn't fit its replies.\n{list_unmet(unmet)}"

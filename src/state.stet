@@ -1,6 +1,7 @@
 // All that the post office saves.
 import server/saved_state
 import server/store
+import ./exchanges { Exchange, Letter, Numbered }
 import ./letters { Missing, Reply }
 import ./names { Name }
 import ./refusal { Refusal }
@@ -24,12 +25,22 @@ TravelingIndexes is store.Indexes<Int, Missing> {
 
 fn object_key(name: [Text]) -> Text { name.join(" ") }
 
+data WallIndexes { number: store.Index<Int> }
+
+WallIndexes is store.Indexes<Int, Exchange> {
+  fn add_keys(edit self, _position: Int, exchange: Exchange) {
+    for number in exchange.numbers { @number.add_unique(number) }
+  }
+}
+
 pub type State {
   players: store.Table<Text, Player> = store.Table(),
   // Letters are numbered from 1, in the order of their first replies.
   last_number: Int = 0,
   pub readonly traveling: store.Table<Int, Missing, store.InMemory, TravelingIndexes> =
     store.Table(),
+  // The keys count from 1, in the order that the letters were written.
+  pub readonly wall: store.Table<Int, Exchange, store.InMemory, WallIndexes> = store.Table(),
 }
 
 pub State is store.Tables
@@ -41,6 +52,7 @@ pub State is saved_state.Stored {
   fn rules(before: State, after: State, edit tx: saved_state.Tx) {
     players_are_kept = after.players.all_old_rows(before.players, _ => false)
     tx.guard_rule("nobody takes over a player's name", players_are_kept)
+    tx.guard_rule("the wall is never altered", after.wall.all_old_rows(before.wall, _ => false))
 
     if not tx.skips_proof {
       proved require if before.promises_objects_once() { after.promises_objects_once() }
@@ -99,7 +111,9 @@ fn State.check_promises(self, number: Int, missing: Missing) {
 // ## Replies
 
 pub fn State.traveling_letter(self, number: Int) -> Missing {
-  @traveling.get(number) else fail Refusal.no_such_letter(number)
+  if @traveling.get(number) is some(missing) { return missing }
+  if @exchange_of(number) is not none { fail Refusal.already_written(number) }
+  fail Refusal.no_such_letter(number)
 }
 
 // Sets a new letter traveling, and returns its number.
@@ -118,4 +132,58 @@ pub fn State.post_further_reply(edit self, number: Int, reply: Reply) {
   missing.add_reply(reply)
   @check_promises(number, missing)
   @traveling.put(number, missing)
+}
+
+// ## Letters
+
+pub fn State.exchange_of(self, number: Int) -> Exchange? { @wall.find(it => it.number, number)?.1 }
+
+fn State.traveling_letters(self, numbers: [Int]) -> List<Numbered> {
+  claim if succeeds {
+    result.size == numbers.size
+      and every i in 0..numbers.size { @traveling.row(numbers[i]) == result[i].missing }
+  }
+
+  var found = List<Numbered>()
+  for number in numbers {
+    found.push(Numbered { number, missing: @traveling_letter(number) })
+  }
+
+  found
+}
+
+fn State.stop_traveling(edit self, numbers: [Int]) {
+  claim identical(self, State { ..old self, traveling: @traveling })
+  claim every number: Int {
+    @traveling.row(number)
+      == if numbers.has(number) { none } else { (old self).traveling.row(number) }
+  }
+
+  for number in numbers { @traveling.remove(number) }
+}
+
+// Takes the letter as each of these missing ones, or as none of them.
+pub fn State.post_letter(edit self, numbers: [Int], letter: Letter) -> Exchange {
+  require not numbers.is_empty()
+  claim if succeeds {
+    every number in numbers {
+      (old self).traveling.row(number) is some(missing)
+        and letter.fits(missing)
+        and @traveling.row(number) is none
+    }
+  }
+
+  // It doesn't carry off an object that another letter needs.
+  claim if succeeds {
+    every name in letter.contents.objects {
+      every other: Int { not @promises(other, name) }
+    }
+  }
+
+  awaited = @traveling_letters(numbers)
+  exchange = exchanges.complete(letter, awaited)
+  for name in letter.contents.objects { @check_object_is_free(name, numbers) }
+  @stop_traveling(numbers)
+  @wall.insert(@wall.size() + 1, exchange)
+  exchange
 }

@@ -86,6 +86,8 @@ fn Session.run(edit self, socket: net.Conn, command: Command) -> Text {
     :read(number) => pages.letter(database.state(), number, Clock.now())
     :first_reply(journey, text) => posting.first_reply(@author(), journey, text)
     :further_reply(number, text) => posting.further_reply(@author(), number, text)
+    :write(numbers, text) => posting.letter(@author(), numbers, text)
+    :wall(page) => pages.wall(database.state(), page)
   }
 }
 
