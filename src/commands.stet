@@ -14,7 +14,9 @@ pub type Command =
   | first_reply(journey: Duration, text: Text)
   | further_reply(number: Int, text: Text)
   | write(numbers: List<Int>, text: Text)
+  | letters(page: Int?)
   | wall(page: Int?)
+  | paradoxes(page: Int?)
 
 // What one player types reaches other players' terminals, so it can't hold control characters.
 pub fn read_text(line: [u8]) -> Text {
@@ -33,7 +35,9 @@ pub fn parse(line: Str) -> Command {
     "read" => :read(parse_number(rest) else fail Refusal.usage("read NUMBER"))
     "reply" => parse_reply(rest)
     "write" => parse_write(rest)
+    "letters" => :letters(parse_page(rest, "letters [PAGE]"))
     "wall" => :wall(parse_page(rest, "wall [PAGE]"))
+    "paradoxes" => :paradoxes(parse_page(rest, "paradoxes [PAGE]"))
     else => fail Refusal.not_a_command
   }
 }

@@ -1,6 +1,8 @@
 // These tests run the real main on a simulated network, disk and clock.
 import tasks
-import server/scenarios { checkpoint, power_loss, send_sigterm, start, write_bytes }
+import server/scenarios {
+  checkpoint, kill, move_clock, power_loss, send_sigterm, start, wait, write_bytes,
+}
 import ./pages
 
 with scenarios
@@ -152,6 +154,24 @@ test "two replies to one letter can give thanks for the same object" {
   })
 }
 
+test "missing letters are listed in pages, the soonest due first" {
+  with_server(() => {
+    join(["ada", "bob"])
+    expect send("guest", "letters").starts_with("No letter is missing.")
+    _ = send("ada", "reply 7d [cup]")
+    _ = send("bob", `reply 1 [cup] "tea"`)
+    for hours in reverse 1..=10 { _ = send("ada", "reply {hours}h ~rain~") }
+
+    expect send("guest", "letters").starts_with("Letter 11, due in 59m 59s, answered by ada, must:")
+    expect send("guest", "letters 2") == """
+      Letter 1, due in 6d 23h, answered by ada, bob, must:
+        - enclose [cup]
+        - say "tea"
+      This is page 2 of 2. For another, type letters and its number.
+      """
+  })
+}
+
 // ## Letters and the wall
 
 test "a letter that fits its replies goes on the wall, ahead of them" {
@@ -185,6 +205,16 @@ test "a letter that fits its replies goes on the wall, ahead of them" {
   })
 }
 
+test "the example in the help works as it's written" {
+  with_server(() => {
+    join(["ada", "bob"])
+    help = send("guest", "help").lines().map(line => Text(line.trim()))
+    at = help.find_where(line => line.ends_with("For example:")) else panic("there's no example")
+    expect send("ada", help[at + 1]).starts_with("Your reply has arrived")
+    expect send("bob", help[at + 2]).starts_with("Your letter fits")
+  })
+}
+
 test "the wall is in pages, in the order that its letters were written" {
   with_server(() => {
     join(["ada", "bob"])
@@ -196,7 +226,7 @@ test "the wall is in pages, in the order that its letters were written" {
     expect first_page.map(line => line[..1]) == ["6", "5", "4", "3", "2"]
     newest = send("guest", "wall")
     expect newest.starts_with("=== Letter 1,")
-    expect newest.ends_with("This is page 2 of 2. For another, type: wall 1")
+    expect newest.ends_with("This is page 2 of 2. For another, type wall and its number.")
     for page in [0, 3] {
       expect send("guest", "wall {page}") == "Refused: there's no such page. The last is 2."
     }
@@ -236,5 +266,49 @@ test "whatever fails, a letter completes all of its replies or none, and a confi
     was_saved = pages_read.all(page => page.starts_with("=== Letters 1 and 2"))
     was_dropped = pages_read.all(page => page.contains(" is missing."))
     expect was_saved or (was_dropped and not answer.starts_with("Your letter fits"))
+  })
+}
+
+// ## Paradoxes
+
+test "a letter that nobody writes in time becomes a public paradox, and frees its object" {
+  with_server(() => {
+    join(["ada", "bob"])
+    _ = send("ada", "reply 1m Thanks for the [cup].")
+    wait(55s)
+    expect send("guest", "paradoxes").starts_with("There are no paradoxes.")
+
+    wait(5s)
+    paradox = """
+      === Paradox: letter 1, 2027-03-01 09:01 UTC ===
+      Nobody ever wrote it, and yet:
+      ada replies:
+        | Thanks for the [cup].
+      """
+    for line in ["paradoxes", "read 1"] { expect send("guest", line).ends_with(paradox) }
+    for line in ["write 1 A [cup].", "reply 1 ~tea~"] {
+      expect send("bob", line)
+        .ends_with("Refused: letter 1's postmark has fallen due, and it's a paradox now.")
+    }
+
+    expect send("bob", "reply [cup]").contains("Letter 2 is missing.")
+  })
+}
+
+test "postmarks fall due while the server is down, and setting the clock back mends nothing" {
+  with_server(() => {
+    join(["ada", "bob"])
+    for line in ["reply 1h ~rain~", "reply 1h ~snow~", "reply 3h ~hail~"] { _ = send("ada", line) }
+    _ = send("bob", "write 2 Sun.")
+    kill()
+    move_clock(2h)
+    start([])
+    wait(3s)
+    move_clock(-2h)
+
+    _ = send("later", "login bob sealing wax")
+    expect send("later", "write 1 Sun.").contains("it's a paradox now")
+    expect send("later", "paradoxes").count("=== Paradox") == 1
+    expect send("later", "write 3 Sun.").starts_with("Your letter fits")
   })
 }

@@ -1,12 +1,14 @@
 // The text that players read. Each page is whole lines, without the last one's line ending.
-import ./exchanges { Exchange }
-import ./layout { bullets, date_and_time, in_margin, letters_numbered, time_left }
+import ./exchanges { Exchange, Numbered }
+import ./layout { bullets, date_and_time, in_margin, letters_numbered, time_left, wrap }
 import ./letters { Missing, Post }
 import ./refusal { Refusal }
 import ./requirements { Requirement }
 import ./state { State }
 
+const letters_per_page = 10
 const exchanges_per_page = 5
+const paradoxes_per_page = 5
 
 pub const greeting = """
   REPLIES ARRIVE FIRST
@@ -15,20 +17,33 @@ pub const greeting = """
   """
 
 pub const help = """
-  join NAME PASSWORD    become a correspondent
-  login NAME PASSWORD   come back as one
-  reply TEXT            answer a new letter, which falls due in a day
-  reply 30m TEXT        the same, but due in 30m, 2h, 7d or the like
-  reply 3 TEXT          add your answer to those that letter 3 has
-  write 3 TEXT          write letter 3
-  write 3,5 TEXT        write one letter that is both 3 and 5
-  read 3                read letter 3's replies, and what they require
-  wall [PAGE]           read the completed exchanges
-  quit                  leave
+  First someone replies to a letter that nobody has written. The reply marks
+  its claims about that letter in three ways:
+    "the tide was late"   the letter says this, word for word
+    [brass key]           the letter encloses this object
+    ~mother~              the letter never mentions this word
+  Then another player writes a letter that fits, before its postmark falls
+  due. If nobody does, it becomes a paradox. For example:
+    reply Thanks for the [brass key]. So "the tide was late"? And ~mother~?
+    write 1 The tide was late, so I'm sending the [brass key] ahead of me.
+  The commands are:
+    join NAME PASSWORD    become a correspondent
+    login NAME PASSWORD   come back as one
+    letters [PAGE]        list the missing letters, the soonest due first
+    read 3                read all that there is of letter 3
+    reply TEXT            reply to a new letter, which falls due in a day
+    reply 30m TEXT        the same, but due in 30m, 2h, 7d or the like
+    reply 3 TEXT          add your reply to those that letter 3 has
+    write 3 TEXT          write letter 3
+    write 3,5 TEXT        write one letter that is both 3 and 5
+    wall [PAGE]           read the completed exchanges
+    paradoxes [PAGE]      read the replies whose letters never came
+    quit                  leave
   """
 
 pub fn letter(state: State, number: Int, now: Moment) -> Text {
   if state.exchange_of(number) is some(written) { return exchange(written) }
+  if state.paradox_of(number) is some(lapsed) { return paradox(lapsed) }
   missing = state.traveling_letter(number)
   [
     "Letter {number} is missing. Its postmark is {date_and_time(missing.due)}, {due(missing, now)}.",
@@ -36,6 +51,24 @@ pub fn letter(state: State, number: Int, now: Moment) -> Text {
     "The letter must:",
     checklist(missing.requirements),
   ].join("\n")
+}
+
+pub fn missing_letters(state: State, asked: Int?, now: Moment) -> Text {
+  if state.traveling.size() == 0 {
+    return "No letter is missing. Post a reply, and one will be."
+  }
+
+  page = choose_page(state.traveling.size(), letters_per_page, asked else 1)
+  numbers = state.soonest_due(page.skipped + letters_per_page)
+  shown =
+    numbers[page.skipped..].map(number => summary(number, state.traveling_letter(number), now))
+  "{shown.join("\n")}{page.footer("letters")}"
+}
+
+fn summary(number: Int, missing: Missing, now: Moment) -> Text {
+  repliers = Set.of(missing.replies.map(reply => Text(reply.author))).keys().join(", ")
+  heading = "Letter {number}, {due(missing, now)}, answered by {repliers}, must:"
+  "{wrap(heading, "", "  ")}\n{checklist(missing.requirements)}"
 }
 
 // This is reading order: the letter comes first, though it was written last.
@@ -55,9 +88,28 @@ pub fn wall(state: State, asked: Int?) -> Text {
   "{shown.map(written => exchange(written)).join("\n")}{page.footer("wall")}"
 }
 
+fn paradox(lapsed: Numbered) -> Text {
+  [
+    "=== Paradox: letter {lapsed.number}, {date_and_time(lapsed.missing.due)} ===",
+    "Nobody ever wrote it, and yet:",
+    replies(lapsed.missing.replies),
+  ].join("\n")
+}
+
+pub fn paradoxes(state: State, asked: Int?) -> Text {
+  if state.paradoxes.size() == 0 {
+    return "There are no paradoxes. Cause and effect are holding up."
+  }
+
+  page = choose_page(state.paradoxes.size(), paradoxes_per_page, asked)
+  shown = state.paradoxes.all().after(page.skipped).limit(paradoxes_per_page).values()
+  "{shown.map(lapsed => paradox(lapsed)).join("\n")}{page.footer("paradoxes")}"
+}
+
 data Page { number: Int, last: Int, skipped: Int }
 
-// Page 1 has the oldest items, so an item stays on its page. The newest page is the usual one.
+// Gives the last page unless another is asked for. On the wall and among the paradoxes that's the
+// newest, and an item stays on its page for good.
 fn choose_page(count: Int, per_page: Int, asked: Int?) -> Page {
   last = count.ceil_div(per_page)
   number = asked else last
@@ -67,8 +119,7 @@ fn choose_page(count: Int, per_page: Int, asked: Int?) -> Page {
 
 fn Page.footer(self, command: Str) -> Text {
   if @last == 1 { return "" }
-  other = if @number == 1 { 2 } else { @number - 1 }
-  "\nThis is page {@number} of {@last}. For another, type: {command} {other}"
+  "\nThis is page {@number} of {@last}. For another, type {command} and its number."
 }
 
 fn due(missing: Missing, now: Moment) -> Text {

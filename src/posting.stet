@@ -1,10 +1,13 @@
-// The commands that post something. Each is one change to the state, and returns its answer.
+// What changes the post: the commands, each of which is one change to the state and returns its
+// answer, and the passing of time.
+import server/jobs
 import server/rules
+import server/saved_state
 import ./exchanges { Letter }
 import ./letters { Post, Reply }
 import ./names { Name }
 import ./pages
-import ./state { database }
+import ./state { State, database }
 
 pub fn first_reply(author: Name, journey: Duration, text: Str) -> Text {
   database.change(rules.no_caller(), (state, tx) => {
@@ -26,4 +29,12 @@ pub fn letter(author: Name, numbers: [Int], text: Str) -> Text {
   })
 
   "Your letter fits, and goes up on the wall.\n{pages.exchange(exchange)}"
+}
+
+// Runs until the server stops. A letter that's overdue is refused even before this gets to it.
+pub fn declare_paradoxes() { jobs.when_due(database, state => state.postmarks(), lapse) }
+
+fn lapse(edit state: State, edit tx: saved_state.Tx, number: Int) {
+  tx.allow_when_full()  // It only moves a letter, and the letter's objects have to be freed.
+  state.lapse(number, tx.now)
 }

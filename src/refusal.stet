@@ -70,7 +70,7 @@ pub fn Refusal.explanation(self) -> Text {
       "[{name}] is promised to letter {number}, which is still traveling."
     :too_many_letters => "one letter can stand for up to {max_letters_at_once} missing ones."
     :already_written(number) => "letter {number} has been written. It's on the wall."
-    :too_late(number) => "letter {number}'s postmark has fallen due."
+    :too_late(number) => "letter {number}'s postmark has fallen due, and it's a paradox now."
     :own_reply(number) => "you replied to letter {number}, so someone else has to write it."
     :unmet(unmet) => "your letter doesn't fit its replies.\n{list_unmet(unmet)}"
   }

@@ -8,12 +8,13 @@ import ./refusal { Refusal }
 
 data Player { password_hash: Text }
 
-data TravelingIndexes { object: store.Index<Text> }
+data TravelingIndexes { object: store.Index<Text>, due: store.Due }
 
 TravelingIndexes is store.Indexes<Int, Missing> {
   fn add_keys(edit self, _number: Int, missing: Missing) {
     claim every object in missing.objects() { @object.has(object_key(object.words)) }
 
+    @due.add(missing.due)
     objects = missing.objects()
     for done, object in objects {
       invariant every index in 0..done { @object.has(object_key(objects[index].words)) }
@@ -33,6 +34,12 @@ WallIndexes is store.Indexes<Int, Exchange> {
   }
 }
 
+data ParadoxIndexes { number: store.Index<Int> }
+
+ParadoxIndexes is store.Indexes<Int, Numbered> {
+  fn add_keys(edit self, _position: Int, paradox: Numbered) { @number.add_unique(paradox.number) }
+}
+
 pub type State {
   players: store.Table<Text, Player> = store.Table(),
   // Letters are numbered from 1, in the order of their first replies.
@@ -41,6 +48,9 @@ pub type State {
     store.Table(),
   // The keys count from 1, in the order that the letters were written.
   pub readonly wall: store.Table<Int, Exchange, store.InMemory, WallIndexes> = store.Table(),
+  // The keys count from 1, in the order that the letters became paradoxes.
+  pub readonly paradoxes: store.Table<Int, Numbered, store.InMemory, ParadoxIndexes> =
+    store.Table(),
 }
 
 pub State is store.Tables
@@ -52,12 +62,43 @@ pub State is saved_state.Stored {
   fn rules(before: State, after: State, edit tx: saved_state.Tx) {
     players_are_kept = after.players.all_old_rows(before.players, _ => false)
     tx.guard_rule("nobody takes over a player's name", players_are_kept)
-    tx.guard_rule("the wall is never altered", after.wall.all_old_rows(before.wall, _ => false))
-
+    tx.guard_rule("the wall and the paradoxes are never altered", keeps_endings(before, after))
+    tx.guard_rule("a letter keeps its postmark and its replies", keeps_replies(before, after))
+    tx.guard_rule("each letter is in exactly one place", keeps_one_place(before, after))
     if not tx.skips_proof {
       proved require if before.promises_objects_once() { after.promises_objects_once() }
     }
   }
+}
+
+fn keeps_endings(before: State, after: State) -> Bool {
+  after.wall.all_old_rows(before.wall, _ => false)
+    and after.paradoxes.all_old_rows(before.paradoxes, _ => false)
+}
+
+fn keeps_replies(before: State, after: State) -> Bool {
+  after.traveling.all_changes(before.traveling, (_, old_row, new_row) => {
+    (some(earlier), some(later)) = (old_row, new_row) else return true
+    later.due == earlier.due and later.replies.starts_with(earlier.replies)
+  })
+}
+
+fn keeps_one_place(before: State, after: State) -> Bool {
+  after.traveling.all_changes(before.traveling, (number, _, _) => after.has_once([number]))
+    and after.wall.all_new_values(before.wall, it => it.numbers, it => after.has_once(it))
+    and after.paradoxes.all_new_values(
+      before.paradoxes,
+      it => it.number,
+      it => after.has_once([it]),
+    )
+}
+
+// Each of these letters is traveling, on the wall or a paradox, and only one of those.
+fn State.has_once(self, numbers: [Int]) -> Bool {
+  numbers.all(number => {
+    endings = @wall.count_by(it => it.number, number) + @paradoxes.count_by(it => it.number, number)
+    endings == if @traveling.has(number) { 0 } else { 1 }
+  })
 }
 
 // ## Players
@@ -113,7 +154,12 @@ fn State.check_promises(self, number: Int, missing: Missing) {
 pub fn State.traveling_letter(self, number: Int) -> Missing {
   if @traveling.get(number) is some(missing) { return missing }
   if @exchange_of(number) is not none { fail Refusal.already_written(number) }
+  if @paradox_of(number) is not none { fail Refusal.too_late(number) }
   fail Refusal.no_such_letter(number)
+}
+
+pub fn State.soonest_due(self, count: Int) -> List<Int> {
+  @traveling.all_by(it => it.due.index).limit(count).keys()
 }
 
 // Sets a new letter traveling, and returns its number.
@@ -186,4 +232,27 @@ pub fn State.post_letter(edit self, numbers: [Int], letter: Letter) -> Exchange 
   @stop_traveling(numbers)
   @wall.insert(@wall.size() + 1, exchange)
   exchange
+}
+
+// ## Paradoxes
+
+pub fn State.paradox_of(self, number: Int) -> Numbered? {
+  @paradoxes.find(it => it.number, number)?.1
+}
+
+pub fn State.postmarks(self) -> store.Times<Int> { @traveling.times(it => it.due) }
+
+// Makes a paradox of the letter if it's still traveling and its postmark has fallen due.
+pub fn State.lapse(edit self, number: Int, now: Moment) {
+  claim if (old self).traveling.row(number) is some(missing) and now >= missing.due {
+    @traveling.row(number) is none
+      and @paradoxes.row((old self).paradoxes.size() + 1) == Numbered { number, missing }
+  } else {
+    identical(self, old self)
+  }
+
+  missing = @traveling.get(number) else return
+  if not missing.is_overdue(now) { return }
+  @traveling.remove(number)
+  @paradoxes.insert(@paradoxes.size() + 1, Numbered { number, missing })
 }

@@ -1,4 +1,4 @@
-import ./helpers { letter, reply }
+import ./helpers { at_minute, letter, reply }
 
 test "an object is promised to one traveling letter, however it's spelled" {
   var state = State {}
@@ -17,4 +17,31 @@ test "a letter can enclose any object but another letter's, and frees its own" {
   expect state.post_letter([1], letter("bob", "[cup] [key]")) fails :object_promised("key", 2)
   _ = state.post_letter([1], letter("bob", "[cup] [spoon]"))
   expect state.post_first_reply(reply("ada", "[cup] [spoon]"), 10m) == 3
+}
+
+test "a letter becomes a paradox at the moment that it can no longer be written" {
+  var state = State {}
+  _ = state.post_first_reply(reply("ada", "[cup]"), 10m)
+  state.lapse(1, at_minute(10) - 1ms)
+  expect state.paradox_of(1) is none
+  expect state.post_letter([1], letter("bob", "[cup]", minute: 10)) fails :too_late(1)
+  state.lapse(1, at_minute(10))
+  expect state.paradox_of(1) is not none
+}
+
+test "the store's rules catch a letter that's altered, lost, or ended twice" {
+  var before = State {}
+  for text in ["~rain~", "~snow~"] { _ = before.post_first_reply(reply("ada", text), 10m) }
+  written = before.traveling_letter(1)
+  _ = before.post_letter([1], letter("bob", "Sun."))
+
+  var altered = copy before, lost = copy before, ended_twice = copy before, taken_down = copy before
+  altered.traveling.put(2, written)
+  lost.traveling.remove(2)
+  ended_twice.paradoxes.insert(1, Numbered { number: 1, missing: written })
+  taken_down.wall.remove(1)
+  expect not keeps_replies(before, altered)
+  expect not keeps_one_place(before, lost)
+  expect not keeps_one_place(before, ended_twice)
+  expect not keeps_endings(before, taken_down)
 }

@@ -87,7 +87,9 @@ fn Session.run(edit self, socket: net.Conn, command: Command) -> Text {
     :first_reply(journey, text) => posting.first_reply(@author(), journey, text)
     :further_reply(number, text) => posting.further_reply(@author(), number, text)
     :write(numbers, text) => posting.letter(@author(), numbers, text)
+    :letters(page) => pages.missing_letters(database.state(), page, Clock.now())
     :wall(page) => pages.wall(database.state(), page)
+    :paradoxes(page) => pages.paradoxes(database.state(), page)
   }
 }
 
