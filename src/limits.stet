@@ -12,3 +12,6 @@ pub const max_letter_size = max_replies_per_letter * max_reply_size
 pub const shortest_journey = 1m
 pub const usual_journey = 24h
 pub const longest_journey = 24h * 7
+
+// A player who falls further behind the news than this misses the oldest.
+pub const max_news_items = 100

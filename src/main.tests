@@ -2,6 +2,7 @@
 import tasks
 import server/scenarios {
   checkpoint, kill, move_clock, power_loss, send_sigterm, start, wait, write_bytes,
+  write_bytes_until,
 }
 import ./pages
 
@@ -11,12 +12,25 @@ fn with_server(scenario: fn()) {
   scenarios.run(main, settings: ["--listen", "127.0.0.1:8090"], scenario)
 }
 
-// Sends a line on the named connection, which stays open. Returns the answer, which is empty if
-// there wasn't one.
+// Sends a line on the named connection, which stays open. Returns the answer without any news, or
+// nothing if there wasn't one.
 fn send(connection: Str, line: Str) -> Text {
-  received = write_bytes(connection, "{line}\n", 10s).bytes().utf8_lossy()
-  received.trim_prefix(pages.greeting).trim()
+  received =
+    write_bytes_until(connection, "{line}\n", 10s, so_far => answer_in(so_far.bytes()) != "")
+  answer_in(received.bytes())
 }
+
+fn answer_in(received: [u8]) -> Text {
+  text = received.utf8_lossy()
+  text.trim_prefix(pages.greeting)
+    .lines()
+    .filter(line => not line.starts_with("* "))
+    .join("\n")
+    .trim()
+}
+
+// Returns what has arrived since the connection's last answer.
+fn listen(connection: Str) -> Text { write_bytes(connection, "", 1s).bytes().utf8_lossy().trim() }
 
 // Each player has a connection with their own name.
 fn join(names: [Str]) {
@@ -285,7 +299,7 @@ test "a letter that nobody writes in time becomes a public paradox, and frees it
       ada replies:
         | Thanks for the [cup].
       """
-    for line in ["paradoxes", "read 1"] { expect send("guest", line).ends_with(paradox) }
+    for line in ["paradoxes", "read 1"] { expect send("guest", line) == paradox }
     for line in ["write 1 A [cup].", "reply 1 ~tea~"] {
       expect send("bob", line)
         .ends_with("Refused: letter 1's postmark has fallen due, and it's a paradox now.")
@@ -310,5 +324,28 @@ test "postmarks fall due while the server is down, and setting the clock back me
     expect send("later", "write 1 Sun.").contains("it's a paradox now")
     expect send("later", "paradoxes").count("=== Paradox") == 1
     expect send("later", "write 3 Sun.").starts_with("Your letter fits")
+  })
+}
+
+// ## News
+
+test "players hear what others do as it happens, but not what they did or what came before" {
+  with_server(() => {
+    join(["ada"])
+    _ = send("ada", "reply 1m ~rain~")
+    join(["bob"])
+    expect listen("ada") == "" and listen("bob") == ""
+
+    _ = send("ada", "reply ~snow~")
+    expect listen("bob") == "* Letter 2 is missing: ada has replied to it."
+    _ = send("ada", "reply 2 ~hail~")
+    expect listen("bob") == "* Letter 2 has another reply, from ada."
+    _ = send("bob", "write 2 Sun.")
+    expect listen("ada") == "* Letter 2 turned up, written by bob."
+
+    wait(6m)  // A guest would be disconnected by now.
+    for name in ["ada", "bob"] {
+      expect listen(name) == "* Letter 1 never came. It's a paradox now."
+    }
   })
 }

@@ -3,7 +3,9 @@ import server/saved_state
 import server/store
 import ./exchanges { Exchange, Letter, Numbered }
 import ./letters { Missing, Reply }
+import ./limits { max_news_items }
 import ./names { Name }
+import ./news { News }
 import ./refusal { Refusal }
 
 data Player { password_hash: Text }
@@ -51,6 +53,8 @@ pub type State {
   // The keys count from 1, in the order that the letters became paradoxes.
   pub readonly paradoxes: store.Table<Int, Numbered, store.InMemory, ParadoxIndexes> =
     store.Table(),
+  news: store.Table<Int, News> = store.Table(),
+  pub readonly latest_news: Int = 0,  // the key of the newest item
 }
 
 pub State is store.Tables
@@ -170,6 +174,7 @@ pub fn State.post_first_reply(edit self, reply: Reply, journey: Duration) -> Int
   @check_promises(number, missing)
   @traveling.insert(number, missing)
   @last_number = number
+  @announce(:first_reply(reply.post.author, number))
   number
 }
 
@@ -178,6 +183,7 @@ pub fn State.post_further_reply(edit self, number: Int, reply: Reply) {
   missing.add_reply(reply)
   @check_promises(number, missing)
   @traveling.put(number, missing)
+  @announce(:further_reply(reply.post.author, number))
 }
 
 // ## Letters
@@ -231,6 +237,7 @@ pub fn State.post_letter(edit self, numbers: [Int], letter: Letter) -> Exchange 
   for name in letter.contents.objects { @check_object_is_free(name, numbers) }
   @stop_traveling(numbers)
   @wall.insert(@wall.size() + 1, exchange)
+  @announce(:written(letter.post.author, numbers))
   exchange
 }
 
@@ -255,4 +262,15 @@ pub fn State.lapse(edit self, number: Int, now: Moment) {
   if not missing.is_overdue(now) { return }
   @traveling.remove(number)
   @paradoxes.insert(@paradoxes.size() + 1, Numbered { number, missing })
+  @announce(:paradox(number))
 }
+
+// ## News
+
+fn State.announce(edit self, take item: News) {
+  @latest_news += 1
+  @news.insert(@latest_news, item)
+  @news.remove(@latest_news - max_news_items)
+}
+
+pub fn State.news_after(self, heard: Int) -> List<News> { @news.all().after(heard).values() }

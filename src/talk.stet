@@ -9,12 +9,15 @@ import ./accounts
 import ./commands { Command }
 import ./limits { max_letter_size }
 import ./names { Name }
+import ./news
 import ./pages
 import ./posting
 import ./refusal { Refusal }
 import ./state { database }
 
 const max_line_size = max_letter_size + 1_000  // The rest is room for the command.
+
+const player_idle_timeout = 12h  // A player may stay just to hear the news.
 
 pub const options: listener.Options = listener.Options {
   idle_timeout: 5m,
@@ -23,18 +26,48 @@ pub const options: listener.Options = listener.Options {
   limits: tasks.Limits { cpu: :per_slice(10s), memory: (8 << 20) + account.hash_memory_bytes },
 }
 
-type Session { player: Name? = none, has_sent_command: Bool = false, is_over: Bool = false }
+type Session {
+  player: Name? = none,
+  news_heard: Int = 0,
+  has_sent_command: Bool = false,
+  is_over: Bool = false,
+}
 
 pub fn handle_connection(edit connection: listener.Connection) {
   var session = Session {}
   send_page(edit connection, pages.greeting)
   while not session.is_over {
-    connection.mark_idle()  // A shutdown doesn't wait for a connection that is between requests.
-    line = connection.read_line(max_line_size)
+    line = session.next_line(edit connection) else continue
     if line.trim().is_empty() { continue }
     answer = session.answer(connection.socket, line)
     send_page(edit connection, answer)
   }
+}
+
+// Passes on the news while it waits, and returns none if more came before a line did.
+fn Session.next_line(edit self, edit connection: listener.Connection) -> List<u8>? {
+  player = @player else {
+    connection.mark_idle()  // A shutdown doesn't wait for a connection that is between requests.
+    return connection.read_line(max_line_size)
+  }
+
+  bulletin = @catch_up(player)
+  if not bulletin.is_empty() { send_page(edit connection, bulletin) }
+  heard = @news_heard
+  watch = database.watch(state => state.latest_news > heard) catch _ {
+    fail listener.EndReason.aborted
+  }
+
+  connection.idle_timeout = player_idle_timeout
+  connection.mark_idle()
+  connection.read_line_or(max_line_size, watch.key, () => watch.is_due())
+}
+
+fn Session.catch_up(edit self, player: Name) -> Text {
+  state = database.state()
+  unheard = state.news_after(@news_heard)
+  @news_heard = state.latest_news
+  news.bulletin(unheard, player)
 }
 
 // A blank line follows each page, and there's none inside one, so a client can tell where it ends.
@@ -75,12 +108,12 @@ fn Session.run(edit self, socket: net.Conn, command: Command) -> Text {
     }
     :join(login) => {
       accounts.join(login)
-      @player = login.name
+      @sign_in(login.name)
       "Welcome, {login.name}."
     }
     :login(login) => {
       accounts.check_password(socket, login)
-      @player = login.name
+      @sign_in(login.name)
       "Welcome back, {login.name}."
     }
     :read(number) => pages.letter(database.state(), number, Clock.now())
@@ -91,6 +124,11 @@ fn Session.run(edit self, socket: net.Conn, command: Command) -> Text {
     :wall(page) => pages.wall(database.state(), page)
     :paradoxes(page) => pages.paradoxes(database.state(), page)
   }
+}
+
+fn Session.sign_in(edit self, name: Name) {
+  @player = name
+  @news_heard = database.state().latest_news
 }
 
 fn Session.author(self) -> Name { @player else fail Refusal.signed_out }
