@@ -14,6 +14,7 @@ pub type Command =
   | first_reply(journey: Duration, text: Text)
   | further_reply(number: Int, text: Text)
   | write(numbers: List<Int>, text: Text)
+  | start_draft(numbers: List<Int>)
   | letters(page: Int?)
   | wall(page: Int?)
   | paradoxes(page: Int?)
@@ -84,9 +85,10 @@ fn parse_write(text: Str) -> Command {
   (list, rest) = split_first_word(text)
   var numbers = Set<Int>()
   for word in list.split(',') {
-    numbers.add(parse_number(word) else fail Refusal.usage("write NUMBER[,NUMBER...] TEXT"))
+    numbers.add(parse_number(word) else fail Refusal.usage("write NUMBER[,NUMBER...] [TEXT]"))
   }
 
   if numbers.size > max_letters_at_once { fail Refusal.too_many_letters }
-  :write(numbers.keys().sorted(), rest)
+  sorted = numbers.keys().sorted()
+  if rest.is_empty() { :start_draft(sorted) } else { :write(sorted, rest) }
 }

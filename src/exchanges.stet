@@ -2,6 +2,7 @@
 import server/store
 import ./letters { Missing, Post }
 import ./marks
+import ./names { Name }
 import ./refusal { Refusal, Unmet }
 import ./requirements { Contents, meets }
 
@@ -41,7 +42,7 @@ pub fn complete(letter: Letter, awaited: [Numbered]) -> Exchange {
       }
   }
 
-  for one in awaited { check_may_write(letter.post, one) }
+  for one in awaited { check_may_write(letter.post.author, letter.post.posted, one) }
   unmet = awaited.flat_map(one => unmet_by(letter.contents, one))
   if not unmet.is_empty() { fail Refusal.unmet(unmet) }
   Exchange {
@@ -51,9 +52,9 @@ pub fn complete(letter: Letter, awaited: [Numbered]) -> Exchange {
   }
 }
 
-fn check_may_write(post: Post, awaited: Numbered) {
-  if awaited.missing.is_overdue(post.posted) { fail Refusal.too_late(awaited.number) }
-  if awaited.missing.replies.any(reply => reply.author == post.author) {
+pub fn check_may_write(author: Name, now: Moment, awaited: Numbered) {
+  if awaited.missing.is_overdue(now) { fail Refusal.too_late(awaited.number) }
+  if awaited.missing.replies.any(reply => reply.author == author) {
     fail Refusal.own_reply(awaited.number)
   }
 }

@@ -7,6 +7,7 @@ pub const max_letters_at_once = 10  // the missing letters that one written lett
 
 // A letter has room for every mark of all its replies, so requirements never fail to fit.
 pub const max_letter_size = max_replies_per_letter * max_reply_size
+pub const max_letter_lines = 200
 
 // How long after its first reply a letter's postmark falls due.
 pub const shortest_journey = 1m

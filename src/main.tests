@@ -283,6 +283,40 @@ test "whatever fails, a letter completes all of its replies or none, and a confi
   })
 }
 
+test "a letter can be written over several lines, and the news waits for it" {
+  with_server(() => {
+    join(["ada", "bob"])
+    _ = send("ada", `reply "quit while the tide is low"`)
+    expect send("ada", "write 1")
+      == "Refused: you replied to letter 1, so someone else has to write it."
+    expect send("bob", "write 1").starts_with("Your letter must:\n  - say \"quit while")
+    _ = send("ada", "reply ~rain~")
+    expect listen("bob") == ""
+
+    answer = write_bytes("bob", "Dear Ada,\n\nquit\nwhile the tide is low.\n.\n", 10s).bytes()
+    expect answer.contains(
+      "bob writes:\n  | Dear Ada,\n  |\n  | quit\n  | while the tide is low.\n"
+    )
+    expect answer.ends_with("* Letter 2 is missing: ada has replied to it.\n\n")
+  })
+}
+
+test "a draft that's canceled, unreadable or overtaken by a reply isn't posted" {
+  with_server(() => {
+    join(["ada", "bob"])
+    _ = send("ada", "reply ~rain~")
+    _ = send("bob", "write 1")
+    expect send("bob", "Sun.\n/cancel") == "You tear the letter up."
+    _ = send("bob", "write 1")
+    expect send("bob", "Sun.\u{7}\nquit\n.")
+      == "Refused: a line has to be UTF-8 text with no control characters."
+    _ = send("bob", "write 1")
+    _ = send("ada", "reply 1 ~sun~")
+    expect send("bob", "Sun.\n.").ends_with("letter 1 must never mention ~sun~")
+    expect send("bob", "wall").starts_with("The wall is bare.")
+  })
+}
+
 // ## Paradoxes
 
 test "a letter that nobody writes in time becomes a public paradox, and frees its object" {

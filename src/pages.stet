@@ -36,6 +36,7 @@ pub const help = """
     reply 3 TEXT          add your reply to those that letter 3 has
     write 3 TEXT          write letter 3
     write 3,5 TEXT        write one letter that is both 3 and 5
+    write 3               write it over several lines
     wall [PAGE]           read the completed exchanges
     paradoxes [PAGE]      read the replies whose letters never came
     quit                  leave
@@ -50,6 +51,14 @@ pub fn letter(state: State, number: Int, now: Moment) -> Text {
     replies(missing.replies),
     "The letter must:",
     checklist(missing.requirements),
+  ].join("\n")
+}
+
+pub fn blank_sheet(awaited: [Numbered]) -> Text {
+  [
+    "Your letter must:",
+    checklist(awaited.flat_map(one => one.missing.requirements)),
+    "Write away. End with a line of just a full stop (.) to send it, or /cancel.",
   ].join("\n")
 }
 

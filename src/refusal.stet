@@ -1,6 +1,7 @@
 import ./layout { bullets }
 import ./limits {
-  max_letter_size, max_letters_at_once, max_marks_per_reply, max_replies_per_letter, max_reply_size,
+  max_letter_lines, max_letter_size, max_letters_at_once, max_marks_per_reply,
+  max_replies_per_letter, max_reply_size,
 }
 import ./requirements { Contradiction, Requirement }
 
@@ -56,7 +57,8 @@ pub fn Refusal.explanation(self) -> Text {
     :no_marks => `a reply has to mark a "quotation", an [object] or an unmentioned ~word~.`
     :too_many_marks => "a reply can mark up to {max_marks_per_reply} claims."
     :reply_too_long => "a reply can be up to {max_reply_size.with_commas()} bytes long."
-    :letter_too_long => "a letter can be up to {max_letter_size.with_commas()} bytes long."
+    :letter_too_long =>
+      "a letter can have up to {max_letter_size.with_commas()} bytes and {max_letter_lines} lines."
     :blank_letter => "a letter needs some words."
     :signed_out => "only correspondents can post. Use join or login first."
     :bad_journey => "after reply comes a letter's number, a time from 1m to 7d, or your text."

@@ -190,7 +190,7 @@ pub fn State.post_further_reply(edit self, number: Int, reply: Reply) {
 
 pub fn State.exchange_of(self, number: Int) -> Exchange? { @wall.find(it => it.number, number)?.1 }
 
-fn State.traveling_letters(self, numbers: [Int]) -> List<Numbered> {
+pub fn State.traveling_letters(self, numbers: [Int]) -> List<Numbered> {
   claim if succeeds {
     result.size == numbers.size
       and every i in 0..numbers.size { @traveling.row(numbers[i]) == result[i].missing }

@@ -7,6 +7,8 @@ import server/account
 import server/listener
 import ./accounts
 import ./commands { Command }
+import ./drafts { Draft }
+import ./exchanges
 import ./limits { max_letter_size }
 import ./names { Name }
 import ./news
@@ -29,6 +31,7 @@ pub const options: listener.Options = listener.Options {
 type Session {
   player: Name? = none,
   news_heard: Int = 0,
+  draft: Draft? = none,
   has_sent_command: Bool = false,
   is_over: Bool = false,
 }
@@ -38,20 +41,20 @@ pub fn handle_connection(edit connection: listener.Connection) {
   send_page(edit connection, pages.greeting)
   while not session.is_over {
     line = session.next_line(edit connection) else continue
-    if line.trim().is_empty() { continue }
-    answer = session.answer(connection.socket, line)
+    answer = session.answer(connection.socket, line) else continue
     send_page(edit connection, answer)
   }
 }
 
 // Passes on the news while it waits, and returns none if more came before a line did.
 fn Session.next_line(edit self, edit connection: listener.Connection) -> List<u8>? {
-  player = @player else {
+  // A guest gets no news, and a writer isn't interrupted by it.
+  if @player is none or @draft is not none {
     connection.mark_idle()  // A shutdown doesn't wait for a connection that is between requests.
     return connection.read_line(max_line_size)
   }
 
-  bulletin = @catch_up(player)
+  bulletin = @catch_up()
   if not bulletin.is_empty() { send_page(edit connection, bulletin) }
   heard = @news_heard
   watch = database.watch(state => state.latest_news > heard) catch _ {
@@ -63,18 +66,21 @@ fn Session.next_line(edit self, edit connection: listener.Connection) -> List<u8
   connection.read_line_or(max_line_size, watch.key, () => watch.is_due())
 }
 
-fn Session.catch_up(edit self, player: Name) -> Text {
+fn Session.catch_up(edit self) -> Text {
   state = database.state()
   unheard = state.news_after(@news_heard)
   @news_heard = state.latest_news
-  news.bulletin(unheard, player)
+  news.bulletin(unheard, @player else panic("only a player hears the news"))
 }
 
 // A blank line follows each page, and there's none inside one, so a client can tell where it ends.
 fn send_page(edit connection: listener.Connection, page: Str) { connection.send("{page}\n\n") }
 
-fn Session.answer(edit self, socket: net.Conn, line: [u8]) -> Text {
+// Returns none for a line that needs no answer.
+fn Session.answer(edit self, socket: net.Conn, line: [u8]) -> Text? {
   {
+    if @draft.take() is some(draft) { return @continue_draft(draft, line) }
+    if line.trim().is_empty() { return none }
     command = commands.parse(commands.read_text(line))
     @has_sent_command = true
     @run(socket, command)
@@ -120,10 +126,31 @@ fn Session.run(edit self, socket: net.Conn, command: Command) -> Text {
     :first_reply(journey, text) => posting.first_reply(@author(), journey, text)
     :further_reply(number, text) => posting.further_reply(@author(), number, text)
     :write(numbers, text) => posting.letter(@author(), numbers, text)
+    :start_draft(numbers) => @start_draft(numbers)
     :letters(page) => pages.missing_letters(database.state(), page, Clock.now())
     :wall(page) => pages.wall(database.state(), page)
     :paradoxes(page) => pages.paradoxes(database.state(), page)
   }
+}
+
+// The letter is checked in full when it's sent. This only saves the player from writing in vain.
+fn Session.start_draft(edit self, numbers: [Int]) -> Text {
+  author = @author()
+  awaited = database.state().traveling_letters(numbers)
+  for one in awaited { exchanges.check_may_write(author, Clock.now(), one) }
+  @draft = Draft(numbers)
+  pages.blank_sheet(awaited)
+}
+
+fn Session.continue_draft(edit self, take draft: Draft, line: [u8]) -> Text? {
+  if line.trim() == "." {
+    return posting.letter(@author(), draft.numbers, draft.finish())
+  }
+
+  if line.trim() == "/cancel" { return "You tear the letter up." }
+  draft.add_line(line)
+  @draft = draft
+  none
 }
 
 fn Session.sign_in(edit self, name: Name) {

@@ -1,0 +1,33 @@
+// A letter that's being typed over several lines.
+import ./commands
+import ./limits { max_letter_lines, max_letter_size }
+import ./refusal { Refusal }
+
+// A bad line is only reported when the draft ends. Otherwise the lines that were pasted after it
+// would run as commands.
+pub type Draft {
+  pub readonly numbers: List<Int>,
+  text: Text = "",
+  line_count: Int = 0,
+  problem: Refusal? = none,
+}
+
+pub fn Draft.new(numbers: [Int]) -> Draft { Draft { numbers } }
+
+pub fn Draft.add_line(edit self, line: [u8]) {
+  if @problem is not none { return }
+  @append(line) catch refusal { @problem = refusal }
+}
+
+fn Draft.append(edit self, line: [u8]) {
+  if @line_count > 0 { @text.push('\n') }
+  @text.add(commands.read_text(line).trim())
+  @line_count += 1
+  if @text.size > max_letter_size { fail Refusal.letter_too_long }
+  if @line_count > max_letter_lines { fail Refusal.letter_too_long }
+}
+
+pub fn Draft.finish(self) -> Text {
+  if @problem is some(refusal) { fail refusal }
+  @text.trim()
+}
