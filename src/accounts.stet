@@ -2,12 +2,18 @@
 import net
 import server/account
 import server/credentials
+import server/rate
 import server/rules
 import ./commands { Login }
+import ./limits { max_joins_per_hour }
 import ./refusal { Refusal }
 import ./state { database }
 
-pub fn join(login: Login) {
+const pace = rate.Rate { name: "joins", n: max_joins_per_hour, per: 1h }
+
+// `source` stands for the network address that asks.
+pub fn join(source: u64, login: Login) {
+  if not rate.spend(pace, "{source}", 1) { fail Refusal.too_fast }
   hash = account.check_and_hash(login.password, account.PasswordRules {}) catch e {
     fail if e.status == 400 { Refusal.weak_password } else { Refusal.busy }
   }

@@ -16,3 +16,8 @@ pub const longest_journey = 24h * 7
 
 // A player who falls further behind the news than this misses the oldest.
 pub const max_news_items = 100
+
+// These keep one person from hoarding objects, or from filling the post office.
+pub const max_traveling_per_player = 20  // the letters that they were the first to reply to
+pub const max_posts_per_hour = 300       // for each player, whether or not they're accepted
+pub const max_joins_per_hour = 60        // for each network address

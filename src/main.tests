@@ -383,3 +383,24 @@ test "players hear what others do as it happens, but not what they did or what c
     }
   })
 }
+
+// ## Quotas
+
+test "a player who posts too fast is held back for an hour, and nobody else is" {
+  with_server(() => {
+    join(["ada", "bob"])
+    answers = send("ada", "reply 9 ~rain~\nwrite 9 Sun.\n".repeat(150))
+    expect answers.count("there's no letter 9") == 300
+    expect send("ada", "reply ~rain~") == "Refused: that's too many in one hour. Try again later."
+    expect send("bob", "reply ~rain~").starts_with("Your reply has arrived")
+    wait(61m, jumps: 10)
+    expect send("ada", "reply ~rain~").starts_with("Your reply has arrived")
+  })
+}
+
+test "one address can't go on making names" {
+  with_server(() => {
+    expect send("guest", "join ada wax\n".repeat(60)).count("a password needs") == 60
+    expect send("other", "join ada sealing wax").starts_with("Refused: that's too many")
+  })
+}

@@ -1,15 +1,25 @@
 // What changes the post: the commands, each of which is one change to the state and returns its
 // answer, and the passing of time.
 import server/jobs
+import server/rate
 import server/rules
 import server/saved_state
 import ./exchanges { Letter }
 import ./letters { Post, Reply }
+import ./limits { max_posts_per_hour }
 import ./names { Name }
 import ./pages
+import ./refusal { Refusal }
 import ./state { State, database }
 
+const pace = rate.Rate { name: "posts", n: max_posts_per_hour, per: 1h }
+
+fn keep_pace(author: Name) {
+  if not rate.spend(pace, author, 1) { fail Refusal.too_fast }
+}
+
 pub fn first_reply(author: Name, journey: Duration, text: Str) -> Text {
+  keep_pace(author)
   database.change(rules.no_caller(), (state, tx) => {
     number = state.post_first_reply(Reply(Post { author, text, posted: tx.now }), journey)
     "Your reply has arrived first.\n{pages.letter(state, number, tx.now)}"
@@ -17,6 +27,7 @@ pub fn first_reply(author: Name, journey: Duration, text: Str) -> Text {
 }
 
 pub fn further_reply(author: Name, number: Int, text: Str) -> Text {
+  keep_pace(author)
   database.change(rules.no_caller(), (state, tx) => {
     state.post_further_reply(number, Reply(Post { author, text, posted: tx.now }))
     "Your reply joins the others.\n{pages.letter(state, number, tx.now)}"
@@ -24,6 +35,7 @@ pub fn further_reply(author: Name, number: Int, text: Str) -> Text {
 }
 
 pub fn letter(author: Name, numbers: [Int], text: Str) -> Text {
+  keep_pace(author)
   exchange = database.change(rules.no_caller(), (state, tx) => {
     state.post_letter(numbers, Letter(Post { author, text, posted: tx.now }))
   })

@@ -1,7 +1,7 @@
 import ./layout { bullets }
 import ./limits {
   max_letter_lines, max_letter_size, max_letters_at_once, max_marks_per_reply,
-  max_replies_per_letter, max_reply_size,
+  max_replies_per_letter, max_reply_size, max_traveling_per_player,
 }
 import ./requirements { Contradiction, Requirement }
 
@@ -27,6 +27,8 @@ pub type Refusal =
   | letter_too_long
   | blank_letter
   | signed_out
+  | too_fast
+  | too_many_traveling
   | bad_journey
   | no_such_page(last: Int)
   | no_such_letter(Int)
@@ -61,6 +63,9 @@ pub fn Refusal.explanation(self) -> Text {
       "a letter can have up to {max_letter_size.with_commas()} bytes and {max_letter_lines} lines."
     :blank_letter => "a letter needs some words."
     :signed_out => "only correspondents can post. Use join or login first."
+    :too_fast => "that's too many in one hour. Try again later."
+    :too_many_traveling =>
+      "you've set {max_traveling_per_player} letters traveling. Wait for one of them to end."
     :bad_journey => "after reply comes a letter's number, a time from 1m to 7d, or your text."
     :no_such_page(last) => "there's no such page. The last is {last}."
     :no_such_letter(number) => "there's no letter {number}."

@@ -3,20 +3,25 @@ import server/saved_state
 import server/store
 import ./exchanges { Exchange, Letter, Numbered }
 import ./letters { Missing, Reply }
-import ./limits { max_news_items }
+import ./limits { max_news_items, max_traveling_per_player }
 import ./names { Name }
 import ./news { News }
 import ./refusal { Refusal }
 
 data Player { password_hash: Text }
 
-data TravelingIndexes { object: store.Index<Text>, due: store.Due }
+data TravelingIndexes {
+  object: store.Index<Text>,
+  due: store.Due,
+  first_replier: store.Index<Text>,
+}
 
 TravelingIndexes is store.Indexes<Int, Missing> {
   fn add_keys(edit self, _number: Int, missing: Missing) {
     claim every object in missing.objects() { @object.has(object_key(object.words)) }
 
     @due.add(missing.due)
+    if missing.replies.first() is some(reply) { @first_replier.add(reply.author) }
     objects = missing.objects()
     for done, object in objects {
       invariant every index in 0..done { @object.has(object_key(objects[index].words)) }
@@ -168,6 +173,9 @@ pub fn State.soonest_due(self, count: Int) -> List<Int> {
 
 // Sets a new letter traveling, and returns its number.
 pub fn State.post_first_reply(edit self, reply: Reply, journey: Duration) -> Int {
+  started = @traveling.count_by(it => it.first_replier, reply.post.author)
+  if started >= max_traveling_per_player { fail Refusal.too_many_traveling }
+
   var missing = Missing(reply.post.posted + journey)
   missing.add_reply(reply)
   number = @last_number + 1

@@ -52,3 +52,15 @@ test "only the latest news is kept" {
   expect state.news_after(0) == List.filled_by(100, i => News.paradox(i + 6))
   expect state.news_after(104) == [:paradox(105)]
 }
+
+test "a player can have twenty letters traveling, and can still reply to others" {
+  var state = State {}
+  for _ in 0..20 { _ = state.post_first_reply(reply("ada", "~rain~"), 10m) }
+  expect state.post_first_reply(reply("ada", "~rain~"), 10m) fails :too_many_traveling
+  state.post_further_reply(
+    state.post_first_reply(reply("bob", "~rain~"), 10m),
+    reply("ada", "~snow~"),
+  )
+  state.lapse(1, at_minute(10))
+  expect state.post_first_reply(reply("ada", "~rain~"), 10m) == 22
+}

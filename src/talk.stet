@@ -19,12 +19,14 @@ import ./state { database }
 
 const max_line_size = max_letter_size + 1_000  // The rest is room for the command.
 
-const player_idle_timeout = 12h  // A player may stay just to hear the news.
+const wall_page_memory = 4 << 20  // The largest page is about 500 KB, and is built from copies.
+const player_idle_timeout = 12h   // A player may stay just to hear the news.
 
 pub const options: listener.Options = listener.Options {
   idle_timeout: 5m,
   shutdown_timeout: 4s,
   files_per_connection: 0,
+  memory_per_connection: 64 << 10,  // A connection may hold a line and a draft.
   limits: tasks.Limits { cpu: :per_slice(10s), memory: (8 << 20) + account.hash_memory_bytes },
 }
 
@@ -41,7 +43,7 @@ pub fn handle_connection(edit connection: listener.Connection) {
   send_page(edit connection, pages.greeting)
   while not session.is_over {
     line = session.next_line(edit connection) else continue
-    answer = session.answer(connection.socket, line) else continue
+    answer = session.answer(edit connection, line) else continue
     send_page(edit connection, answer)
   }
 }
@@ -77,16 +79,17 @@ fn Session.catch_up(edit self) -> Text {
 fn send_page(edit connection: listener.Connection, page: Str) { connection.send("{page}\n\n") }
 
 // Returns none for a line that needs no answer.
-fn Session.answer(edit self, socket: net.Conn, line: [u8]) -> Text? {
+fn Session.answer(edit self, edit connection: listener.Connection, line: [u8]) -> Text? {
   {
     if @draft.take() is some(draft) { return @continue_draft(draft, line) }
     if line.trim().is_empty() { return none }
     command = commands.parse(commands.read_text(line))
     @has_sent_command = true
-    @run(socket, command)
+    @run(edit connection, command)
   } catch e {
     match e {
       Refusal(refusal) => @refuse(refusal)
+      listener.EndReason(reason) => fail reason
       error.Error(failure) => {
         Log.line("can't save a change: {failure}")
         if failure.had_no_effect() { return @refuse(:busy) }
@@ -105,7 +108,7 @@ fn Session.refuse(edit self, refusal: Refusal) -> Text {
   "Refused: {refusal.explanation()}{ending}"
 }
 
-fn Session.run(edit self, socket: net.Conn, command: Command) -> Text {
+fn Session.run(edit self, edit connection: listener.Connection, command: Command) -> Text {
   match command {
     :help => pages.help
     :quit => {
@@ -113,12 +116,12 @@ fn Session.run(edit self, socket: net.Conn, command: Command) -> Text {
       "Goodbye."
     }
     :join(login) => {
-      accounts.join(login)
+      accounts.join(connection.source(), login)
       @sign_in(login.name)
       "Welcome, {login.name}."
     }
     :login(login) => {
-      accounts.check_password(socket, login)
+      accounts.check_password(connection.socket, login)
       @sign_in(login.name)
       "Welcome back, {login.name}."
     }
@@ -128,7 +131,10 @@ fn Session.run(edit self, socket: net.Conn, command: Command) -> Text {
     :write(numbers, text) => posting.letter(@author(), numbers, text)
     :start_draft(numbers) => @start_draft(numbers)
     :letters(page) => pages.missing_letters(database.state(), page, Clock.now())
-    :wall(page) => pages.wall(database.state(), page)
+    :wall(page) => {
+      connection.reserve_memory(wall_page_memory)
+      pages.wall(database.state(), page)
+    }
     :paradoxes(page) => pages.paradoxes(database.state(), page)
   }
 }
