@@ -17,6 +17,7 @@ type Step =
   | first_reply(Player, Minutes, Claim, Claim?)
   | further_reply(Player, Number, Claim)
   | write(Player, Number, Number?, List<Piece>)
+  | write_to_fit(Player, Piece?)
   | pass_minute
 
 type Fate = traveling | written | paradox
@@ -35,6 +36,14 @@ fn Claim.typed(self) -> Text {
     :quotes(first, second) => "\"{first.name} {second.name}\""
     :thanks(object) => "[the {object.name}]"
     :misses(word) => "~{word.name}~"
+  }
+}
+
+fn Claim.pieces(self) -> List<Piece> {
+  match self {
+    :quotes(first, second) => [:plain(first), :plain(second)]
+    :thanks(object) => [:enclosed(object)]
+    :misses(_) => []
   }
 }
 
@@ -73,6 +82,12 @@ fn Model.is_promised_elsewhere(self, object: Word, numbers: [Int]) -> Bool {
 }
 
 fn Model.is_traveling(self, number: Int) -> Bool { @letters.get(number - 1)?.fate == :traveling }
+
+fn Model.open_to(self, player: Player) -> List<Int> {
+  List
+    .filled_by(@letters.size, index => index + 1)
+    .filter(number => @is_traveling(number) and not @letters[number - 1].repliers.has(player))
+}
 
 fn Model.reply(edit self, player: Player, number: Int, claims: [Claim]) -> Bool {
   if not @is_traveling(number) or @letters[number - 1].repliers.size == 8 { return false }
@@ -120,6 +135,12 @@ fn is_accepted(action: fn() fails Refusal) -> Bool {
   true
 }
 
+fn write(edit state: State, edit model: Model, player: Player, numbers: [Int], pieces: [Piece]) {
+  posted = letter(player.name, "Dear all, {pieces.map(it => it.typed()).join(" ")}.", model.now)
+  expect is_accepted(() => { _ = state.post_letter(numbers, posted) })
+    == model.write(player, numbers, pieces)
+}
+
 fn play(edit state: State, edit model: Model, step: Step) {
   now = model.now
   match step {
@@ -137,10 +158,17 @@ fn play(edit state: State, edit model: Model, step: Step) {
     :write(player, first, second, pieces) => {
       var numbers: List<Int> = [first]
       if second is some(other) { numbers.push_unique(other) }
-      shown = pieces.first_items(100)
-      posted = letter(player.name, "Dear all, {shown.map(it => it.typed()).join(" ")}.", now)
-      expect is_accepted(() => { _ = state.post_letter(numbers, posted) })
-        == model.write(player, numbers, shown)
+      write(edit state, edit model, player, numbers, pieces.first_items(100))
+    }
+    // A random letter seldom fits, so this one is made for the newest two that the player may
+    // write.
+    :write_to_fit(player, extra) => {
+      numbers = model.open_to(player).last_items(2)
+      if numbers.is_empty() { return }
+      var pieces =
+        numbers.flat_map(number => model.letters[number - 1].claims.flat_map(it => it.pieces()))
+      if extra is some(piece) { pieces.push(piece) }
+      write(edit state, edit model, player, numbers, pieces)
     }
     :pass_minute => {
       model.pass_minute()
