@@ -10,6 +10,7 @@ pub type Command =
   | quit
   | join(Login)
   | login(Login)
+  | mine
   | read(Int)
   | first_reply(journey: Duration, text: Text)
   | further_reply(number: Int, text: Text)
@@ -33,6 +34,7 @@ pub fn parse(line: Str) -> Command {
     "quit" => :quit
     "join" => :join(parse_login(rest, "join NAME PASSWORD"))
     "login" => :login(parse_login(rest, "login NAME PASSWORD"))
+    "mine" => :mine
     "read" => :read(parse_number(rest) else fail Refusal.usage("read NUMBER"))
     "reply" => parse_reply(rest)
     "write" => parse_write(rest)

@@ -40,9 +40,14 @@ pub fn date_and_time(moment: Moment) -> Text {
 pub fn time_left(left: Duration) -> Text {
   seconds = left.seconds()
   (days, hours, minutes) = (seconds / 86_400, seconds / 3_600 % 24, seconds / 60 % 60)
-  if days > 0 { return "{days}d {hours}h" }
-  if hours > 0 { return "{hours}h {minutes}m" }
-  "{minutes}m {seconds % 60}s"
+  if days > 0 { return "{days}d{unless_zero(hours, "h")}" }
+  if hours > 0 { return "{hours}h{unless_zero(minutes, "m")}" }
+  if minutes > 0 { return "{minutes}m{unless_zero(seconds % 60, "s")}" }
+  "{seconds}s"
+}
+
+fn unless_zero(count: Int, unit: Str) -> Text {
+  if count == 0 { "" } else { " {count}{unit}" }
 }
 
 expect in_margin("Dear Ada,\n\nRefused: no.") == "  | Dear Ada,\n  |\n  | Refused: no."
@@ -52,7 +57,8 @@ expect wrap("ab ".repeat(26), "- ", "  ") == "- {"ab ".repeat(24)}ab\n  ab"
 expect letters_numbered([3, 4, 7]) == "Letters 3, 4 and 7"
 
 test time_left {
-  59_999ms => "0m 59s"
+  59_999ms => "59s"
+  24h      => "1d"
   90m      => "1h 30m"
   49h      => "2d 1h"
 }

@@ -35,7 +35,7 @@ fn listen(connection: Str) -> Text { write_bytes(connection, "", 1s).bytes().utf
 // Each player has a connection with their own name.
 fn join(names: [Str]) {
   for name in names {
-    expect send(name, "join {name} sealing wax") == "Welcome, {name}."
+    expect send(name, "join {name} sealing wax").starts_with("Welcome, {name}. ")
   }
 }
 
@@ -48,7 +48,8 @@ test "a player's name and password survive a power failure" {
     start([])
     expect send("thief", "join Ada another secret")
       == "Refused: that name is taken. If it's yours, use login."
-    expect send("later", "LOGIN Ada sealing wax") == "Welcome back, ada."
+    expect send("later", "LOGIN Ada sealing wax")
+      == "Welcome back, ada. No letter is missing. Post a reply, and one will be."
   })
 }
 
@@ -76,8 +77,10 @@ test "when two people join under one name at once, only one gets it" {
   with_server(() => {
     answers =
       simulate(only: [], () => tasks.map_index(2, i => send("{i}", "join ada secret no {i}")))
-    expect answers.sorted()
-      == ["Refused: that name is taken. If it's yours, use login.", "Welcome, ada."]
+    expect answers.sorted() == [
+      "Refused: that name is taken. If it's yours, use login.",
+      "Welcome, ada. No letter is missing. Post a reply, and one will be.",
+    ]
   })
 }
 
@@ -126,7 +129,7 @@ test "replies gather on a missing letter, and anyone can read what they require"
 
 test "a refused reply says why, and takes no number" {
   with_server(() => {
-    expect send("guest", "reply ~tide~").starts_with("Refused: only correspondents can post.")
+    expect send("guest", "reply ~tide~").starts_with("Refused: that's for correspondents.")
     join(["ada"])
     expect send("ada", `reply "low tide" ~tide~`)
       == `Refused: no letter could say "low tide" and never mention ~tide~.`
@@ -358,6 +361,25 @@ test "postmarks fall due while the server is down, and setting the clock back me
     expect send("later", "write 1 Sun.").contains("it's a paradox now")
     expect send("later", "paradoxes").count("=== Paradox") == 1
     expect send("later", "write 3 Sun.").starts_with("Your letter fits")
+  })
+}
+
+test "a player who comes back can see what became of their replies" {
+  with_server(() => {
+    join(["ada", "bob"])
+    expect send("ada", "mine") == "You haven't replied to anything yet."
+    for line in ["reply ~rain~", "reply 1m ~snow~", "reply 2 ~hail~"] { _ = send("ada", line) }
+    for line in ["write 1 Sun.", "reply 2h ~fog~", "reply ~mist~"] { _ = send("bob", line) }
+    _ = send("ada", "reply 3 ~dew~")
+    wait(1m)
+
+    expect send("later", "login ada sealing wax")
+      == "Welcome back, ada. 2 letters are missing. Type letters to see them."
+    expect send("later", "mine") == """
+      Letter 3 is missing, and due in 1h 58m.
+      Letter 2 never came, and is a paradox.
+      Letter 1 was written by bob.
+      """
   })
 }
 

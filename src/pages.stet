@@ -2,11 +2,13 @@
 import ./exchanges { Exchange, Numbered }
 import ./layout { bullets, date_and_time, in_margin, letters_numbered, time_left, wrap }
 import ./letters { Missing, Post }
+import ./names { Name }
 import ./refusal { Refusal }
 import ./requirements { Requirement }
 import ./state { State }
 
 const letters_per_page = 10
+const own_replies_shown = 30
 const exchanges_per_page = 5
 const paradoxes_per_page = 5
 
@@ -24,7 +26,7 @@ pub const help = """
     ~mother~              the letter never mentions this word
   Then another player writes a letter that fits, before its postmark falls
   due. If nobody does, it becomes a paradox. For example:
-    reply Thanks for the [brass key]. So "the tide was late"? And ~mother~?
+    reply Thanks for the [brass key]. "The tide was late"? No word of ~mother~!
     write 1 The tide was late, so I'm sending the [brass key] ahead of me.
   The commands are:
     join NAME PASSWORD    become a correspondent
@@ -37,10 +39,19 @@ pub const help = """
     write 3 TEXT          write letter 3
     write 3,5 TEXT        write one letter that is both 3 and 5
     write 3               write it over several lines
+    mine                  see what became of the letters you replied to
     wall [PAGE]           read the completed exchanges
     paradoxes [PAGE]      read the replies whose letters never came
     quit                  leave
   """
+
+pub fn invitation(state: State) -> Text {
+  match state.traveling.size() {
+    0 => "No letter is missing. Post a reply, and one will be."
+    1 => "One letter is missing. Type letters to see it."
+    else => "{state.traveling.size()} letters are missing. Type letters to see them."
+  }
+}
 
 pub fn letter(state: State, number: Int, now: Moment) -> Text {
   if state.exchange_of(number) is some(written) { return exchange(written) }
@@ -63,10 +74,7 @@ pub fn blank_sheet(awaited: [Numbered]) -> Text {
 }
 
 pub fn missing_letters(state: State, asked: Int?, now: Moment) -> Text {
-  if state.traveling.size() == 0 {
-    return "No letter is missing. Post a reply, and one will be."
-  }
-
+  if state.traveling.size() == 0 { return invitation(state) }
   page = choose_page(state.traveling.size(), letters_per_page, asked else 1)
   numbers = state.soonest_due(page.skipped + letters_per_page)
   shown =
@@ -78,6 +86,18 @@ fn summary(number: Int, missing: Missing, now: Moment) -> Text {
   repliers = Set.of(missing.replies.map(reply => Text(reply.author))).keys().join(", ")
   heading = "Letter {number}, {due(missing, now)}, answered by {repliers}, must:"
   "{wrap(heading, "", "  ")}\n{checklist(missing.requirements)}"
+}
+
+pub fn own_replies(state: State, player: Name, now: Moment) -> Text {
+  numbers = state.answered_by(player, own_replies_shown)
+  if numbers.is_empty() { return "You haven't replied to anything yet." }
+  numbers.map(number => "Letter {number} {fate(state, number, now)}.").join("\n")
+}
+
+fn fate(state: State, number: Int, now: Moment) -> Text {
+  if state.exchange_of(number) is some(written) { return "was written by {written.letter.author}" }
+  if state.paradox_of(number) is not none { return "never came, and is a paradox" }
+  "is missing, and {due(state.traveling_letter(number), now)}"
 }
 
 // This is reading order: the letter comes first, though it was written last.

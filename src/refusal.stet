@@ -62,7 +62,7 @@ pub fn Refusal.explanation(self) -> Text {
     :letter_too_long =>
       "a letter can have up to {max_letter_size.with_commas()} bytes and {max_letter_lines} lines."
     :blank_letter => "a letter needs some words."
-    :signed_out => "only correspondents can post. Use join or login first."
+    :signed_out => "that's for correspondents. Use join or login first."
     :too_fast => "that's too many in one hour. Try again later."
     :too_many_traveling =>
       "you've set {max_traveling_per_player} letters traveling. Wait for one of them to end."

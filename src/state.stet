@@ -58,6 +58,8 @@ pub type State {
   // The keys count from 1, in the order that the letters became paradoxes.
   pub readonly paradoxes: store.Table<Int, Numbered, store.InMemory, ParadoxIndexes> =
     store.Table(),
+  // When each player last replied to each letter, by name and number.
+  replied: store.Table<(Text, Int), Moment> = store.Table(),
   news: store.Table<Int, News> = store.Table(),
   pub readonly latest_news: Int = 0,  // the key of the newest item
 }
@@ -173,6 +175,11 @@ pub fn State.soonest_due(self, count: Int) -> List<Int> {
   @traveling.all_by(it => it.due.index).limit(count).keys()
 }
 
+// The newest letters that the player has replied to.
+pub fn State.answered_by(self, player: Name, count: Int) -> List<Int> {
+  @replied.all().under(player).reversed().limit(count).keys().map(key => key.1)
+}
+
 // Sets a new letter traveling, and returns its number.
 pub fn State.post_first_reply(edit self, reply: Reply, journey: Duration) -> Int {
   started = @traveling.count_by(it => it.first_replier, reply.post.author)
@@ -184,6 +191,7 @@ pub fn State.post_first_reply(edit self, reply: Reply, journey: Duration) -> Int
   @check_promises(number, missing)
   @traveling.insert(number, missing)
   @last_number = number
+  @replied.put((reply.post.author, number), reply.post.posted)
   @announce(:first_reply(reply.post.author, number))
   number
 }
@@ -193,6 +201,7 @@ pub fn State.post_further_reply(edit self, number: Int, reply: Reply) {
   missing.add_reply(reply)
   @check_promises(number, missing)
   @traveling.put(number, missing)
+  @replied.put((reply.post.author, number), reply.post.posted)
   @announce(:further_reply(reply.post.author, number))
 }
 

@@ -118,13 +118,14 @@ fn Session.run(edit self, edit connection: listener.Connection, command: Command
     :join(login) => {
       accounts.join(connection.source(), login)
       @sign_in(login.name)
-      "Welcome, {login.name}."
+      "Welcome, {login.name}. {pages.invitation(database.state())}"
     }
     :login(login) => {
       accounts.check_password(connection.socket, login)
       @sign_in(login.name)
-      "Welcome back, {login.name}."
+      "Welcome back, {login.name}. {pages.invitation(database.state())}"
     }
+    :mine => pages.own_replies(database.state(), @author(), Clock.now())
     :read(number) => pages.letter(database.state(), number, Clock.now())
     :first_reply(journey, text) => posting.first_reply(@author(), journey, text)
     :further_reply(number, text) => posting.further_reply(@author(), number, text)
