@@ -1,5 +1,6 @@
 #!/bin/bash
-# Plays against the built server over real sockets. The test runner sets PROGRAM and PORT.
+# Plays the largest game that the limits allow against the built server, and kills it partway.
+# The test runner sets PROGRAM and PORT.
 set -e
 trap 'kill "$pid" 2> /dev/null || true' EXIT
 
@@ -34,15 +35,52 @@ ask() {
   [[ $page == *"$2"* ]] || { echo "${1:0:80} gave: ${page:0:400}"; exit 1; }
 }
 
+repeat() { for _ in $(seq "$2"); do printf '%s' "$1"; done; }
+
+# The largest reply and letter are also the slowest to compare, since each quotation nearly matches
+# at every word of the letter, and only matches at its end.
+reply=$(repeat "\"$(repeat 'a ' 48)bb\"" 10)
+letter=$(repeat 'a ' 3999)bb
+[ ${#reply} = 1000 ] && [ ${#letter} = 8000 ] || { echo "these aren't the largest"; exit 1; }
+
+# Sets the letters $1 to $2 traveling, each with as many replies as it can have.
+post_replies() {
+  for number in $(seq "$1" "$2"); do
+    ask "reply $reply" "Letter $number is missing."
+    for _ in $(seq 7); do ask "reply $number $reply" 'Your reply joins the others.'; done
+  done
+}
+
 start_server
 connect
 ask 'join ada sealing wax' 'Welcome, ada.'
+ask 'reply Thanks for the [brass key].' 'Letter 1 is missing.'
+ask 'reply 1 "The key" ~key~' 'Refused: no letter could'
+
+# This fills a page of the wall with the largest exchanges.
+for round in 0 1 2 3 4; do
+  first=$((round * 10 + 2))
+  last=$((first + 9))
+  ask "join replier$round sealing wax" 'Welcome'
+  post_replies $first $last
+  ask 'letters' "Letter $first, due in"
+  ask 'mine' "Letter $last is missing"
+  ask 'login ada sealing wax' 'Welcome back'
+  numbers=$(seq -s , $first $last)
+  ask "write $numbers ${letter}b" 'Refused: a letter can have up to'
+  ask "write $numbers ${letter%b}c" "Refused: your letter doesn't fit"
+  ask "write $numbers $letter" 'Your letter fits'
+done
 
 kill -9 "$pid"
 wait "$pid" 2> /dev/null || true
 start_server
 connect
 ask 'login ada sealing wax' 'Welcome back, ada.'
+ask 'wall' 'Letters 42, 43'
+[ "$(grep -c ' replies:$' <<< "$page")" = 400 ] || { echo "the wall has lost replies"; exit 1; }
+ask 'reply [the Brass Key]' 'promised to letter 1'
+ask "$(repeat 'a ' 5000)" 'That line is too long'
 
 kill "$pid"
 wait "$pid" || { echo "it didn't exit cleanly on SIGTERM"; exit 1; }
