@@ -15,3 +15,17 @@
 4. Nobody writes the letter that their own reply answers.
 5. A missing letter ends once, and for good: on the wall if it's written before its postmark falls due, and otherwise as a paradox.
 6. Nothing that the post office has accepted is lost or altered, and what it refuses changes nothing.
+
+## Other rules
+- A word is a run of letters and digits, with any apostrophes inside it. So ~mother~ allows "mothers" and "mother's", but not "mother-in-law". Accents count, and invisible characters don't. In a script without spaces, a word runs to the next punctuation.
+- An object is known by its words, without a leading "a", "an" or "the". Enclosing it mentions those words.
+- A reply has to mark at least one claim. Marks can't be inside each other, a stray one is refused, and ~ ~ holds one word. In a letter, only brackets are marks.
+- A letter's first reply sets its postmark, from a minute to a week ahead, and a day unless it says. Later replies don't move it, and time passes while the server is down.
+- A letter that's sent as several missing ones is accepted for all of them or for none.
+- Nothing can be edited or taken back.
+- A reply has up to 1,000 bytes and 10 marks, and a missing letter up to 8 replies. A letter has up to 8,000 bytes and 200 lines, and stands for up to 10 missing ones.
+- A player can have 20 letters traveling that they replied to first, and can try 300 posts an hour. An address can try to join 60 times an hour.
+- A name is 2 to 20 of a to z, digits and underscores, in either case. A password has 8 characters or more, and can't be changed or recovered.
+- The connection closes after a wrong password, a first line that isn't a command, or a line of over 9,000 bytes. It also closes after a silence of 5 minutes from a guest, or 12 hours from a player.
+- A blank line ends each answer, and a line of news begins with `* `. News waits while a letter is being typed, and only the latest 100 items are kept. A draft isn't kept if it's refused or the connection ends.
+- `wall` and `paradoxes` show their newest page, of 5 items, oldest first. `letters` shows 10 to a page, and `mine` the player's newest 30.
