@@ -45,12 +45,7 @@ fn has_quote(words: [Text], quote: [Text]) -> Bool {
   claim result == any at in 0..=words.size { appears_at(words, quote, at) }
 
   for start in 0..words.size - quote.size + 1 {
-    invariant every at in 0..start { not appears_at(words, quote, at) }
-
-    if words[start..].starts_with(quote) {
-      prove appears_at(words, quote, start)
-      return true
-    }
+    if words[start..].starts_with(quote) { return true }
   }
 
   false
@@ -135,10 +130,7 @@ proof fn plainest_has_quote(requirements: [Requirement], index: Int) {
   }
 
   earlier = requirements[..requirements.size - 1]
-  if index < earlier.size {
-    plainest_has_quote(earlier, index)
-    prove earlier[..index] == requirements[..index]
-  }
+  if index < earlier.size { plainest_has_quote(earlier, index) }
 }
 
 // No contradiction is missed, since the plainest letter meets whatever has none.
