@@ -43,21 +43,23 @@ NOTES.md has the finer rules.
 ## What's proved
 
 These are about a text's words and marks once they've been read. Reading them is only tested.
+The proofs take the store's word for its tables and indexes.
 
+- Every claim of an accepted reply becomes a requirement of its letter.
 - A letter is accepted only if it meets every requirement of each missing letter that it's sent as,
   comes before their postmarks, and isn't from anyone who replied to them. It's never told that it
   doesn't fit when it does.
 - No missing letter's requirements contradict each other. They're called contradictory exactly when
   no sequence of words and enclosures could meet them.
-- No object is promised to two traveling letters, whatever changes are made, and no letter carries
-  off an object that's promised to another. This takes the store's word for its tables and indexes.
+- No object is promised to two traveling letters, and no letter carries off an object that's
+  promised to another.
 - A completed exchange has the letter and exactly its replies, in the order they were posted.
 - The step that makes a paradox does so exactly when the letter is still missing and is overdue.
 
 **Checked on every change:** the wall and the paradoxes are never altered, a traveling letter keeps
 its postmark and its replies, and each letter is traveling, on the wall or a paradox, and only one.
 
-**Only tested:** reading words, marks and commands; that a fitting letter always fits the size limit;
+**Only tested:** reading words, marks and commands; that a letter has room for all its requirements;
 that an object is refused only when another letter has it; that the paradox step runs on time; what
 the pages show; signing in, news and quotas; players acting at once; and surviving crashes and disk
 faults. Random games are also compared with a plain model of the rules.

@@ -29,3 +29,11 @@ test "a letter has to come before each postmark, and from none of those who repl
   expect complete(letter("cy", "low tide [cup]"), awaited()) fails :own_reply(1)
   expect complete(letter("bob", "low tide [cup]"), awaited()) fails :own_reply(2)
 }
+
+test "a letter has room for the longest quotations of all its replies" {
+  var missing = Missing(at_minute(10))
+  quotes = List.filled_by(8, index => "\"{"{index}".repeat(998)}\"")
+  for quote in quotes { missing.add_reply(reply("ada", quote)) }
+  exchange = complete(letter("bob", quotes.join("")), [Numbered { number: 1, missing }])
+  expect exchange.replies.size == 8
+}

@@ -182,6 +182,12 @@ pub fn State.answered_by(self, player: Name, count: Int) -> List<Int> {
 
 // Sets a new letter traveling, and returns its number.
 pub fn State.post_first_reply(edit self, reply: Reply, journey: Duration) -> Int {
+  claim if succeeds {
+    @traveling.row(result) is some(missing)
+      and missing.replies == [reply.post]
+      and missing.requirements == reply.requirements
+  }
+
   started = @traveling.count_by(it => it.first_replier, reply.post.author)
   if started >= max_traveling_per_player { fail Refusal.too_many_traveling }
 
@@ -197,6 +203,13 @@ pub fn State.post_first_reply(edit self, reply: Reply, journey: Duration) -> Int
 }
 
 pub fn State.post_further_reply(edit self, number: Int, reply: Reply) {
+  claim if succeeds {
+    (old self).traveling.row(number) is some(earlier)
+      and @traveling.row(number) is some(later)
+      and later.replies == earlier.replies + [reply.post]
+      and later.requirements == earlier.requirements + reply.requirements
+  }
+
   var missing = @traveling_letter(number)
   missing.add_reply(reply)
   @check_promises(number, missing)
@@ -242,6 +255,10 @@ pub fn State.post_letter(edit self, numbers: [Int], letter: Letter) -> Exchange 
         and letter.fits(missing)
         and @traveling.row(number) is none
     }
+  }
+
+  claim if succeeds {
+    result.letter == letter.post and @wall.row((old self).wall.size() + 1) == result
   }
 
   // It doesn't carry off an object that another letter needs.
