@@ -5,7 +5,7 @@
 - **When does a letter travel?** Taken as from its first reply until it's written or its postmark falls due. Its objects are free again after either.
 - **Can a letter enclose more than it was thanked for?** Taken as yes, except an object that's promised to another traveling letter.
 - **Who are the "other players"?** Taken as anyone who hasn't replied to that letter. If everyone replies to it, nobody can write it.
-- **What is "reading order"?** Taken as the letter first, and then its replies in the order they were posted.
+- **What is "reading order"?** Taken as the letter first, and then its replies in the order they were posted, which is the order that the post office accepted them in, whatever its clock said.
 - **Can a paradox be mended?** Taken as no.
 
 ## Rules that must always hold

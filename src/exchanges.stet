@@ -31,15 +31,21 @@ pub type Exchange {
 
 pub Exchange is store.Row
 
+// The clock only decides between replies that have no serial.
+pub spec fn is_in_posted_order(replies: [Post]) -> Bool {
+  every i in 1..replies.size {
+    replies[i - 1].serial < replies[i].serial
+      or (replies[i - 1].serial == replies[i].serial and replies[i - 1].posted <= replies[i].posted)
+  }
+}
+
 pub fn complete(letter: Letter, awaited: [Numbered]) -> Exchange {
   claim succeeds == every one in awaited { letter.fits(one.missing) }
   claim if succeeds {
     result.letter == letter.post
       and result.numbers == awaited.map(one => one.number)
       and is_permutation(result.replies, awaited.flat_map(one => one.missing.replies))
-      and every i in 1..result.replies.size {
-        result.replies[i - 1].posted <= result.replies[i].posted
-      }
+      and is_in_posted_order(result.replies)
   }
 
   for one in awaited { check_may_write(letter.post.author, letter.post.posted, one) }
@@ -48,7 +54,7 @@ pub fn complete(letter: Letter, awaited: [Numbered]) -> Exchange {
   Exchange {
     numbers: awaited.map(one => one.number),
     letter: letter.post,
-    replies: awaited.flat_map(one => one.missing.replies).sorted_by(reply => reply.posted),
+    replies: awaited.flat_map(one => one.missing.replies).sorted_by(it => (it.serial, it.posted)),
   }
 }
 

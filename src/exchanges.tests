@@ -15,6 +15,14 @@ test "one letter completes several, and their replies follow it in the order the
   expect exchange.replies.map(reply => reply.author) == ["ada", "bob", "cy"]
 }
 
+test "replies that were saved with no serial come before those that have one" {
+  var third = Missing(at_minute(10))
+  third.add_reply(reply("eve", "~snow~", minute: 0).with_serial(1))
+  all = [Numbered { number: 3, missing: third }] + awaited()
+  exchange = complete(letter("dee", "low tide [cup]"), all)
+  expect exchange.replies.map(reply => reply.author) == ["ada", "bob", "cy", "eve"]
+}
+
 test "a letter is refused with all that it misses" {
   expect complete(letter("dee", "Low is the tide. Rain fills my cup."), awaited()) fails :unmet([
     Unmet { number: 1, .. },

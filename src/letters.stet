@@ -7,12 +7,23 @@ import ./refusal { Refusal }
 import ./requirements { Phrase, Requirement, find_contradiction, is_consistent }
 
 // Something that a player wrote.
-pub data Post { author: Name, text: Text, posted: Moment }
+pub data Post {
+  author: Name,
+  text: Text,
+  posted: Moment,
+  // Replies are counted from 1 as they're accepted, since the clock can tie or be set back. It's 0
+  // for a letter, and for a reply that was saved before they were counted.
+  serial: Int = 0,
+}
 
 pub type Reply { pub readonly post: Post, pub readonly requirements: List<Requirement> }
 
 pub fn Reply.new(take post: Post) -> Reply {
   Reply { requirements: marks.read_reply(post.text), post }
+}
+
+pub fn Reply.with_serial(self, serial: Int) -> Reply {
+  Reply { ..self, post: Post { ..@post, serial } }
 }
 
 // A letter that has replies, and that nobody has written. `due` is its postmark.

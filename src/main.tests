@@ -222,6 +222,22 @@ test "a letter that fits its replies goes on the wall, ahead of them" {
   })
 }
 
+test "replies stay in order on the wall when the clock is set back during a restart" {
+  with_server(() => {
+    join(["ada", "bob"])
+    for line in ["reply one ~x~", "reply two ~x~"] { _ = send("ada", line) }
+    power_loss()
+    move_clock(-2h)
+    start([])
+    _ = send("later", "login ada sealing wax")
+    _ = send("later", "reply 1 three ~x~")
+    _ = send("later", "login bob sealing wax")
+    _ = send("later", "write 1,2 Sun.")
+    expect send("guest", "wall").lines().filter_map(line => line.strip_prefix("  | "))
+      == ["Sun.", "one ~x~", "two ~x~", "three ~x~"]
+  })
+}
+
 test "the example in the help works as it's written" {
   with_server(() => {
     join(["ada", "bob"])

@@ -2,7 +2,7 @@
 import server/saved_state
 import server/store
 import ./exchanges { Exchange, Letter, Numbered }
-import ./letters { Missing, Reply }
+import ./letters { Missing, Post, Reply }
 import ./limits { max_news_items, max_traveling_per_player }
 import ./names { Name }
 import ./news { News }
@@ -51,6 +51,7 @@ pub type State {
   players: store.Table<Text, Player> = store.Table(),
   // Letters are numbered from 1, in the order of their first replies.
   last_number: Int = 0,
+  last_serial: Int = 0,  // that of the newest reply
   pub readonly traveling: store.Table<Int, Missing, store.InMemory, TravelingIndexes> =
     store.Table(),
   // The keys count from 1, in the order that the letters were written.
@@ -184,19 +185,21 @@ pub fn State.answered_by(self, player: Name, count: Int) -> List<Int> {
 pub fn State.post_first_reply(edit self, reply: Reply, journey: Duration) -> Int {
   claim if succeeds {
     @traveling.row(result) is some(missing)
-      and missing.replies == [reply.post]
+      and missing.replies == [Post { ..reply.post, serial: @last_serial }]
       and missing.requirements == reply.requirements
+      and @last_serial == old @last_serial + 1
   }
 
   started = @traveling.count_by(it => it.first_replier, reply.post.author)
   if started >= max_traveling_per_player { fail Refusal.too_many_traveling }
 
   var missing = Missing(reply.post.posted + journey)
-  missing.add_reply(reply)
+  missing.add_reply(reply.with_serial(@last_serial + 1))
   number = @last_number + 1
   @check_promises(number, missing)
   @traveling.insert(number, missing)
   @last_number = number
+  @last_serial += 1
   @replied.put((reply.post.author, number), reply.post.posted)
   @announce(:first_reply(reply.post.author, number))
   number
@@ -206,14 +209,16 @@ pub fn State.post_further_reply(edit self, number: Int, reply: Reply) {
   claim if succeeds {
     (old self).traveling.row(number) is some(earlier)
       and @traveling.row(number) is some(later)
-      and later.replies == earlier.replies + [reply.post]
+      and later.replies == earlier.replies + [Post { ..reply.post, serial: @last_serial }]
       and later.requirements == earlier.requirements + reply.requirements
+      and @last_serial == old @last_serial + 1
   }
 
   var missing = @traveling_letter(number)
-  missing.add_reply(reply)
+  missing.add_reply(reply.with_serial(@last_serial + 1))
   @check_promises(number, missing)
   @traveling.put(number, missing)
+  @last_serial += 1
   @replied.put((reply.post.author, number), reply.post.posted)
   @announce(:further_reply(reply.post.author, number))
 }

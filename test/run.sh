@@ -80,6 +80,15 @@ ask 'login ada sealing wax' 'Welcome back, ada.'
 ask 'wall' 'Letters 42, 43'
 [ "$(grep -c ' replies:$' <<< "$page")" = 400 ] || { echo "the wall has lost replies"; exit 1; }
 ask 'reply [the Brass Key]' 'promised to letter 1'
+
+# Pasted replies are often posted within one millisecond, which a simulated clock doesn't show.
+printf '%s\n' 'reply one "x"' 'reply two "x"' 'reply 52 three "x"' > pasted
+cat pasted >&3
+for _ in 1 2 3; do read_page; done
+ask 'join bob penny black' 'Welcome, bob.'
+ask 'write 52,53 x' 'Your letter fits'
+[[ $page == *'| one "x"'*'| two "x"'*'| three "x"'* ]] || { echo "out of order: $page"; exit 1; }
+
 ask "$(repeat 'a ' 5000)" 'That line is too long'
 
 kill "$pid"
