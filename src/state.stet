@@ -1,7 +1,7 @@
 // All that the post office saves.
 import server/saved_state
 import server/store
-import ./exchanges { Exchange, Letter, Numbered }
+import ./exchanges { Exchange, Letter, Numbered, is_in_posted_order }
 import ./letters { Missing, Post, Reply }
 import ./limits { max_news_items, max_traveling_per_player }
 import ./names { Name }
@@ -229,8 +229,9 @@ pub fn State.exchange_of(self, number: Int) -> Exchange? { @wall.find(it => it.n
 
 pub fn State.traveling_letters(self, numbers: [Int]) -> List<Numbered> {
   claim if succeeds {
-    result.size == numbers.size
-      and every i in 0..numbers.size { @traveling.row(numbers[i]) == result[i].missing }
+    result.size == numbers.size and every i in 0..numbers.size {
+      result[i].number == numbers[i] and @traveling.row(numbers[i]) == result[i].missing
+    }
   }
 
   var found = List<Numbered>()
@@ -251,9 +252,16 @@ fn State.stop_traveling(edit self, numbers: [Int]) {
   for number in numbers { @traveling.remove(number) }
 }
 
+spec fn State.replies_to(self, number: Int) -> List<Post> {
+  @traveling.row(number)?.replies else []
+}
+
 // Takes the letter as each of these missing ones, or as none of them.
 pub fn State.post_letter(edit self, numbers: [Int], letter: Letter) -> Exchange {
   require not numbers.is_empty()
+
+  // A number that came twice would put its replies on the wall twice.
+  require every i in 0..numbers.size { not numbers[..i].has(numbers[i]) }
   claim if succeeds {
     every number in numbers {
       (old self).traveling.row(number) is some(missing)
@@ -263,7 +271,11 @@ pub fn State.post_letter(edit self, numbers: [Int], letter: Letter) -> Exchange 
   }
 
   claim if succeeds {
-    result.letter == letter.post and @wall.row((old self).wall.size() + 1) == result
+    @wall.row((old self).wall.size() + 1) == result
+      and result.letter == letter.post
+      and result.numbers == numbers
+      and is_permutation(result.replies, numbers.flat_map(number => (old self).replies_to(number)))
+      and is_in_posted_order(result.replies)
   }
 
   // It doesn't carry off an object that another letter needs.
@@ -274,6 +286,7 @@ pub fn State.post_letter(edit self, numbers: [Int], letter: Letter) -> Exchange 
   }
 
   awaited = @traveling_letters(numbers)
+  proof flat_map_same(awaited, one => one.missing.replies, numbers, number => @replies_to(number))
   exchange = exchanges.complete(letter, awaited)
   for name in letter.contents.objects { @check_object_is_free(name, numbers) }
   @stop_traveling(numbers)
