@@ -9,6 +9,10 @@ import ./requirements { Contents, meets }
 pub type Letter { pub readonly post: Post, pub readonly contents: Contents }
 
 pub fn Letter.new(take post: Post) -> Letter {
+  claim if succeeds {
+    result.post == old post and result.contents == marks.read_letter((old post).text)
+  }
+
   Letter { contents: marks.read_letter(post.text), post }
 }
 

@@ -19,6 +19,10 @@ pub data Post {
 pub type Reply { pub readonly post: Post, pub readonly requirements: List<Requirement> }
 
 pub fn Reply.new(take post: Post) -> Reply {
+  claim if succeeds {
+    result.post == old post and result.requirements == marks.read_reply((old post).text)
+  }
+
   Reply { requirements: marks.read_reply(post.text), post }
 }
 

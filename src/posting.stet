@@ -21,6 +21,10 @@ fn keep_pace(author: Name) {
 pub fn first_reply(author: Name, journey: Duration, text: Str) -> Text {
   keep_pace(author)
   database.change(rules.no_caller(), (state, tx) => {
+    claim before State.post_first_reply(_, reply, asked) {
+      asked == journey and reply.post == Post { author, text, posted: old tx.now }
+    }
+
     number = state.post_first_reply(Reply(Post { author, text, posted: tx.now }), journey)
     "Your reply has arrived first.\n{pages.letter(state, number, tx.now)}"
   })
@@ -29,6 +33,10 @@ pub fn first_reply(author: Name, journey: Duration, text: Str) -> Text {
 pub fn further_reply(author: Name, number: Int, text: Str) -> Text {
   keep_pace(author)
   database.change(rules.no_caller(), (state, tx) => {
+    claim before State.post_further_reply(_, asked, reply) {
+      asked == number and reply.post == Post { author, text, posted: old tx.now }
+    }
+
     state.post_further_reply(number, Reply(Post { author, text, posted: tx.now }))
     "Your reply joins the others.\n{pages.letter(state, number, tx.now)}"
   })
@@ -37,6 +45,10 @@ pub fn further_reply(author: Name, number: Int, text: Str) -> Text {
 pub fn letter(author: Name, numbers: [Int], text: Str) -> Text {
   keep_pace(author)
   exchange = database.change(rules.no_caller(), (state, tx) => {
+    claim before State.post_letter(_, asked, written) {
+      asked == numbers and written.post == Post { author, text, posted: old tx.now }
+    }
+
     state.post_letter(numbers, Letter(Post { author, text, posted: tx.now }))
   })
 

@@ -185,6 +185,7 @@ pub fn State.answered_by(self, player: Name, count: Int) -> List<Int> {
 pub fn State.post_first_reply(edit self, reply: Reply, journey: Duration) -> Int {
   claim if succeeds {
     @traveling.row(result) is some(missing)
+      and missing.due == reply.post.posted + journey
       and missing.replies == [Post { ..reply.post, serial: @last_serial }]
       and missing.requirements == reply.requirements
       and @last_serial == old @last_serial + 1
@@ -209,6 +210,7 @@ pub fn State.post_further_reply(edit self, number: Int, reply: Reply) {
   claim if succeeds {
     (old self).traveling.row(number) is some(earlier)
       and @traveling.row(number) is some(later)
+      and later.due == earlier.due
       and later.replies == earlier.replies + [Post { ..reply.post, serial: @last_serial }]
       and later.requirements == earlier.requirements + reply.requirements
       and @last_serial == old @last_serial + 1
