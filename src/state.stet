@@ -3,10 +3,11 @@ import server/saved_state
 import server/store
 import ./exchanges { Exchange, Letter, Numbered, is_in_posted_order }
 import ./letters { Missing, Post, Reply }
-import ./limits { max_news_items, max_traveling_per_player }
+import ./limits { max_news_items, max_replies_per_letter, max_traveling_per_player }
 import ./names { Name }
 import ./news { News }
 import ./refusal { Refusal }
+import ./requirements { Requirement, is_consistent }
 
 data Player { password_hash: Text }
 
@@ -19,12 +20,23 @@ data TravelingIndexes {
 TravelingIndexes is store.Indexes<Int, Missing> {
   fn add_keys(edit self, _number: Int, missing: Missing) {
     claim every object in missing.objects() { @object.has(object_key(object.words)) }
+    claim every key: Text {
+      if @object.has(key) {
+        (old @object).has(key)
+          or any object in missing.objects() { object_key(object.words) == key }
+      }
+    }
 
     @due.add(missing.due)
     if missing.replies.first() is some(reply) { @first_replier.add(reply.author) }
     objects = missing.objects()
     for done, object in objects {
       invariant every index in 0..done { @object.has(object_key(objects[index].words)) }
+      invariant every key: Text {
+        if @object.has(key) {
+          (old @object).has(key) or any object in objects { object_key(object.words) == key }
+        }
+      }
 
       @object.add_unique(object_key(object.words))
     }
@@ -139,8 +151,20 @@ spec fn State.promises(self, number: Int, name: List<Text>) -> Bool {
 
 pub proof fn new_state_promises_objects_once() { claim State {}.promises_objects_once() }
 
+// No letter but these is promised an object whose name reads the same.
+spec fn State.is_free(self, name: List<Text>, numbers: [Int]) -> Bool {
+  every number: Int {
+    if @traveling.row(number) is some(missing) and not numbers.has(number) {
+      every requirement in missing.requirements {
+        if requirement is :object(object) { object_key(object.words) != object_key(name) }
+      }
+    }
+  }
+}
+
 // Refuses an object that's promised to any letter but these.
 fn State.check_object_is_free(self, name: List<Text>, numbers: [Int]) {
+  claim succeeds == @is_free(name, numbers)
   claim if succeeds {
     every number: Int {
       if @promises(number, name) { numbers.has(number) }
@@ -154,6 +178,7 @@ fn State.check_object_is_free(self, name: List<Text>, numbers: [Int]) {
 }
 
 fn State.check_promises(self, number: Int, missing: Missing) {
+  claim succeeds == every object in missing.objects() { @is_free(object.words, [number]) }
   claim if succeeds {
     every other: Int, name: List<Text> {
       if missing.is_promised(name) and @promises(other, name) { other == number }
@@ -181,8 +206,22 @@ pub fn State.answered_by(self, player: Name, count: Int) -> List<Int> {
   @replied.all().under(player).reversed().limit(count).keys().map(key => key.1)
 }
 
+// Together with the reply, the letter would have no contradiction and no other letter's object.
+spec fn State.allows(self, number: Int, earlier: [Requirement], reply: Reply) -> Bool {
+  is_consistent(earlier + reply.requirements)
+    and every requirement in earlier + reply.requirements {
+      if requirement is :object(object) { @is_free(object.words, [number]) }
+    }
+}
+
 // Sets a new letter traveling, and returns its number.
 pub fn State.post_first_reply(edit self, reply: Reply, journey: Duration) -> Int {
+  claim succeeds
+    == (reply.post.posted < reply.post.posted + journey
+      and (old self).traveling.rows_with(it => it.first_replier, reply.post.author).size()
+        < max_traveling_per_player
+      and (old self).allows(old @last_number + 1, [], reply))
+  claim if fails { identical(self, old self) }
   claim if succeeds {
     @traveling.row(result) is some(missing)
       and missing.due == reply.post.posted + journey
@@ -207,6 +246,12 @@ pub fn State.post_first_reply(edit self, reply: Reply, journey: Duration) -> Int
 }
 
 pub fn State.post_further_reply(edit self, number: Int, reply: Reply) {
+  claim succeeds
+    == ((old self).traveling.row(number) is some(earlier)
+      and reply.post.posted < earlier.due
+      and earlier.replies.size < max_replies_per_letter
+      and (old self).allows(number, earlier.requirements, reply))
+  claim if fails { identical(self, old self) }
   claim if succeeds {
     (old self).traveling.row(number) is some(earlier)
       and @traveling.row(number) is some(later)
@@ -230,6 +275,7 @@ pub fn State.post_further_reply(edit self, number: Int, reply: Reply) {
 pub fn State.exchange_of(self, number: Int) -> Exchange? { @wall.find(it => it.number, number)?.1 }
 
 pub fn State.traveling_letters(self, numbers: [Int]) -> List<Numbered> {
+  claim succeeds == every number in numbers { @traveling.row(number) is not none }
   claim if succeeds {
     result.size == numbers.size and every i in 0..numbers.size {
       result[i].number == numbers[i] and @traveling.row(numbers[i]) == result[i].missing
@@ -279,6 +325,14 @@ pub fn State.post_letter(edit self, numbers: [Int], letter: Letter) -> Exchange 
       and is_permutation(result.replies, numbers.flat_map(number => (old self).replies_to(number)))
       and is_in_posted_order(result.replies)
   }
+
+  // It's refused for no other reason.
+  claim succeeds
+    == ((every number in numbers {
+      (old self).traveling.row(number) is some(missing) and letter.fits(missing)
+    }) and every name in letter.contents.objects { (old self).is_free(name, numbers) })
+
+  claim if fails { identical(self, old self) }
 
   // It doesn't carry off an object that another letter needs.
   claim if succeeds {

@@ -11,6 +11,14 @@ test "an object is promised to one traveling letter, however it's spelled" {
   state.post_further_reply(1, thanks)
 }
 
+// The claims use `object_key` too, so they wouldn't notice if it took two objects for one.
+test "objects with different names can travel at the same time" {
+  var state = State {}
+  for name in ["key ring", "ring key", "keyring", "ke yring", "key", "ring", "key ring box"] {
+    expect state.post_first_reply(reply("ada", "[{name}]"), 10m) succeeds
+  }
+}
+
 test "a letter can enclose any object but another letter's, and frees its own" {
   var state = State {}
   for text in ["[cup]", "[key]"] { _ = state.post_first_reply(reply("ada", text), 10m) }
