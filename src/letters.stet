@@ -73,3 +73,11 @@ pub fn Missing.add_reply(edit self, reply: Reply) {
   @replies.push(reply.post)
   @requirements = requirements
 }
+
+// This is the earlier letter with more replies, and it has lost nothing.
+pub fn Missing.adds_replies_to(self, earlier: Missing) -> Bool {
+  @due == earlier.due
+    and @replies.size > earlier.replies.size
+    and @replies.starts_with(earlier.replies)
+    and @requirements.starts_with(earlier.requirements)
+}

@@ -24,3 +24,13 @@ test "a letter takes up to eight replies, until its postmark falls due" {
   missing.add_reply(reply("bob", "~hail~", minute: 9))
   expect missing.add_reply(reply("bob", "~hail~", minute: 9)) fails :too_many_replies
 }
+
+test "a letter can't lose or change a requirement, or gain one without a reply" {
+  earlier = missing_with(["~rain~ ~fog~"])
+  later = missing_with(["~rain~ ~fog~", "[cup]"])
+  expect later.adds_replies_to(earlier)
+  expect not Missing { ..later, replies: earlier.replies }.adds_replies_to(earlier)
+
+  requirements = marks.read_reply(each("[cup]", "~rain~ [cup]", "~rain~ ~dew~ [cup]"))
+  expect not Missing { ..later, requirements }.adds_replies_to(earlier)
+}

@@ -89,7 +89,19 @@ pub State is saved_state.Stored {
     players_are_kept = after.players.all_old_rows(before.players, _ => false)
     tx.guard_rule("nobody takes over a player's name", players_are_kept)
     tx.guard_rule("the wall and the paradoxes are never altered", keeps_endings(before, after))
-    tx.guard_rule("a letter keeps its postmark and its replies", keeps_replies(before, after))
+    tx.guard_rule(
+      "a letter keeps its postmark, replies and requirements",
+      keeps_traveling(before, after),
+    )
+    tx.guard_rule("each reply is counted after those before it", counts_replies(before, after))
+    tx.guard_rule(
+      "a letter on the wall came in time, and has its replies",
+      keeps_written(before, after, tx.now),
+    )
+    tx.guard_rule(
+      "a paradox is an overdue letter, just as it was",
+      keeps_lapsed(before, after, tx.now),
+    )
     tx.guard_rule("each letter is in exactly one place", keeps_one_place(before, after))
     if not tx.skips_proof {
       proved require if before.promises_objects_once() { after.promises_objects_once() }
@@ -102,10 +114,42 @@ fn keeps_endings(before: State, after: State) -> Bool {
     and after.paradoxes.all_old_rows(before.paradoxes, _ => false)
 }
 
-fn keeps_replies(before: State, after: State) -> Bool {
+fn keeps_traveling(before: State, after: State) -> Bool {
   after.traveling.all_changes(before.traveling, (_, old_row, new_row) => {
     (some(earlier), some(later)) = (old_row, new_row) else return true
-    later.due == earlier.due and later.replies.starts_with(earlier.replies)
+    later.adds_replies_to(earlier)
+  })
+}
+
+// The wall is sorted by serials, so they have to rise.
+fn counts_replies(before: State, after: State) -> Bool {
+  after.last_serial >= before.last_serial
+    and after.traveling.all_changes(before.traveling, (_, old_row, new_row) => {
+      later = new_row else return true
+      kept = old_row?.replies.size else 0
+      every i in kept..later.replies.size {
+        before.last_serial < later.replies[i].serial <= after.last_serial
+      }
+    })
+}
+
+fn keeps_written(before: State, after: State, now: Moment) -> Bool {
+  after.wall.all_changes(before.wall, (_, _, new_row) => {
+    exchange = new_row else return true
+    exchange.numbers.all(number => {
+      missing = before.traveling.get(number) else return false
+      now < missing.due
+        and missing.replies.all(
+          reply => reply.author != exchange.letter.author and exchange.replies.has(reply)
+        )
+    })
+  })
+}
+
+fn keeps_lapsed(before: State, after: State, now: Moment) -> Bool {
+  after.paradoxes.all_changes(before.paradoxes, (_, _, new_row) => {
+    paradox = new_row else return true
+    before.traveling.get(paradox.number) == paradox.missing and now >= paradox.missing.due
   })
 }
 
