@@ -84,29 +84,49 @@ pub const database = saved_state.Database<State>.new()
 pub fn State.new() -> State { State {} }
 
 pub State is saved_state.Stored {
-  // This runs after every change, and nothing is saved if a rule is broken.
+  // This runs after every change, and nothing is saved if a rule is broken. Each `proved require`
+  // says that no change could break its rule.
   fn rules(before: State, after: State, edit tx: saved_state.Tx) {
-    players_are_kept = after.players.all_old_rows(before.players, _ => false)
-    tx.guard_rule("nobody takes over a player's name", players_are_kept)
-    tx.guard_rule("the wall and the paradoxes are never altered", keeps_endings(before, after))
-    tx.guard_rule(
+    names = tx.keeps_rule("nobody takes over a player's name", keeps_players(before, after))
+    proved require names
+
+    endings =
+      tx.keeps_rule("the wall and the paradoxes are never altered", keeps_endings(before, after))
+    proved require endings
+
+    traveling = tx.keeps_rule(
       "a letter keeps its postmark, replies and requirements",
       keeps_traveling(before, after),
     )
-    tx.guard_rule("each reply is counted after those before it", counts_replies(before, after))
-    tx.guard_rule(
+    proved require traveling
+
+    serials =
+      tx.keeps_rule("each reply is counted after those before it", counts_replies(before, after))
+    proved require serials
+
+    written = tx.keeps_rule(
       "a letter on the wall came in time, and has its replies",
       keeps_written(before, after, tx.now),
     )
-    tx.guard_rule(
+    proved require written
+
+    lapsed = tx.keeps_rule(
       "a paradox is an overdue letter, just as it was",
       keeps_lapsed(before, after, tx.now),
     )
+    proved require lapsed
+
     tx.guard_rule("each letter is in exactly one place", keeps_one_place(before, after))
     if not tx.skips_proof {
+      proved require loses_no_letter(before, after)
+      proved require if before.ends_letters_once() { after.ends_letters_once() }
       proved require if before.promises_objects_once() { after.promises_objects_once() }
     }
   }
+}
+
+fn keeps_players(before: State, after: State) -> Bool {
+  after.players.all_old_rows(before.players, _ => false)
 }
 
 fn keeps_endings(before: State, after: State) -> Bool {
@@ -170,6 +190,47 @@ fn State.has_once(self, numbers: [Int]) -> Bool {
     endings == if @traveling.has(number) { 0 } else { 1 }
   })
 }
+
+spec fn State.is_written_at(self, position: Int, number: Int) -> Bool {
+  @wall.row(position) is some(exchange) and exchange.numbers.has(number)
+}
+
+spec fn State.is_paradox_at(self, position: Int, number: Int) -> Bool {
+  @paradoxes.row(position)?.number == number
+}
+
+// A letter only stops traveling to go on the wall or to become a paradox.
+spec fn loses_no_letter(before: State, after: State) -> Bool {
+  every number: Int {
+    if before.traveling.row(number) is not none and after.traveling.row(number) is none {
+      any position: Int {
+        after.is_written_at(position, number) or after.is_paradox_at(position, number)
+      }
+    }
+  }
+}
+
+// A letter that has ended isn't traveling and has no second ending, and its number isn't used
+// again.
+spec fn State.ends_letters_once(self) -> Bool {
+  (every number: Int {
+    if @traveling.row(number) is not none { number <= @last_number }
+  })
+    and (every position: Int, number: Int {
+      if @is_written_at(position, number) or @is_paradox_at(position, number) {
+        number <= @last_number and @traveling.row(number) is none
+      }
+    })
+    and every first: Int, second: Int, number: Int {
+      not (@is_written_at(first, number) and @is_paradox_at(second, number))
+        and (first == second
+          or not (@is_written_at(first, number) and @is_written_at(second, number)))
+        and (first == second
+          or not (@is_paradox_at(first, number) and @is_paradox_at(second, number)))
+    }
+}
+
+pub proof fn new_state_ends_letters_once() { claim State {}.ends_letters_once() }
 
 // ## Players
 
