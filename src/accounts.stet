@@ -22,6 +22,8 @@ pub fn join(source: u64, login: Login) {
 }
 
 pub fn check_password(socket: net.Conn, login: Login) {
+  claim if succeeds { account.authenticate_conn returned :known(_) }
+
   password = credentials.wrap_password(login.name, login.password)
   match account.authenticate_conn(socket, password, name => find_player(name)) {
     :known(_) => {}

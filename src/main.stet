@@ -8,9 +8,17 @@ import tasks
 import server/account
 import server/listener
 import server/saved_state
+import ./accounts
+import ./exchanges
 import ./posting
 import ./state { database }
 import ./talk
+
+// An exchange is only made from the letters that are really traveling.
+claim never uses exchanges.complete except [state.State.post_letter]
+
+// A password's hash is only read to check a login, so no page or refusal can show it.
+claim never uses state.State.password_hash except [accounts.check_password]
 
 data Options is cli.Cli {
   listen: net.Address,  // where players connect

@@ -64,6 +64,61 @@ test "a wrong name or password closes the connection" {
   })
 }
 
+test "one player's password doesn't sign in another, even just after it was used" {
+  with_server(() => {
+    join(["ada"])
+    _ = send("bob", "join bob penny black")
+    expect send("later", "login bob penny black").starts_with("Welcome back, bob.")
+    answer = write_bytes("later", "login ada penny black\nreply ~rain~\n", 10s)
+    expect answer.bytes().contains("Refused: the name or the password is wrong.")
+    expect answer.is_closed()
+    expect send("guest", "letters").starts_with("No letter is missing.")
+  })
+}
+
+test "a refused join doesn't sign anyone in" {
+  with_server(() => {
+    join(["ada"])
+    _ = send("thief", "join ada penny black")
+    for line in ["reply ~rain~", "reply 1 ~rain~", "write 1 Sun.", "write 1", "mine"] {
+      expect send("thief", line).starts_with("Refused: that's for correspondents.")
+    }
+  })
+}
+
+// Returns all that bob is sent, while ada has this password and is typing this draft.
+fn seen_by_bob(password: Str, draft: Str) -> Text {
+  var seen = ""
+  with_server(() => {
+    join(["bob"])
+    _ = send("ada", "join ada {password}")
+    for line in ["reply 1m ~rain~", "reply ~snow~", "reply ~hail~"] { _ = send("ada", line) }
+    for line in ["reply ~fog~", "write 2 Sun."] { _ = send("bob", line) }
+    expect send("ada", "write 4\n{draft}").starts_with("Your letter must:")
+    wait(1m)
+
+    lines = [
+      "letters",
+      "read 3",
+      "read 4",
+      "mine",
+      "wall",
+      "paradoxes",
+      "join ada penny black",
+      "login ada penny black",
+    ]
+    seen = write_bytes("bob", "{lines.join("\n")}\n", 10s).bytes().utf8_lossy()
+  })
+
+  seen
+}
+
+test "nothing that a player is sent depends on another's password or draft" {
+  seen = seen_by_bob("first class stamp", "Sun.")
+  expect seen.contains("the name or the password is wrong")
+  expect seen == seen_by_bob("a much longer secret", "Fog, and a [cup].")
+}
+
 test "joining takes a plain name and a good password" {
   with_server(() => {
     expect send("a", "join ada") == "Refused: the form is: join NAME PASSWORD"

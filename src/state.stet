@@ -237,6 +237,8 @@ pub proof fn new_state_ends_letters_once() { claim State {}.ends_letters_once() 
 pub fn State.password_hash(self, name: Str) -> Text? { @players.get(name)?.password_hash }
 
 pub fn State.add_player(edit self, name: Name, password_hash: Str) {
+  claim succeeds == ((old self).players.row(name) is none)
+
   if @players.has(name) { fail Refusal.name_taken }
   @players.insert(name, Player { password_hash })
 }

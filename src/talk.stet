@@ -39,6 +39,12 @@ type Session {
 }
 
 pub fn handle_connection(edit connection: listener.Connection) {
+  // Nobody is signed in under a name unless they've just taken it, or given its password.
+  claim before Session.sign_in(_, name) {
+    (any accounts.join(_, login) returned _ { login.name == name })
+      or any accounts.check_password(_, login) returned _ { login.name == name }
+  }
+
   var session = Session {}
   send_page(edit connection, pages.greeting)
   while not session.is_over {
@@ -80,6 +86,8 @@ fn send_page(edit connection: listener.Connection, page: Str) { connection.send(
 
 // Returns none for a line that needs no answer.
 fn Session.answer(edit self, edit connection: listener.Connection, line: [u8]) -> Text? {
+  claim @player == old @player or Session.sign_in(_, @player else "") called
+
   {
     if @draft.take() is some(draft) { return @continue_draft(draft, line) }
     if line.trim().is_empty() { return none }
@@ -109,6 +117,25 @@ fn Session.refuse(edit self, refusal: Refusal) -> Text {
 }
 
 fn Session.run(edit self, edit connection: listener.Connection, command: Command) -> Text {
+  // A post is made in the signed-in player's name, and is what the command asked for.
+  claim before posting.first_reply(author, journey, text) {
+    old @player == author
+      and command is :first_reply(asked, typed)
+      and journey == asked
+      and text == typed
+  }
+
+  claim before posting.further_reply(author, number, text) {
+    old @player == author
+      and command is :further_reply(asked, typed)
+      and number == asked
+      and text == typed
+  }
+
+  claim before posting.letter(author, numbers, text) {
+    old @player == author and command is :write(asked, typed) and numbers == asked and text == typed
+  }
+
   match command {
     :help => pages.help
     :quit => {
@@ -150,6 +177,10 @@ fn Session.start_draft(edit self, numbers: [Int]) -> Text {
 }
 
 fn Session.continue_draft(edit self, take draft: Draft, line: [u8]) -> Text? {
+  claim before posting.letter(author, numbers, _) {
+    old @player == author and numbers == (old draft).numbers
+  }
+
   if line.trim() == "." {
     return posting.letter(@author(), draft.numbers, draft.finish())
   }
