@@ -1,6 +1,7 @@
 // Plays random games against a plain model of SPEC.md, which calls none of the program's code.
 // The words and players are few, so that they often collide.
 import ./helpers { at_minute, letter, reply }
+import ./letters { Post }
 import ./refusal { Refusal }
 import ./state { State }
 
@@ -24,12 +25,33 @@ type Fate = traveling | written | paradox
 
 data Promise {
   due: Int,
+  turns: List<Int> = [],  // where its replies are in the model's list
   repliers: List<Player> = [],
   claims: List<Claim> = [],
   fate: Fate = :traveling,
 }
 
-data Model { now: Int = 0, letters: List<Promise> = [] }
+data Model {
+  now: Int = 0,
+  letters: List<Promise> = [],
+  replies: List<Text> = [],  // all that were accepted, in order
+  wall: List<(List<Int>, Text)> = [],
+}
+
+fn typed_reply(claims: [Claim]) -> Text { claims.map(it => it.typed()).join(", ") }
+
+fn typed_letter(pieces: [Piece]) -> Text { "Dear all, {pieces.map(it => it.typed()).join(" ")}." }
+
+fn signed(author: Str, text: Str) -> Text { "{author}: {text}" }
+
+fn Model.replies_to(self, numbers: [Int]) -> List<Text> {
+  var found = List<Text>()
+  for turn, text in @replies {
+    if numbers.any(number => @letters[number - 1].turns.has(turn)) { found.push(text) }
+  }
+
+  found
+}
 
 fn Claim.typed(self) -> Text {
   match self {
@@ -98,6 +120,8 @@ fn Model.reply(edit self, player: Player, number: Int, claims: [Claim]) -> Bool 
 
   @letters[number - 1].repliers.push(player)
   @letters[number - 1].claims.extend(claims)
+  @letters[number - 1].turns.push(@replies.size)
+  @replies.push(signed(player.name, typed_reply(claims)))
   true
 }
 
@@ -120,6 +144,7 @@ fn Model.write(edit self, player: Player, numbers: [Int], pieces: [Piece]) -> Bo
   }
 
   for number in numbers { @letters[number - 1].fate = :written }
+  @wall.push((copy numbers, signed(player.name, typed_letter(pieces))))
   true
 }
 
@@ -136,7 +161,7 @@ fn is_accepted(action: fn() fails Refusal) -> Bool {
 }
 
 fn write(edit state: State, edit model: Model, player: Player, numbers: [Int], pieces: [Piece]) {
-  posted = letter(player.name, "Dear all, {pieces.map(it => it.typed()).join(" ")}.", model.now)
+  posted = letter(player.name, typed_letter(pieces), model.now)
   expect is_accepted(() => { _ = state.post_letter(numbers, posted) })
     == model.write(player, numbers, pieces)
 }
@@ -146,7 +171,7 @@ fn play(edit state: State, edit model: Model, step: Step) {
   match step {
     :first_reply(player, minutes, first, second) => {
       claims: List<Claim> = if second is some(other) { [first, other] } else { [first] }
-      posted = reply(player.name, claims.map(it => it.typed()).join(", "), now)
+      posted = reply(player.name, typed_reply(claims), now)
       expect is_accepted(() => { _ = state.post_first_reply(posted, 1m * minutes) })
         == model.first_reply(player, minutes, claims)
     }
@@ -177,6 +202,31 @@ fn play(edit state: State, edit model: Model, step: Step) {
   }
 }
 
+fn all_signed(posts: [Post]) -> List<Text> { posts.map(post => signed(post.author, post.text)) }
+
+fn expect_same_post(state: State, model: Model) {
+  for index, one in model.letters {
+    missing = state.traveling.get(index + 1) else state.paradox_of(index + 1)?.missing else continue
+    expect missing.due == at_minute(one.due)
+    expect all_signed(missing.replies) == model.replies_to([index + 1])
+  }
+
+  wall = state.wall.all().values()
+  expect wall.map(it => (it.numbers, signed(it.letter.author, it.letter.text))) == model.wall
+  for exchange in wall {
+    expect all_signed(exchange.replies) == model.replies_to(exchange.numbers)
+  }
+}
+
+// Whatever came before, a newcomer can write each letter that's still missing.
+fn expect_all_can_be_written(edit state: State, model: Model) {
+  for index, one in model.letters {
+    if one.fate is not :traveling { continue }
+    text = typed_letter(one.claims.flat_map(it => it.pieces()))
+    expect state.post_letter([index + 1], letter("dee", text, model.now)) succeeds
+  }
+}
+
 test "the post office accepts and refuses what the model does" (steps: List<Step>) {
   var state = State(), model = Model {}
   for step in steps {
@@ -188,4 +238,7 @@ test "the post office accepts and refuses what the model does" (steps: List<Step
       expect (state.paradox_of(number) is not none) == (one.fate is :paradox)
     }
   }
+
+  expect_same_post(state, model)
+  expect_all_can_be_written(edit state, model)
 }
