@@ -21,6 +21,7 @@
 - An object is known by its words, without a leading "a", "an" or "the". Enclosing it mentions those words.
 - A reply has to mark at least one claim. Marks can't be inside each other, a stray one is refused, and ~ ~ holds one word. In a letter, only brackets are marks.
 - A letter's first reply sets its postmark, from a minute to a week ahead, and a day unless it says. Later replies don't move it, and time passes while the server is down.
+- An overdue letter is refused at once, but its objects and its place in its first replier's quota are only freed when it's made a paradox. That's a moment later, or up to 2 seconds after the clock jumps.
 - A letter that's sent as several missing ones is accepted for all of them or for none.
 - Nothing can be edited or taken back.
 - A reply has up to 1,000 bytes and 10 marks, and a missing letter up to 8 replies. A letter has up to 8,000 bytes and 200 lines, and stands for up to 10 missing ones.

@@ -226,6 +226,23 @@ test "two replies to one letter can give thanks for the same object" {
   })
 }
 
+test "whatever fails, a confirmed reply is kept, with its requirement and its object" {
+  with_server(() => {
+    join(["ada"])
+    _ = send("ada", "reply ~rain~")
+    answer = simulate(() => send("ada", "reply 1 Thanks for the [cup]."))
+
+    page = send("guest", "read 1")
+    was_saved = page.contains("| Thanks for the [cup].")
+    expect was_saved or not answer.starts_with("Your reply joins")
+    expect page.contains("- never mention ~rain~") and page.contains("- enclose [cup]") == was_saved
+    _ = send("later", "login ada sealing wax")
+    expect send("later", "reply [cup]").starts_with(
+      if was_saved { "Refused: [cup] is promised to letter 1" } else { "Your reply has arrived" }
+    )
+  })
+}
+
 test "missing letters are listed in pages, the soonest due first" {
   with_server(() => {
     join(["ada", "bob"])
@@ -413,6 +430,32 @@ test "a letter that nobody writes in time becomes a public paradox, and frees it
         .ends_with("Refused: letter 1's postmark has fallen due, and it's a paradox now.")
     }
 
+    expect send("bob", "reply [cup]").contains("Letter 2 is missing.")
+  })
+}
+
+test "a letter that races its postmark ends on the wall or as a paradox, as its writer is told" {
+  with_server(() => {
+    join(["ada", "bob"])
+    _ = send("ada", "reply 1m [cup]")
+    wait(each(59_700ms, 59_850ms, 59_900ms, 60s))
+    answer = simulate(only: [], () => send("bob", "write 1 [cup]"))
+    wait(3s)
+
+    was_written = answer.starts_with("Your letter fits")
+    expect was_written or answer.ends_with("it's a paradox now.")
+    expect send("guest", "wall").starts_with("=== Letter 1,") == was_written
+    expect send("guest", "paradoxes").starts_with("=== Paradox: letter 1,") == not was_written
+    expect send("bob", "reply [cup]").contains("Letter 2 is missing.")
+  })
+}
+
+test "when the clock jumps past a postmark, its object is free within two seconds" {
+  with_server(() => {
+    join(["ada", "bob"])
+    _ = send("ada", "reply 1h [cup]")
+    move_clock(2h)
+    wait(2s)
     expect send("bob", "reply [cup]").contains("Letter 2 is missing.")
   })
 }
