@@ -42,24 +42,52 @@ NOTES.md has the finer rules.
 
 ## What's proved
 
-These are about a text's words and marks once they've been read. Reading them is only tested.
-The proofs take the store's word for its tables and indexes.
+The proofs are about a text's words and marks once they've been read, and about a command once it's
+been parsed. They take the store's word for its tables and indexes, and say nothing of a call that
+panics or a change that the store can't save.
 
+**Of each post:**
+
+- It's made in the name of the player who is signed in, with the numbers and the journey that they
+  asked for, at the time of the change. A connection is only signed in under a name that it has just
+  taken, or whose password the server library has accepted.
 - Every claim of an accepted reply becomes a requirement of its letter.
-- A letter is accepted only if it meets every requirement of each missing letter that it's sent as,
-  comes before their postmarks, and isn't from anyone who replied to them. It's never told that it
-  doesn't fit when it does.
-- No missing letter's requirements contradict each other. They're called contradictory exactly when
-  no sequence of words and enclosures could meet them.
-- No object is promised to two traveling letters, and no letter carries off an object that's
-  promised to another.
-- A completed exchange has the letter and exactly its replies, in the order they were posted.
+- A first reply's postmark is its time plus its journey, which is from a minute to a week.
+- A reply is accepted exactly when its letter is new or still missing, it's in time and within the
+  limits on replies and traveling letters, it contradicts nothing, and no other letter has its
+  objects.
+- A letter is accepted exactly when each letter that it's sent as is still missing, it meets all
+  their requirements, it comes before their postmarks, it isn't from anyone who replied to them, and
+  it encloses no other letter's object.
+- What goes on the wall is that letter, with exactly those numbers and their replies, in the order
+  that the replies were accepted. Replies that were saved before the post office began to count them
+  come first, by their clock times, so those can be out of order among themselves.
+- A reply or a letter that's refused changes nothing that's saved.
+- Requirements are called contradictory exactly when no sequence of words and enclosures could meet
+  them.
 - The step that makes a paradox does so exactly when the letter is still missing and is overdue.
 
-**Checked on every change:** the wall and the paradoxes are never altered, a traveling letter keeps
-its postmark and its replies, and each letter is traveling, on the wall or a paradox, and only one.
+**Of every change,** including those of any command that's added later:
 
-**Only tested:** reading words, marks and commands; that a letter has room for all its requirements;
-that an object is refused only when another letter has it; that the paradox step runs on time; what
-the pages show; signing in, news and quotas; players acting at once; and surviving crashes and disk
-faults. Random games are also compared with a plain model of the rules.
+- No missing letter's requirements contradict each other.
+- No object is promised to two traveling letters.
+- A traveling letter keeps its postmark, its replies and its requirements.
+- A letter only stops traveling to go on the wall or to become a paradox, and it ends only once.
+- A letter on the wall came before its postmarks, isn't from anyone who replied, and has lost none
+  of its replies. A paradox was overdue, and is just as it was when it traveled.
+- The wall, the paradoxes and each player's password are never altered.
+
+**Also checked as the server runs:** no change is saved that alters the wall, a paradox or a
+password, takes anything from a traveling letter, counts a reply out of turn, ends a letter at the
+wrong time or without its replies, or leaves one in two places or in none. A letter that names a
+number twice is stopped too, though the parser has already dropped repeats.
+
+**Checked by the compiler:** the function that gives a password's hash is only called to check a
+login.
+
+**Only tested:** reading words, marks, commands and drafts; that a letter has room for all its
+requirements; that objects with different names are told apart; whose quota a letter counts against,
+and the hourly quotas; that the paradox step runs on time; what the pages and the news show, and
+that it doesn't depend on another player's password or draft; finding the right password to check;
+players acting at once; and surviving crashes and disk faults. Random games are also compared with a
+plain model of the rules, down to the order of replies on the wall.
