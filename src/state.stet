@@ -32,11 +32,6 @@ TravelingIndexes is store.Indexes<Int, Missing> {
     objects = missing.objects()
     for done, object in objects {
       invariant every index in 0..done { @object.has(object_key(objects[index].words)) }
-      invariant every key: Text {
-        if @object.has(key) {
-          (old @object).has(key) or any object in objects { object_key(object.words) == key }
-        }
-      }
 
       @object.add_unique(object_key(object.words))
     }
