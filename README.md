@@ -44,13 +44,13 @@ NOTES.md has the finer rules.
 
 The proofs are about a text's words and marks once they've been read, and about a command once it's
 been parsed. They take the store's word for its tables and indexes, and say nothing of a call that
-panics or a change that the store can't save.
+panics, a post that's over the hourly quota, or a change that the store can't save.
 
 **Of each post:**
 
 - It's made in the name of the player who is signed in, with the numbers and the journey that they
-  asked for, at the time of the change. A connection is only signed in under a name that it has just
-  taken, or whose password the server library has accepted.
+  asked for, at the time of the change. A connection is only signed in under a name once its `join`
+  or its password check for that name has succeeded.
 - Every claim of an accepted reply becomes a requirement of its letter.
 - A first reply's postmark is its time plus its journey, which is from a minute to a week.
 - A reply is accepted exactly when its letter is new or still missing, it's in time and within the
@@ -85,9 +85,10 @@ number twice is stopped too, though the parser has already dropped repeats.
 **Checked by the compiler:** the function that gives a password's hash is only called to check a
 login.
 
-**Only tested:** reading words, marks, commands and drafts; that a letter has room for all its
-requirements; that objects with different names are told apart; whose quota a letter counts against,
-and the hourly quotas; that the paradox step runs on time; what the pages and the news show, and
-that it doesn't depend on another player's password or draft; finding the right password to check;
-players acting at once; and surviving crashes and disk faults. Random games are also compared with a
-plain model of the rules, down to the order of replies on the wall.
+**Only tested:** reading words, marks and commands; keeping a draft's numbers and lines; that a
+letter has room for all its requirements; that objects with different names are told apart; whose
+quota a letter counts against, and the hourly quotas; that the paradox step runs on time; what the
+pages and the news show, and that it doesn't depend on another player's password or draft; that
+joining saves the right password and logging in checks it; players acting at once; and surviving
+crashes and disk faults. Random games are also compared with a plain model of the rules, down to
+the order of replies on the wall.

@@ -56,6 +56,8 @@ pub fn handle_connection(edit connection: listener.Connection) {
 
 // Passes on the news while it waits, and returns none if more came before a line did.
 fn Session.next_line(edit self, edit connection: listener.Connection) -> List<u8>? {
+  claim @player == old @player
+
   // A guest gets no news, and a writer isn't interrupted by it.
   if @player is none or @draft is not none {
     connection.mark_idle()  // A shutdown doesn't wait for a connection that is between requests.
