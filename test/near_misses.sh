@@ -21,7 +21,7 @@ time_refusal() {
 number=0
 compare() {
   number=$((number + 1))
-  ask 'login ada sealing wax' 'Welcome back'
+  ask "join replier$number sealing wax" 'Welcome'
   ask "reply $1" "Letter $number is missing."
   for _ in $(seq 7); do ask "reply $number $1" 'Your reply joins the others.'; done
 
@@ -37,9 +37,22 @@ compare() {
 
 start_server
 connect
-ask 'join ada sealing wax' 'Welcome, ada.'
 ask 'join bob penny black' 'Welcome, bob.'
 
 compare "$(repeat "\"$(repeat 'a ' 48)x\"" 10)" "$(repeat 'a ' 3999)a"
+
+# A search may start from either end, so the one wrong word is tried in each part of a quotation.
+for pattern in 'a ' 'a b ' 'a a b '; do
+  letter=$(repeat "$pattern" $((7998 / ${#pattern})))
+  for length in 96 996; do
+    for wrong_at in 0 $((length / 2)) $((length - 2)); do
+      quote="\"${letter:0:wrong_at}x${letter:wrong_at+1:length-wrong_at-1}\""
+      compare "$(repeat "$quote" $((1000 / ${#quote})))" "$letter"
+    done
+  done
+done
+
+compare "$(repeat "[$(repeat 'b ' 48)x]" 10)" "$(repeat "[$(repeat 'b ' 48)c]" 80)"
+compare "$(repeat '~bbx~' 9)\"x\"" "$(repeat '[bbc]' 1600)"
 
 [ -z "$failed" ]
