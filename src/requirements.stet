@@ -1,4 +1,5 @@
 // What a reply can require of a letter, when a letter meets it, and when no letter could.
+import ./quotes { appears_at, has_quote }
 
 // `written` is what the player typed. It's only for showing, and `words` is what counts.
 pub data Phrase { written: Text, words: List<Text> }
@@ -27,10 +28,6 @@ pub spec fn meets(words: [Text], objects: [List<Text>], requirement: Requirement
   }
 }
 
-spec fn appears_at(words: [Text], quote: [Text], at: Int) -> Bool {
-  0 <= at <= words.size - quote.size and every i in 0..quote.size { words[at + i] == quote[i] }
-}
-
 pub fn Contents.satisfies(self, requirement: Requirement) -> Bool {
   claim result == meets(@words, @objects, requirement)
 
@@ -39,16 +36,6 @@ pub fn Contents.satisfies(self, requirement: Requirement) -> Bool {
     :object(object) => @objects.has(object.words)
     :unmentioned(word) => not (@words.has(word) or @objects.any(name => name.has(word)))
   }
-}
-
-fn has_quote(words: [Text], quote: [Text]) -> Bool {
-  claim result == any at in 0..=words.size { appears_at(words, quote, at) }
-
-  for start in 0..words.size - quote.size + 1 {
-    if words[start..].starts_with(quote) { return true }
-  }
-
-  false
 }
 
 // ## Contradictions
