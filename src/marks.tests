@@ -34,6 +34,32 @@ test "a letter marks only its enclosures" {
   expect read_letter("...") fails :blank_letter
 }
 
+fn fits(reply: Str, letter: Str) -> Bool {
+  contents = read_letter(letter)
+  read_reply(reply).all(requirement => contents.satisfies(requirement))
+}
+
+test "a letter can't get past a claim by how its words are spelled" {
+  (reply, letter) = each(
+    ("~mother~", "My ⓜⓞⓣⓗⓔⓡ is well."),
+    ("~mother~", "My ʼmotherʼ is well."),
+    ("~mother~", "My \u{301}mother is well."),
+    ("~\u{627}\u{644}\u{644}\u{647}~", "\u{fdfa}"),  // the second of this ligature's four words
+    (`"the tide was late"`, "The tide was ⓝⓞⓣ late."),
+    (`"Henry Ⅳ"`, "Henry Ⅷ"),
+    (`"add ½ cup"`, "Add ¼ cup."),
+    (`"I can"`, "I can‘t."),
+    (`"I can"`, "I can´t."),
+  )
+  expect not fits(reply, letter)
+}
+
+test "a letter that says a quotation meets it, however its words are spelled" {
+  expect fits(`"I can't"`, each("I can‘t", "I canʼt", "I can´t", "I can`t", "I can＇t"))
+  expect fits(`"Henry IV"`, "Henry Ⅳ")
+  expect fits(`"col·lecció"`, "coŀlecció")
+}
+
 // The proof that consistent requirements can be met is about words. This shows that those words
 // can be typed, whatever characters they're made of.
 test "a reply's own quotations and objects make a letter that satisfies it" (parts: List<Marked>) {
