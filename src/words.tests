@@ -18,3 +18,44 @@ test "an object's name leaves out its article" {
   expect object_name("key to the door") == ["key", "to", "the", "door"]
   expect object_name("an A") == ["a"]
 }
+
+// ## Every character
+
+// Returns the first few characters that break the rule, out of all that a player could type.
+fn exceptions_to(rule: fn(Char) -> Bool) -> List<Char> {
+  var found = List<Char>()
+  for code in 0..0x11_0000 {
+    char = Char.of(u32(code)) else continue
+    if unicode.category(char) is :unassigned | :private_use or char.is_unsafe_to_print() {
+      continue
+    }
+
+    if not rule(char) { found.push(char) }
+  }
+
+  found.first_items(8)
+}
+
+test "a character reads as the plain text that it stands for" {
+  expect exceptions_to(char => words_in("{char}") == words_in(unicode.nfkc("{char}"))) == []
+}
+
+test "a word that has been read is one word, and reads as itself" {
+  expect exceptions_to(char => words_in("a{char}b").all(word => words_in(word) == [word])) == []
+}
+
+test "no number can be slipped between two words unnoticed" {
+  expect exceptions_to(char => {
+    not unicode.category(char).label.starts_with("N") or words_in("a {char} b").size > 2
+  }) == []
+}
+
+test "only a letter or a digit makes a longer word of the one that follows it" {
+  expect exceptions_to(char => {
+    is_a_letter = unicode.nfkc("{char}").char_list() is [plain] and unicode.is_letter(plain)
+    is_a_letter
+      or unicode.is_letter(char)
+      or unicode.is_digit(char)
+      or words_in("my {char}mother").has("mother")
+  }) == []
+}
