@@ -1,21 +1,45 @@
 // Says what a word is. Replies and letters are compared by their words, and by nothing else.
 import unicode
 
+// What different keyboards type for one.
+const apostrophes = "'’‘ʼ`´＇"
+
 // Returns the words in order and in lower case. Punctuation separates words, except for an
 // apostrophe inside one, so that "I can't" doesn't pass for "I can".
 pub fn words_in(text: Str) -> List<Text> {
-  // Invisible characters go first, or one could hide a word that a reader plainly sees.
-  visible = unicode.split_where(text, char => unicode.is_default_ignorable(char)).join("")
+  plain = text.char_list().map(char => spell_out(char)).join("")
   unicode
-    .split_where(visible.replace("’", "'"), char => not is_in_word(char))
-    .map(word => unicode.name_key(unicode.nfkc(word.trim_chars("'"))))
+    .split_where(plain, char => not is_in_word(char))
+    .map(run => unicode.name_key(unicode.nfkc(trim_word(run))))
     .filter(word => not word.is_empty())
 }
 
-fn is_in_word(char: Char) -> Bool {
-  is_accent = unicode.category(char) is :nonspacing_mark | :spacing_mark
-  unicode.is_letter(char) or unicode.is_digit(char) or is_accent or char == '\''
+// Returns the plain text that a character stands for, which may be several words.
+fn spell_out(char: Char) -> Text {
+  // An invisible character could hide a word that a reader plainly sees.
+  if unicode.is_default_ignorable(char) { return "" }
+  if apostrophes.chars.any(it => it == char) { return "'" }
+  plain = unicode.nfkc("{char}").replace("ʼ", "'")
+
+  // ⓜ is one letter of a word, but ™ or ½ mustn't run into the word beside it.
+  is_one_letter = plain.char_list() is [only] and unicode.is_letter(only)
+  if is_one_letter or is_alphanumeric(char) or is_accent(char) { plain } else { " {plain} " }
 }
+
+// An accent with no letter before it isn't part of the word after it.
+fn trim_word(run: Str) -> Str {
+  (_, word) = unicode.split_prefix_where(run, char => char == '\'' or is_accent(char))
+  word.trim_chars("'")
+}
+
+fn is_in_word(char: Char) -> Bool {
+  is_numeral = unicode.category(char) is :letter_number | :other_number
+  is_alphanumeric(char) or is_numeral or is_accent(char) or char == '\''
+}
+
+fn is_alphanumeric(char: Char) -> Bool { unicode.is_letter(char) or unicode.is_digit(char) }
+
+fn is_accent(char: Char) -> Bool { unicode.category(char) is :nonspacing_mark | :spacing_mark }
 
 // Returns the words that identify an object, so that "a brass key" is "the Brass Key".
 pub fn object_name(text: Str) -> List<Text> {
