@@ -226,6 +226,18 @@ test "two replies to one letter can give thanks for the same object" {
   })
 }
 
+test "an object with the longest name is promised like any other" {
+  with_server(() => {
+    join(["ada", "bob"])
+    name = "\u{fdfa}".repeat(332)  // Each of these is read as 33 bytes.
+    expect send("ada", "reply [{name}a]").starts_with("Your reply has arrived")
+    expect send("ada", "reply [{name}b]").starts_with("Your reply has arrived")
+    expect send("ada", "reply [{name}a]")
+      .ends_with("a] is promised to letter 1, which is still traveling.")
+    expect send("bob", "write 1 [{name}a]").starts_with("Your letter fits")
+  })
+}
+
 test "whatever fails, a confirmed reply is kept, with its requirement and its object" {
   with_server(() => {
     join(["ada"])
