@@ -1,4 +1,5 @@
 // All that the post office saves.
+import server/rules
 import server/saved_state
 import server/store
 import ./exchanges { Exchange, Letter, Numbered, is_in_posted_order }
@@ -38,7 +39,8 @@ TravelingIndexes is store.Indexes<Int, Missing> {
   }
 }
 
-fn object_key(name: [Text]) -> Text { name.join(" ") }
+// A name can be longer than the store allows a key to be.
+fn object_key(name: [Text]) -> Text { rules.bounded_key(name.join(" ")) }
 
 data WallIndexes { number: store.Index<Int> }
 
@@ -273,9 +275,8 @@ fn State.check_object_is_free(self, name: List<Text>, numbers: [Int]) {
     }
   }
 
-  key = object_key(name)
-  for number in @traveling.all_with_key(it => it.object, key).keys() {
-    if not numbers.has(number) { fail Refusal.object_promised(key, number) }
+  for number in @traveling.all_with_key(it => it.object, object_key(name)).keys() {
+    if not numbers.has(number) { fail Refusal.object_promised(name.join(" "), number) }
   }
 }
 
@@ -426,6 +427,13 @@ pub fn State.post_letter(edit self, numbers: [Int], letter: Letter) -> Exchange 
       and result.numbers == numbers
       and is_permutation(result.replies, numbers.flat_map(number => (old self).replies_to(number)))
       and is_in_posted_order(result.replies)
+  }
+
+  // No reply is left behind. The store's rule about the wall needs it in this form.
+  claim if succeeds {
+    every number in numbers {
+      every reply in (old self).replies_to(number) { result.replies.has(reply) }
+    }
   }
 
   // It's refused for no other reason.
