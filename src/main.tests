@@ -552,3 +552,22 @@ test "one address can't go on making names" {
     expect send("other", "join ada sealing wax").starts_with("Refused: that's too many")
   })
 }
+
+test "one address gets 100 pages of the wall at once, and then 10 a second, on any connections" {
+  with_server(() => {
+    bare = "The wall is bare."
+    expect send("guest", "wall\n".repeat(100)).count(bare) == 100
+
+    since = checkpoint()
+    counts = tasks.map_index(5, i => {
+      pages_read = write_bytes_until("{i}", "wall\n".repeat(40), 60s, so_far => {
+        so_far.bytes().utf8_lossy().count(bare) == 40
+      })
+
+      pages_read.bytes().utf8_lossy().count(bare)
+    })
+
+    expect counts == [40, 40, 40, 40, 40]
+    expect 19_000 <= checkpoint().at - since.at <= 22_000
+  })
+}
