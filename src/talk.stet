@@ -5,6 +5,7 @@ import net
 import tasks
 import server/account
 import server/listener
+import server/rate
 import ./accounts
 import ./commands { Command }
 import ./drafts { Draft }
@@ -137,6 +138,9 @@ fn Session.run(edit self, edit connection: listener.Connection, command: Command
   claim before posting.letter(author, numbers, text) {
     old @player == author and command is :write(asked, typed) and numbers == asked and text == typed
   }
+
+  // Sessions that keep reserving memory crowd out the rest, so each reservation is rationed.
+  claim before listener.Connection.reserve_memory(_, _) { last rate.spend(_, _, _) returned true }
 
   match command {
     :help => pages.help
