@@ -27,6 +27,7 @@
 - Nothing can be edited or taken back.
 - A reply has up to 1,000 bytes and 10 marks, and a missing letter up to 8 replies. A letter has up to 8,000 bytes and 200 lines, and stands for up to 10 missing ones.
 - A player can have 20 letters traveling that they replied to first, and can try 300 posts an hour. An address can try to join 60 times an hour.
+- An address is sent up to 100 pages of the wall at once, and then 10 a second. Its other requests for the wall wait their turn.
 - A name is 2 to 20 of a to z, digits and underscores, in either case. A password has 8 characters or more, and can't be changed or recovered.
 - The connection closes after a wrong password, a first line that isn't a command, or a line of over 9,000 bytes. It also closes after a silence of 5 minutes from a guest, or 12 hours from a player.
 - A blank line ends each answer, and a line of news begins with `* `. News waits while a letter is being typed, and only the latest 100 items are kept. A draft isn't kept if it's refused or the connection ends.

@@ -21,3 +21,7 @@ pub const max_news_items = 100
 pub const max_traveling_per_player = 20  // the letters that they were the first to reply to
 pub const max_posts_per_hour = 300       // for each player, whether or not they're accepted
 pub const max_joins_per_hour = 60        // for each network address
+
+// These keep one network address from using up the server's time on its largest pages.
+pub const max_wall_pages_at_once = 100
+pub const max_wall_pages_per_second = 10  // once those are used

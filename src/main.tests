@@ -571,3 +571,17 @@ test "one address gets 100 pages of the wall at once, and then 10 a second, on a
     expect 19_000 <= checkpoint().at - since.at <= 22_000
   })
 }
+
+test "a guest who's waiting for the wall holds up neither a player nor a shutdown" {
+  with_server(() => {
+    expect send("guest", "wall\n".repeat(1_000)).count("The wall is bare.") < 1_000
+    since = checkpoint()
+    join(["ada"])
+    expect send("ada", "reply ~rain~").starts_with("Your reply has arrived")
+    expect checkpoint().at - since.at < 1000
+
+    send_sigterm()
+    expect since.exit_codes() == [0]
+    expect checkpoint().at - since.at < 5000
+  })
+}

@@ -10,7 +10,7 @@ import ./accounts
 import ./commands { Command }
 import ./drafts { Draft }
 import ./exchanges
-import ./limits { max_letter_size }
+import ./limits { max_letter_size, max_wall_pages_at_once, max_wall_pages_per_second }
 import ./names { Name }
 import ./news
 import ./pages
@@ -22,6 +22,12 @@ const max_line_size = max_letter_size + 1_000  // The rest is room for the comma
 
 const wall_page_memory = 4 << 20  // The largest page is about 500 KB, and is built from copies.
 const player_idle_timeout = 12h   // A player may stay just to hear the news.
+
+const wall_pace = rate.Rate {
+  name: "wall pages",
+  n: max_wall_pages_per_second,
+  burst: max_wall_pages_at_once,
+}
 
 pub const options: listener.Options = listener.Options {
   idle_timeout: 5m,
@@ -166,10 +172,19 @@ fn Session.run(edit self, edit connection: listener.Connection, command: Command
     :start_draft(numbers) => @start_draft(numbers)
     :letters(page) => pages.missing_letters(database.state(), page, Clock.now())
     :wall(page) => {
+      wait_for_turn_at_wall(edit connection)
       connection.reserve_memory(wall_page_memory)
       pages.wall(database.state(), page)
     }
     :paradoxes(page) => pages.paradoxes(database.state(), page)
+  }
+}
+
+// A reader is slowed and not refused, so a client can still page through the whole wall.
+fn wait_for_turn_at_wall(edit connection: listener.Connection) {
+  while not rate.spend(wall_pace, "{connection.source()}", 1) {
+    connection.flush()
+    if tasks.sleep(1s) is not :woke { fail listener.EndReason.draining }
   }
 }
 
