@@ -10,6 +10,10 @@ test "each mark in a reply is a requirement" {
   expect read_reply("“so soon”") == read_reply(`"so soon"`)
 }
 
+test "a quotation can open with a low mark" {
+  expect read_reply("You say „so soon“ and „too late“.") == read_reply(`"so soon" "too late"`)
+}
+
 test "a reply whose marks are unclear is refused" {
   expect read_reply("Thanks for the key.") fails :no_marks
   expect read_reply(each(`"so soon`, "[key", "~rain~ ~snow")) fails :unclosed_mark
