@@ -14,6 +14,27 @@ test "a quotation can open with a low mark" {
   expect read_reply("You say „so soon“ and „too late“.") == read_reply(`"so soon" "too late"`)
 }
 
+test "in any language's quotation marks, a reply requires what it quotes or is refused" {
+  style = each(
+    `""`,
+    "“”",
+    "””",
+    "„“",
+    "„”",
+    "\u{201f}”",
+    "⹂”",
+    "«»",
+    "»«",
+    "「」",
+    "\u{ff02}\u{ff02}",
+  ).char_list()
+  quoted = List.filled_by(each(1..=4), i => "word{i}")
+  reply = quoted.map(word => "{style[0]}{word}{style[1]}").join(" and ")
+  requirements = read_reply(reply) catch _ { return }
+  expect requirements
+    == quoted.map(word => Requirement.quote(Phrase { written: word, words: [word] }))
+}
+
 test "a reply whose marks are unclear is refused" {
   expect read_reply("Thanks for the key.") fails :no_marks
   expect read_reply(each(`"so soon`, "[key", "~rain~ ~snow")) fails :unclosed_mark
