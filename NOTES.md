@@ -20,7 +20,7 @@
 - A word is a run of letters and digits, with any apostrophes inside it. So ~mother~ allows "mothers" and "mother's", but not "mother-in-law". Accents count, and invisible characters don't. In a script without spaces, a word runs to the next punctuation.
 - A character counts as the plain text that it stands for, so ⓜ is m, Ⅳ is IV, and ’ ‘ ʼ ´ and a backtick are apostrophes. A sign such as ™, ² or ½ is never part of the word beside it.
 - An object is known by its words, without a leading "a", "an" or "the". Enclosing it mentions those words.
-- A reply has to mark at least one claim. Marks can't be inside each other, a stray one is refused, and ~ ~ holds one word. In a letter, only brackets are marks.
+- A reply has to mark at least one claim. Marks can't be inside each other, a stray one is refused, and ~ ~ holds one word. A quotation takes straight, curly or low („) double marks, and others such as « » are only punctuation. In a letter, only brackets are marks.
 - A letter's first reply sets its postmark, from a minute to a week ahead, and a day unless it says. Later replies don't move it, and time passes while the server is down.
 - An overdue letter is refused at once, but its objects and its place in its first replier's quota are only freed when it's made a paradox. That's a moment later, or up to 2 seconds after the clock jumps.
 - A letter that's sent as several missing ones is accepted for all of them or for none.

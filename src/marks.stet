@@ -4,10 +4,10 @@ import ./refusal { Refusal }
 import ./requirements { Contents, Phrase, Requirement }
 import ./words { object_name, words_in }
 
-table Mark    | openers: Str | closers: Str {
-  quote       | "\"“”"       | "\"“”"
-  object      | "["          | "]"
-  unmentioned | "~"          | "~"
+table Mark    | openers: Str     | closers: Str {
+  quote       | "\"“”„\u{201f}⹂" | "\"“”"
+  object      | "["              | "]"
+  unmentioned | "~"              | "~"
 }
 
 fn Mark.opens_with(self, char: Char) -> Bool { @openers.char_list().has(char) }
