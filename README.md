@@ -50,7 +50,8 @@ panics, a post that's over the hourly quota, or a change that the store can't sa
 
 - It's made in the name of the player who is signed in, with the numbers and the journey that they
   asked for, at the time of the change. A connection is only signed in under a name once its `join`
-  or its password check for that name has succeeded.
+  or its password check for that name has succeeded, and a `join` only succeeds if the name was free.
+- Posting only succeeds if the rules below accepted the post.
 - Every claim of an accepted reply becomes a requirement of its letter.
 - A first reply's postmark is its time plus its journey, which is from a minute to a week.
 - A reply is accepted exactly when its letter is new or still missing, it's in time and within the

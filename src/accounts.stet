@@ -7,12 +7,15 @@ import server/rules
 import ./commands { Login }
 import ./limits { max_joins_per_hour }
 import ./refusal { Refusal }
-import ./state { database }
+import ./state { State, database }
 
 const pace = rate.Rate { name: "joins", n: max_joins_per_hour, per: 1h }
 
 // `source` stands for the network address that asks.
 pub fn join(source: u64, login: Login) {
+  // A join signs the connection in, so it only succeeds if the name was free.
+  claim if succeeds { State.add_player(name: login.name) returned _ }
+
   if not rate.spend(pace, "{source}", 1) { fail Refusal.too_fast }
   hash = account.check_and_hash(login.password, account.PasswordRules {}) catch e {
     fail if e.status == 400 { Refusal.weak_password } else { Refusal.busy }

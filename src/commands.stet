@@ -28,6 +28,8 @@ pub fn read_text(line: [u8]) -> Text {
 }
 
 pub fn parse(line: Str) -> Command {
+  claim if succeeds and result is :first_reply(journey, _) { 1m <= journey <= 168h }
+
   (verb, rest) = split_first_word(line)
   match verb.lower_ascii() {
     "help" => :help
@@ -66,8 +68,6 @@ fn parse_page(text: Str, form: Str) -> Int? {
 // A first word that looks like a number is never taken as text, since a mistyped one would send
 // the reply to the wrong letter, and a reply can't be taken back.
 fn parse_reply(text: Str) -> Command {
-  claim if succeeds and result is :first_reply(journey, _) { 1m <= journey <= 168h }
-
   (first, rest) = split_first_word(text)
   if first.is_empty() { fail Refusal.usage("reply [NUMBER or TIME] TEXT") }
   if first[0] is not '0'..='9' | '#' { return :first_reply(usual_journey, text) }

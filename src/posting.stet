@@ -19,6 +19,8 @@ fn keep_pace(author: Name) {
 }
 
 pub fn first_reply(author: Name, journey: Duration, text: Str) -> Text {
+  claim if succeeds { State.post_first_reply returned _ }
+
   keep_pace(author)
   database.change(rules.no_caller(), (state, tx) => {
     claim before State.post_first_reply(_, reply, asked) {
@@ -31,6 +33,8 @@ pub fn first_reply(author: Name, journey: Duration, text: Str) -> Text {
 }
 
 pub fn further_reply(author: Name, number: Int, text: Str) -> Text {
+  claim if succeeds { State.post_further_reply returned _ }
+
   keep_pace(author)
   database.change(rules.no_caller(), (state, tx) => {
     claim before State.post_further_reply(_, asked, reply) {
@@ -43,6 +47,8 @@ pub fn further_reply(author: Name, number: Int, text: Str) -> Text {
 }
 
 pub fn letter(author: Name, numbers: [Int], text: Str) -> Text {
+  claim if succeeds { State.post_letter returned _ }
+
   keep_pace(author)
   exchange = database.change(rules.no_caller(), (state, tx) => {
     claim before State.post_letter(_, asked, written) {
