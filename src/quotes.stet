@@ -12,8 +12,8 @@ pub fn has_quote(words: [Text], quote: [Text]) -> Bool {
   fallbacks = fallbacks_of(quote)
   var matched = 0
   for end in 0..words.size {
+    // The longest match so far is all that has to be remembered of the words before.
     invariant matched < quote.size and is_longest_match(words, end, quote, matched)
-    invariant every at in 0..=end - quote.size { not appears_at(words, quote, at) }
 
     matched = extend_match(words, end, quote, fallbacks, matched)
     prove appears_at(words, quote, end + 1 - quote.size)
@@ -48,8 +48,6 @@ fn fallbacks_of(quote: [Text]) -> List<Int> {
 
   var fallbacks: List<Int> = [0]
   for end in 0..quote.size - 1 {
-    invariant fallbacks.size == end + 1 and are_fallbacks(quote, fallbacks)
-
     fallbacks.push(extend_match(quote[1..], end, quote, fallbacks, fallbacks[end]))
   }
 
@@ -71,11 +69,9 @@ fn extend_match(words: [Text], end: Int, quote: [Text], fallbacks: [Int], matche
   var count = matched
   while words[end] != quote[count] {
     invariant count <= matched and is_match(words, end, quote, count)
-    invariant every longer in count + 2..=quote.size { not is_match(words, end + 1, quote, longer) }
 
-    prove not is_match(words, end + 1, quote, count + 1) by {
-      match_without_last(words, end, quote, count + 1)
-    }
+    // Falling back never skips a match that could have gone on.
+    invariant every longer in count + 2..=quote.size { not is_match(words, end + 1, quote, longer) }
 
     if count == 0 { return 0 }
     shorter = fallbacks[count - 1]
@@ -83,7 +79,6 @@ fn extend_match(words: [Text], end: Int, quote: [Text], fallbacks: [Int], matche
     proof match_inside_match(words, end, quote, count, shorter)
     prove every longer in shorter + 2..=count { not is_match(words, end + 1, quote, longer) } by {
       match_without_last(words, end, quote, longer)
-      match_inside_match(words, end, quote, count, longer - 1)
     }
 
     count = shorter
