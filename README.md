@@ -50,13 +50,14 @@ panics, a post that's over the hourly quota, or a change that the store can't sa
 
 - It's made in the name of the player who is signed in, with the numbers and the journey that they
   asked for, at the time of the change. A connection is only signed in under a name once its `join`
-  or its password check for that name has succeeded, and a `join` only succeeds if the name was free.
+  or its password check for that name has succeeded, and a `join` only succeeds if the name was
+  free.
 - Posting only succeeds if the rules below accepted the post.
 - Every claim of an accepted reply becomes a requirement of its letter.
 - A first reply's postmark is its time plus its journey, which is from a minute to a week.
 - A reply is accepted exactly when its letter is new or still missing, it's in time and within the
   limits on replies and traveling letters, it contradicts nothing, and no other letter has its
-  objects.
+  objects. An overdue letter has its objects until it's made a paradox.
 - A letter is accepted exactly when each letter that it's sent as is still missing, it meets all
   their requirements, it comes before their postmarks, it isn't from anyone who replied to them, and
   it encloses no other letter's object.
@@ -88,8 +89,9 @@ login.
 
 **Only tested:** reading words, marks and commands; keeping a draft's numbers and lines; that a
 letter has room for all its requirements; that objects with different names are told apart; whose
-quota a letter counts against, and the hourly quotas; that the paradox step runs on time; what the
-pages and the news show, and that it doesn't depend on another player's password or draft; that
-joining saves the right password and logging in checks it; players acting at once; and surviving
-crashes and disk faults. Random games are also compared with a plain model of the rules, down to
-the order of replies on the wall.
+quota a letter counts against, and the hourly quotas; that the paradox step runs on time; how long
+a letter takes to check, and the pace at which the wall is sent; what the pages and the news show,
+and that it doesn't depend on another player's password or draft; that joining saves the right
+password and logging in checks it; players acting at once; and surviving crashes and disk faults.
+Random games are also compared with a plain model of the rules, down to the order of replies on the
+wall.

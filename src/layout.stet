@@ -16,7 +16,8 @@ pub fn wrap(text: Str, first: Str, rest: Str) -> Text {
   rows.join("\n")
 }
 
-// Every row of a player's text has a margin, so it can't pass for the post office's own.
+// Every line of a player's text has a margin, so a client can't take it for the post office's own.
+// A word that's wider than the page isn't broken, so a terminal may still wrap it past the margin.
 pub fn in_margin(text: Str) -> Text { wrap(text, "  | ", "  | ") }
 
 // Several replies may make the same claim, so a repeated item is listed once.

@@ -2,8 +2,8 @@
 # Plays the largest game that the limits allow against the built server, and kills it partway.
 . "$(dirname "$0")/client.sh"
 
-# The largest reply and letter are also the slowest to compare, since each quotation nearly matches
-# at every word of the letter, and only matches at its end.
+# Each quotation in the largest reply nearly matches at every word of the largest letter, and only
+# matches at its end.
 reply=$(repeat "\"$(repeat 'a ' 48)bb\"" 10)
 letter=$(repeat 'a ' 3999)bb
 [ ${#reply} = 1000 ] && [ ${#letter} = 8000 ] || { echo "these aren't the largest"; exit 1; }
