@@ -39,6 +39,10 @@ fn join(names: [Str]) {
   }
 }
 
+// A post whose connection was cut may still be on its way to the disk. Changes are saved in order,
+// so once a later one is confirmed, that post's fate is settled.
+fn wait_for_saves() { join(["latecomer"]) }
+
 // ## Players and connections
 
 test "a player's name and password survive a power failure" {
@@ -243,6 +247,7 @@ test "whatever fails, a confirmed reply is kept, with its requirement and its ob
     join(["ada"])
     _ = send("ada", "reply ~rain~")
     answer = simulate(() => send("ada", "reply 1 Thanks for the [cup]."))
+    wait_for_saves()
 
     page = send("guest", "read 1")
     was_saved = page.contains("| Thanks for the [cup].")
@@ -378,6 +383,7 @@ test "whatever fails, a letter completes all of its replies or none, and a confi
     join(["ada", "bob"])
     for line in ["reply [cup]", "reply [key]"] { _ = send("ada", line) }
     answer = simulate(() => send("bob", "write 1,2 [cup] [key]"))
+    wait_for_saves()
 
     pages_read = [send("guest", "read 1"), send("guest", "read 2")]
     was_saved = pages_read.all(page => page.starts_with("=== Letters 1 and 2"))
