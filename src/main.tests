@@ -426,6 +426,50 @@ test "a draft that's canceled, unreadable or overtaken by a reply isn't posted" 
   })
 }
 
+// ## Pasted letters
+
+const skipping =
+  "Anything you send now is skipped, until a line of just a full stop (.) or /cancel."
+
+// Returns the two answers to a `write` line that's refused, and to the letter that's under it.
+fn skipped_after(refusal: Str) -> Text { "Refused: {refusal}\n{skipping}\n\nNothing was sent." }
+
+test "a letter that's pasted just after someone else wrote it is skipped" {
+  with_server(() => {
+    join(["ada", "bob", "cy"])
+    _ = send("ada", "reply Thanks for the [brass key].")
+    _ = send("cy", "write 1 Here's the [brass key].")
+    _ = listen("bob")
+    expect send("bob", "write 1\nDear Ada,\nReply soon, and keep the [key].\nQuit worrying.\n.")
+      == skipped_after("letter 1 has been written. It's on the wall.")
+    expect send("bob", "letters").starts_with("No letter is missing.")
+  })
+}
+
+test "a letter that a guest pastes is skipped" {
+  with_server(() => {
+    expect send("guest", "write 1\nJoin us for dinner on Sunday.\n/cancel")
+      == skipped_after("that's for correspondents. Use join or login first.")
+    join(["us"])
+  })
+}
+
+test "any lines are skipped under mistyped numbers, but none under a letter of one line" {
+  with_server(() => {
+    join(["ada", "bob"])
+    _ = send("ada", `reply "hello"`)
+    _ = listen("bob")
+    pasted = concat(["write 1, 2\n", "reply \"x\"\n".repeat(300), [u8(0xff)], "\n.\n"])
+    expect answer_in(write_bytes("bob", pasted, 10s).bytes())
+      == skipped_after("the form is: write NUMBER[,NUMBER...] [TEXT]")
+    expect send("bob", "mine") == "You haven't replied to anything yet."
+
+    expect send("bob", "write 1 Goodbye.")
+      == "Refused: your letter doesn't fit its replies.\n  - letter 1 must say \"hello\""
+    expect send("bob", "write 1 Hello.").starts_with("Your letter fits")
+  })
+}
+
 // ## Paradoxes
 
 test "a letter that nobody writes in time becomes a public paradox, and frees its object" {
