@@ -470,6 +470,78 @@ test "any lines are skipped under mistyped numbers, but none under a letter of o
   })
 }
 
+// Letter 1 takes almost any text, bob replied to 2, 3 is written, 4 is a paradox, and 9 is unknown.
+fn post_letters_of_every_kind() {
+  join(["ada", "bob"])
+  for line in ["reply ~rain~", "reply ~snow~", "reply ~hail~", "reply 1m ~fog~"] {
+    _ = send("ada", line)
+  }
+
+  for line in ["reply 2 ~sleet~", "write 3 Sun."] { _ = send("bob", line) }
+  wait(1m)
+  _ = listen("bob")
+}
+
+table AfterWrite | typed: Str {
+  open           | " 1"
+  own            | " 2"
+  written        | " 3"
+  lapsed         | " #4"
+  unknown        | " 9"
+  digit          | "1"
+  comma          | ","
+  hash           | "#"
+  space          | " "
+  tab            | "\t"
+  no_break_space | "\u{a0}"
+  too_many       | " 1,2,3,4,5,6,7,8,9,10,11"
+}
+
+table Pasted | line: Str {
+  prose      | "Dear Ada,"
+  blank      | ""
+  full_stops | ".."
+  unreadable | "\u{7}"
+  reply      | "Reply soon, and keep the [key]."
+  join       | "Join us for dinner on Sunday."
+  write      | "write 1"
+  letter     | "Write 1 more time."
+  help       | "Help me."
+  wall       | "wall"
+  quit       | "Quit worrying."
+}
+
+// Whatever becomes of the `write` line, only it and the letter's end are answered.
+fn expect_no_line_runs(connection: Str, heading: Str, lines: [Pasted]) {
+  pasted = lines.map(it => "{it.line}\n").join("")
+  answers = send(connection, "{heading}\n{pasted}/cancel").split_text("\n\n")
+  expect answers.size == 2
+  expect answers[1]
+    == if answers[0].ends_with(skipping) { "Nothing was sent." } else { "You tear the letter up." }
+  expect send(connection, "read 5") == "Refused: there's no letter 5."
+}
+
+test "no line that's pasted under a write and its numbers runs as a command" (
+  is_guest: Bool,
+  after: List<AfterWrite>,
+  lines: List<Pasted>,
+) {
+  with_server(() => {
+    post_letters_of_every_kind()
+    heading = " Write{after.first_items(100).map(it => it.typed).join("")}"
+    _ = send("guest", "letters")
+    expect_no_line_runs(if is_guest { "guest" } else { "bob" }, heading, lines)
+  })
+}
+
+// The second of these numbers is read as the text of a letter, which fits.
+test "no line runs as a command under numbers that lack their comma" {
+  with_server(() => {
+    post_letters_of_every_kind()
+    expect_no_line_runs("bob", each("write 1 2", "write 1 ,2"), Pasted.all)
+  })
+}
+
 // ## Paradoxes
 
 test "a letter that nobody writes in time becomes a public paradox, and frees its object" {
