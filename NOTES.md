@@ -1,6 +1,7 @@
 # Notes
 
 ## Open questions
+- **Should `write 1 2`, with no comma, be refused?** Taken as no, so it's still letter 1 with the text "2", and goes on the wall if that fits. The lines after it are skipped even then, for rule 7. The alternative is to refuse a one-line letter that's only numbers.
 - **What is "word for word"?** Taken as the same words in the same order with none between. Case, punctuation and line breaks don't count.
 - **When does a letter travel?** Taken as from its first reply until it's written or its postmark falls due. Its objects are free again after either.
 - **Can a letter enclose more than it was thanked for?** Taken as yes, except an object that's promised to another traveling letter.
@@ -8,7 +9,6 @@
 - **What is "reading order"?** Taken as the letter first, and then its replies in the order they were posted, which is the order that the post office accepted them in, whatever its clock said.
 - **Can a paradox be mended?** Taken as no.
 - **How much may strangers store?** Nothing is ever removed, and it's all in memory, at up to 23 KB for a reply. Anyone can make 60 names an hour, so one address can add 400 MB in its first hour, and more after that. Once memory is full, nobody can post or join. The alternatives are a quota of posts for each address, invitations, or putting the wall and the paradoxes on disk.
-- **Should a refused `write 3` swallow the letter that's pasted after it?** Taken as no, so those lines run as commands, and "Reply soon, and keep the [key]." posts a reply. The alternative is to skip lines until the full stop, which a player who's typing would then have to send too.
 - **Should an overdue letter free its objects at once?** Taken as when it's made a paradox, which errs toward refusing. The alternative is for a post to make paradoxes of the letters in its way.
 - **Do look-alikes and symbols count?** Taken as no. So "mother" with a Cyrillic о is another word, as is one that's joined to its neighbor by a blank-looking filler, and "$5" matches "£5". The alternatives are to refuse mixed scripts, and to count symbols as words.
 - **Is it played in Chinese, Japanese or Thai?** Taken as no. There a word runs to the next punctuation, so ~ ~ misses a word inside a sentence, and so does a quotation. The alternative is to match those scripts by character.
@@ -20,6 +20,7 @@
 4. Nobody writes the letter that their own reply answers.
 5. A missing letter ends once, and for good: on the wall if it's written before its postmark falls due, and otherwise as a paradox.
 6. Nothing that the post office has accepted is lost or altered, and what it refuses changes nothing.
+7. No line of a letter that's pasted under a `write` and its numbers ever runs as a command.
 
 ## Other rules
 - A word is a run of letters and digits, with any apostrophes inside it. So ~mother~ allows "mothers" and "mother's", but not "mother-in-law". Accents count, and invisible characters don't.
@@ -29,11 +30,12 @@
 - A letter's first reply sets its postmark, from a minute to a week ahead, and a day unless it says. Later replies don't move it, and time passes while the server is down.
 - An overdue letter is refused at once, but its objects and its place in its first replier's quota are only freed when it's made a paradox. That's a moment later, or up to 2 seconds after the clock jumps. It's longer when many fall due together, as after a restart, when 2,000 take a second or two.
 - A letter that's sent as several missing ones is accepted for all of them or for none.
+- A line with nothing after `write` but digits, commas, `#` and spaces either opens a draft or starts skipping, for guests too. Its answer then ends by saying so, and the lines that follow get no answer and do nothing, until `.` or `/cancel` is answered "Nothing was sent." A `write` with any other text skips nothing.
 - Nothing can be edited or taken back.
 - A reply has up to 1,000 bytes and 10 marks, and a missing letter up to 8 replies. A letter has up to 8,000 bytes and 200 lines, and stands for up to 10 missing ones.
 - A player can have 20 letters traveling that they replied to first, and can try 300 posts an hour. An address can try to join 60 times an hour.
 - An address is sent up to 100 pages of the wall at once, and then 10 a second. Its other requests for the wall wait their turn.
 - A name is 2 to 20 of a to z, digits and underscores, in either case. A password has from 8 characters to 4,096 bytes, and can't be changed or recovered.
 - The connection closes after a wrong password, a first line that isn't a command, or a line of over 9,000 bytes. It also closes after a silence of 5 minutes from a guest, or 12 hours from a player.
-- A blank line ends each answer, and a line of news begins with `* `. News waits while a letter is being typed, and only the latest 100 items are kept. A draft isn't kept if it's refused or the connection ends.
+- A blank line ends each answer, and a line of news begins with `* `. News waits while a letter is being typed or skipped, and only the latest 100 items are kept. A draft isn't kept if it's refused or the connection ends.
 - `wall` and `paradoxes` show their newest page, of 5 items, oldest first. `letters` shows 10 to a page, and `mine` the newest 30 letters that the player has replied to.

@@ -36,9 +36,10 @@ Bob sees what's missing, and writes one letter that is both:
     write 1,2 The tide was late, but the goat is innocent. Here's the [brass key].
     wall
 
-`write 1,2` with no text takes a letter of several lines. There are also `login`, `read`, `mine`,
-`paradoxes` and `quit`. Anyone can read, and players who are signed in hear the news as it happens.
-NOTES.md has the finer rules.
+`write 1,2` with no text takes a letter of several lines, up to a line of just a full stop. If it's
+refused, those lines are skipped, so a letter is safe to paste. There are also `login`, `read`,
+`mine`, `paradoxes` and `quit`. Anyone can read, and players who are signed in hear the news as it
+happens. NOTES.md has the finer rules.
 
 ## What's proved
 
@@ -78,6 +79,9 @@ panics, a post that's over the hourly quota, or a change that the store can't sa
 - A letter on the wall came before its postmarks, isn't from anyone who replied, and has lost none
   of its replies. A paradox was overdue, and is just as it was when it traveled.
 - The wall, the paradoxes and each player's password are never altered.
+
+**Of each line on a connection:** once a line is taken for a `write` and its numbers, no line runs
+as a command until a full stop or `/cancel`. Telling which lines those are is only tested.
 
 **Also checked as the server runs:** no change is saved that alters the wall, a paradox or a
 password, takes anything from a traveling letter, counts a reply out of turn, ends a letter at the

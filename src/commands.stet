@@ -47,6 +47,12 @@ pub fn parse(line: Str) -> Command {
   }
 }
 
+// A heading is `write` and at most some numbers, however mistyped, so a letter may be under it.
+pub fn is_heading(line: [u8]) -> Bool {
+  rest = line.trim().lower_ascii().strip_prefix("write") else return false
+  rest.utf8_lossy().chars.all(char => char is '0'..='9' | ',' | '#' or char.is_space())
+}
+
 fn split_first_word(text: Str) -> (Str, Str) {
   (word, rest) = text.trim().cut(' ')
   (word, (rest else "").trim())

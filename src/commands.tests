@@ -19,3 +19,9 @@ test "a letter names up to ten missing ones, and each counts once" {
   expect parse("write 1,2,3,4,5,6,7,8,9,10,11 So") fails :too_many_letters
   expect parse(each("write", "write Dear Ada", "write 3, 4 So")) fails :usage(_)
 }
+
+test "a heading has nothing after write but digits, commas, # and spaces" {
+  expect is_heading(each("write", " WRITE\t#1, 2 ", "write 1 2", "write1", "write ,"))
+  expect not is_heading(each("", "1", "writer", "write 1.", "write 1 So", "write -1", "read 1"))
+  expect not is_heading(concat(["write 1", [u8(0xff)]]))
+}

@@ -84,7 +84,7 @@ test "a refused join doesn't sign anyone in" {
   with_server(() => {
     join(["ada"])
     _ = send("thief", "join ada penny black")
-    for line in ["reply ~rain~", "reply 1 ~rain~", "write 1 Sun.", "write 1", "mine"] {
+    for line in ["reply ~rain~", "reply 1 ~rain~", "write 1 Sun.", "mine", "write 1"] {
       expect send("thief", line).starts_with("Refused: that's for correspondents.")
     }
   })
@@ -397,7 +397,8 @@ test "a letter can be written over several lines, and the news waits for it" {
     join(["ada", "bob"])
     _ = send("ada", `reply "quit while the tide is low"`)
     expect send("ada", "write 1")
-      == "Refused: you replied to letter 1, so someone else has to write it."
+      == "Refused: you replied to letter 1, so someone else has to write it.\n{skipping}"
+    expect send("ada", "/cancel") == "Nothing was sent."
     expect send("bob", "write 1").starts_with("Your letter must:\n  - say \"quit while")
     _ = send("ada", "reply ~rain~")
     expect listen("bob") == ""
@@ -467,6 +468,26 @@ test "any lines are skipped under mistyped numbers, but none under a letter of o
     expect send("bob", "write 1 Goodbye.")
       == "Refused: your letter doesn't fit its replies.\n  - letter 1 must say \"hello\""
     expect send("bob", "write 1 Hello.").starts_with("Your letter fits")
+  })
+}
+
+test "skipped lines get no answer, and the news waits for them" {
+  with_server(() => {
+    join(["ada", "bob"])
+    expect send("bob", "write 9") == "Refused: there's no letter 9.\n{skipping}"
+    _ = send("ada", "reply ~rain~")
+    expect send("bob", "help") == "" and listen("bob") == ""
+    expect write_bytes("bob", " . \r\n", 10s).bytes().utf8_lossy()
+      == "Nothing was sent.\n\n* Letter 1 is missing: ada has replied to it.\n\n"
+  })
+}
+
+test "an overlong line or a long silence closes a connection that's skipping" {
+  with_server(() => {
+    for name in ["long", "quiet"] { expect send(name, "write").ends_with(skipping) }
+    expect send("long", "a".repeat(9_001)) == "That line is too long, so the counter closes."
+    wait(6m)
+    expect listen("quiet") == "You've been quiet for a while, so the counter closes."
   })
 }
 

@@ -45,6 +45,9 @@ pub const help = """
     quit                  leave
   """
 
+pub const skipping =
+  "Anything you send now is skipped, until a line of just a full stop (.) or /cancel."
+
 pub fn invitation(state: State) -> Text {
   match state.traveling.size() {
     0 => "No letter is missing. Post a reply, and one will be."

@@ -41,9 +41,12 @@ type Session {
   player: Name? = none,
   news_heard: Int = 0,
   draft: Draft? = none,
+  is_skipping: Bool = false,  // the lines of a letter that has no draft to go in
   has_sent_command: Bool = false,
   is_over: Bool = false,
 }
+
+fn Session.is_in_letter(self) -> Bool { @draft is not none or @is_skipping }
 
 pub fn handle_connection(edit connection: listener.Connection) {
   // Nobody is signed in under a name unless they've just taken it, or given its password.
@@ -63,10 +66,10 @@ pub fn handle_connection(edit connection: listener.Connection) {
 
 // Passes on the news while it waits, and returns none if more came before a line did.
 fn Session.next_line(edit self, edit connection: listener.Connection) -> List<u8>? {
-  claim @player == old @player
+  claim @player == old @player and @is_in_letter() == (old self).is_in_letter()
 
   // A guest gets no news, and a writer isn't interrupted by it.
-  if @player is none or @draft is not none {
+  if @player is none or @is_in_letter() {
     connection.mark_idle()  // A shutdown doesn't wait for a connection that is between requests.
     return connection.read_line(max_line_size)
   }
@@ -97,6 +100,30 @@ fn send_page(edit connection: listener.Connection, page: Str) { connection.send(
 fn Session.answer(edit self, edit connection: listener.Connection, line: [u8]) -> Text? {
   claim @player == old @player or Session.sign_in(_, @player else "") called
 
+  // No line runs as a command from a letter's heading to its end, whatever became of the heading.
+  claim if succeeds and commands.is_heading(line) and not ends_letter(line) {
+    @is_in_letter() or @is_over
+  }
+
+  claim if (old self).is_in_letter() { Session.run never called }
+  claim if succeeds and (old self).is_in_letter() and not ends_letter(line) {
+    @is_in_letter() and result is none
+  }
+
+  if @is_skipping {
+    if not ends_letter(line) { return none }
+    @is_skipping = false
+    return "Nothing was sent."
+  }
+
+  page = @carry_out(edit connection, line)
+  @is_skipping = commands.is_heading(line) and @draft is none and not @is_over
+  if @is_skipping { page.map(it => "{it}\n{pages.skipping}") } else { page }
+}
+
+fn ends_letter(line: [u8]) -> Bool { line.trim() == "." or line.trim() == "/cancel" }
+
+fn Session.carry_out(edit self, edit connection: listener.Connection, line: [u8]) -> Text? {
   {
     if @draft.take() is some(draft) { return @continue_draft(draft, line) }
     if line.trim().is_empty() { return none }
