@@ -563,6 +563,33 @@ test "no line runs as a command under numbers that lack their comma" {
   })
 }
 
+// ## Money
+
+test "a letter has to quote a sum in its own currency" {
+  with_server(() => {
+    join(["ada", "bob"])
+    expect send("ada", `reply So "you owe me £5"? And no word of ~€~.`)
+      .starts_with("Your reply has arrived")
+    for text in ["You owe me $5.", "You owe me 5."] {
+      expect send("bob", "write 1 {text}").ends_with(`letter 1 must say "you owe me £5"`)
+    }
+
+    expect send("bob", "write 1 You owe me £5, or 6€.").ends_with("letter 1 must never mention ~€~")
+    expect send("bob", "write 1 You owe me £ 5!").starts_with("Your letter fits")
+  })
+}
+
+test "a currency sign is a word in an object's name, and in a contradiction" {
+  with_server(() => {
+    join(["ada", "bob", "cy"])
+    expect send("ada", "reply Thanks for the [£5 note].").starts_with("Your reply has arrived")
+    expect send("bob", "reply Thanks for the [$5 note].").starts_with("Your reply has arrived")
+    expect send("cy", `reply "a £5 fine" and no ~£~`)
+      == `Refused: no letter could say "a £5 fine" and never mention ~£~.`
+    expect send("cy", "reply No ~£5~") == "Refused: ~£5~ has to be a single word."
+  })
+}
+
 // ## Paradoxes
 
 test "a letter that nobody writes in time becomes a public paradox, and frees its object" {
