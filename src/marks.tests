@@ -1,3 +1,4 @@
+import unicode
 import ./requirements { find_contradiction }
 
 test "each mark in a reply is a requirement" {
@@ -83,6 +84,27 @@ test "a letter that says a quotation meets it, however its words are spelled" {
   expect fits(`"I can't"`, each("I can‘t", "I canʼt", "I can´t", "I can`t", "I can＇t"))
   expect fits(`"Henry IV"`, "Henry Ⅳ")
   expect fits(`"col·lecció"`, "coŀlecció")
+}
+
+fn currency_signs() -> List<Text> {
+  var signs = List<Text>()
+  for code in 0..0x11_0000 {
+    char = Char.of(u32(code)) else continue
+    if unicode.category(char) is :currency_symbol { signs.push("{char}") }
+  }
+
+  signs
+}
+
+test "a quotation or an object is never met with another currency sign, or without its own" {
+  (before, after) = each((`"I owe `, `5"`), (`"I owe 5`, `"`), ("[", "5 note]"), ("[the ", "]"))
+  signs = currency_signs()
+  for own in signs {
+    met_by = ([Text("")] + signs).filter(it => fits(before + own + after, before + it + after))
+
+    // ＄ is only a wider $.
+    expect met_by == signs.filter(it => unicode.nfkc(it) == unicode.nfkc(own))
+  }
 }
 
 // The proof that consistent requirements can be met is about words. This shows that those words

@@ -59,3 +59,20 @@ test "only a letter or a digit makes a longer word of the one that follows it" {
       or words_in("my {char}mother").has("mother")
   }) == []
 }
+
+test "a currency sign is a word of its own, wherever it stands" {
+  expect exceptions_to(char => {
+    if unicode.category(char) is not :currency_symbol { return true }
+    [sign] = words_in("{char}") else return false
+    words_in("a{char}5{char}{char}'s") == ["a", sign, "5", sign, sign, "s"]
+  }) == []
+}
+
+test "any other symbol is punctuation, unless it stands for some text" {
+  expect exceptions_to(char => {
+    unicode.category(char) is not :math_symbol | :modifier_symbol | :other_symbol
+      or unicode.nfkc("{char}") != "{char}"
+      or apostrophes.contains("{char}")
+      or words_in("a{char}b") == ["a", "b"]
+  }) == []
+}
