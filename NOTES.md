@@ -10,7 +10,7 @@
 - **Can a paradox be mended?** Taken as no.
 - **How much may strangers store?** Nothing is ever removed, and it's all in memory, at up to 23 KB for a reply. Anyone can make 60 names an hour, so one address can add 400 MB in its first hour, and more after that. Once memory is full, nobody can post or join. The alternatives are a quota of posts for each address, invitations, or putting the wall and the paradoxes on disk.
 - **Should an overdue letter free its objects at once?** Taken as when it's made a paradox, which errs toward refusing. The alternative is for a post to make paradoxes of the letters in its way.
-- **Do look-alikes and symbols count?** Taken as no. So "mother" with a Cyrillic о is another word, as is one that's joined to its neighbor by a blank-looking filler, and "$5" matches "£5". The alternatives are to refuse mixed scripts, and to count symbols as words.
+- **Do look-alikes count?** Taken as no. So "mother" with a Cyrillic о is another word, as is one that's joined to its neighbor by a blank-looking filler. The alternative is to refuse mixed scripts.
 - **Is it played in Chinese, Japanese or Thai?** Taken as no. There a word runs to the next punctuation, so ~ ~ misses a word inside a sentence, and so does a quotation. The alternative is to match those scripts by character.
 
 ## Rules that must always hold
@@ -21,10 +21,12 @@
 5. A missing letter ends once, and for good: on the wall if it's written before its postmark falls due, and otherwise as a paradox.
 6. Nothing that the post office has accepted is lost or altered, and what it refuses changes nothing.
 7. No line of a letter that's pasted under a `write` and its numbers ever runs as a command.
+8. A quotation is never met with a different currency sign, or without its own.
 
 ## Other rules
 - A word is a run of letters and digits, with any apostrophes inside it. So ~mother~ allows "mothers" and "mother's", but not "mother-in-law". Accents count, and invisible characters don't.
-- A character counts as the plain text that it stands for, so ⓜ is m, Ⅳ is IV, and ’ ‘ ʼ ´ and a backtick are apostrophes. A sign such as ™, ² or ½ is never part of the word beside it.
+- A currency sign, as Unicode classes them, is a word of its own. So "£5" matches "£ 5", but not "$5", "5£" or "5". ~£~ is a fair claim, and ~£5~ is two words. Other symbols are punctuation.
+- A character counts as the plain text that it stands for, so ⓜ is m, Ⅳ is IV, ＄ is $, ₨ is Rs, and ’ ‘ ʼ ´ and a backtick are apostrophes. A sign such as ™, ² or ½ is never part of the word beside it.
 - An object is known by its words, without a leading "a", "an" or "the". Enclosing it mentions those words.
 - A reply has to mark at least one claim. Marks can't be inside each other, a stray one is refused, and ~ ~ holds one word. A quotation takes straight, curly or low („) double marks, and others such as « » are only punctuation. In a letter, only brackets are marks.
 - A letter's first reply sets its postmark, from a minute to a week ahead, and a day unless it says. Later replies don't move it, and time passes while the server is down.

@@ -5,7 +5,7 @@ import unicode
 const apostrophes = "'’‘ʼ`´＇"
 
 // Returns the words in order and in lower case. Punctuation separates words, except for an
-// apostrophe inside one, so that "I can't" doesn't pass for "I can".
+// apostrophe inside one, so that "I can't" doesn't pass for "I can". A currency sign is a word.
 pub fn words_in(text: Str) -> List<Text> {
   plain = text.char_list().map(char => spell_out(char)).join("")
   unicode
@@ -21,7 +21,7 @@ fn spell_out(char: Char) -> Text {
   if apostrophes.chars.any(it => it == char) { return "'" }
   plain = unicode.nfkc("{char}").replace("ʼ", "'")
 
-  // ⓜ is one letter of a word, but ™ or ½ mustn't run into the word beside it.
+  // ⓜ is one letter of a word, but ™, ½ or £ mustn't run into the word beside it.
   is_one_letter = plain.char_list() is [only] and unicode.is_letter(only)
   if is_one_letter or is_alphanumeric(char) or is_accent(char) { plain } else { " {plain} " }
 }
@@ -34,12 +34,14 @@ fn trim_word(run: Str) -> Str {
 
 fn is_in_word(char: Char) -> Bool {
   is_numeral = unicode.category(char) is :letter_number | :other_number
-  is_alphanumeric(char) or is_numeral or is_accent(char) or char == '\''
+  is_alphanumeric(char) or is_numeral or is_accent(char) or is_currency(char) or char == '\''
 }
 
 fn is_alphanumeric(char: Char) -> Bool { unicode.is_letter(char) or unicode.is_digit(char) }
 
 fn is_accent(char: Char) -> Bool { unicode.category(char) is :nonspacing_mark | :spacing_mark }
+
+fn is_currency(char: Char) -> Bool { unicode.category(char) is :currency_symbol }
 
 // Returns the words that identify an object, so that "a brass key" is "the Brass Key".
 pub fn object_name(text: Str) -> List<Text> {
