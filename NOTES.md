@@ -2,6 +2,7 @@
 
 ## Open questions
 - **Should `write 1 2`, with no comma, be refused?** Taken as no, so it's still letter 1 with the text "2", and goes on the wall if that fits. The lines after it are skipped even then, for rule 7. The alternative is to refuse a one-line letter that's only numbers.
+- **Is [the £] the same object as [a £] or [£]?** Taken as no, since the first two were different objects before currency signs were words, and saved letters may be promised both. The alternative is to drop the article there too, and a server wouldn't start on data that had such a pair.
 - **What is "word for word"?** Taken as the same words in the same order with none between. Case, punctuation and line breaks don't count.
 - **When does a letter travel?** Taken as from its first reply until it's written or its postmark falls due. Its objects are free again after either.
 - **Can a letter enclose more than it was thanked for?** Taken as yes, except an object that's promised to another traveling letter.
@@ -27,7 +28,8 @@
 - A word is a run of letters and digits, with any apostrophes inside it. So ~mother~ allows "mothers" and "mother's", but not "mother-in-law". Accents count, and invisible characters don't.
 - A currency sign, as Unicode classes them, is a word of its own. So "£5" matches "£ 5", but not "$5", "5£" or "5". ~£~ is a fair claim, and ~£5~ is two words. Other symbols are punctuation.
 - A character counts as the plain text that it stands for, so ⓜ is m, Ⅳ is IV, ＄ is $, ₨ is Rs, and ’ ‘ ʼ ´ and a backtick are apostrophes. A sign such as ™, ² or ½ is never part of the word beside it.
-- An object is known by its words, without a leading "a", "an" or "the". Enclosing it mentions those words.
+- An object is known by its words, without a leading "a", "an" or "the", unless the rest is only currency signs. Enclosing it mentions those words.
+- A letter that was traveling before currency signs were words needs the signs that its quotations and objects show, and its objects stay promised to it. Its ~£5~ still forbids "5". A phrase keeps its old words, and the checklist shows those, if the new ones would contradict the letter or change an object's name by more than its signs. So [$ a day] beside ~a~ is [day].
 - A reply has to mark at least one claim. Marks can't be inside each other, a stray one is refused, and ~ ~ holds one word. A quotation takes straight, curly or low („) double marks, and others such as « » are only punctuation. In a letter, only brackets are marks.
 - A letter's first reply sets its postmark, from a minute to a week ahead, and a day unless it says. Later replies don't move it, and time passes while the server is down.
 - An overdue letter is refused at once, but its objects and its place in its first replier's quota are only freed when it's made a paradox. That's a moment later, or up to 2 seconds after the clock jumps. It's longer when many fall due together, as after a restart, when 2,000 take a second or two.

@@ -14,6 +14,9 @@ Players connect with any line-by-line client, such as `nc 127.0.0.1 7070`, and t
 Everything is saved in the data folder. The connection isn't encrypted, so use a password that you
 use nowhere else.
 
+Data from before currency signs were words opens as it is. Copy the folder first if you may want to
+go back, since the older build then refuses it.
+
 ## Playing
 
 | A reply that marks | requires that the letter |
@@ -79,6 +82,10 @@ panics, a post that's over the hourly quota, or a change that the store can't sa
 - A letter on the wall came before its postmarks, isn't from anyone who replied, and has lost none
   of its replies. A paradox was overdue, and is just as it was when it traveled.
 - The wall, the paradoxes and each player's password are never altered.
+
+**Of old data:** reading a saved letter's currency signs never gives it a contradiction. That it can
+be written from its checklist, and keeps its objects to itself, is only tested. The rules above are
+about the letter once it's been read that way.
 
 **Of each line on a connection:** once a line is taken for a `write` and its numbers, no line runs
 as a command until a full stop or `/cancel`. Telling which lines those are is only tested.

@@ -5,6 +5,7 @@ import ./marks
 import ./names { Name }
 import ./refusal { Refusal }
 import ./requirements { Phrase, Requirement, find_contradiction, is_consistent }
+import ./rereading
 
 // Something that a player wrote.
 pub data Post {
@@ -40,7 +41,19 @@ pub type Missing {
   // allow(slow-guard): the limits on replies and their marks keep the list short.
   claim is_consistent(@requirements)
 
-pub Missing is store.Row
+pub Missing is store.Row {
+  version = 2
+  fn upgrade(take old: MissingV1) -> Missing {
+    Missing { due: old.due, replies: old.replies, requirements: rereading.reread(old.requirements) }
+  }
+}
+
+// A missing letter as it was saved while currency signs were punctuation.
+type MissingV1 { due: Moment, replies: List<Post> = [], requirements: List<Requirement> = [] }
+  // allow(slow-guard): the limits on replies and their marks keep the list short.
+  claim is_consistent(@requirements)
+
+pub MissingV1 is store.Row
 
 pub fn Missing.new(due: Moment) -> Missing { Missing { due } }
 

@@ -2,7 +2,7 @@
 import tasks
 import server/scenarios {
   checkpoint, kill, move_clock, power_loss, send_sigterm, start, wait, write_bytes,
-  write_bytes_until,
+  write_bytes_until, write_file,
 }
 import ./pages
 
@@ -587,6 +587,60 @@ test "a currency sign is a word in an object's name, and in a contradiction" {
     expect send("cy", `reply "a £5 fine" and no ~£~`)
       == `Refused: no letter could say "a £5 fine" and never mention ~£~.`
     expect send("cy", "reply No ~£5~") == "Refused: ~£5~ has to be a single word."
+  })
+}
+
+// The build from before currency signs were words saved these replies of ada's, on 2027-01-07.
+//   1  "You owe me £5", and thanks for the [£5 note].
+//   2  Thanks for [a €].
+//   3  Thanks for [the €].
+//   4  Thanks for the [$ a day], and not ~a~ word of ~£6~.
+//   5  "A ¥5 fine", which became a paradox
+const old_data = embed "before_currency/"
+
+fn with_old_data(scenario: fn()) {
+  scenarios.run(main, autostart: false, () => {
+    for (name, contents) in old_data { write_file("data/{name}", contents) }
+    move_clock(-24h * 52)  // to the morning after
+    start(["--listen", "127.0.0.1:8090"])
+    join(["bob", "cy"])
+    scenario()
+  })
+}
+
+test "a letter from before currency signs were words needs its signs, and keeps its object" {
+  with_old_data(() => {
+    expect send("cy", "reply Thanks for the [£5 note].")
+      == "Refused: [£ 5 note] is promised to letter 1, which is still traveling."
+    expect send("cy", "reply 1 ~£~").starts_with("Refused: no letter could")
+    expect send("bob", "write 1 You owe me $5. Here is a [5 note].") == """
+      Refused: your letter doesn't fit its replies.
+        - letter 1 must say "You owe me £5"
+        - letter 1 must enclose [£5 note]
+      """
+    expect send("bob", "write 1 You owe me £5. Here is a [£5 note].")
+      .starts_with("Your letter fits")
+    expect send("cy", "read 5").ends_with(`| "A ¥5 fine"`)
+  })
+}
+
+test "each letter from before currency signs were words is written by copying its checklist" {
+  with_old_data(() => {
+    // Letter 1 is saved again in the new form, and the others stay in the old one.
+    expect send("cy", `reply 1 "$2"`).starts_with("Your reply joins")
+    power_loss()
+    start(["--listen", "127.0.0.1:8090"])
+    _ = send("later", "login bob sealing wax")
+
+    for number in 1..=4 {
+      checklist = send("later", "read {number}").lines().filter_map(it => it.strip_prefix("  - "))
+      for object in checklist.filter_map(it => it.strip_prefix("enclose ")) {
+        expect send("later", "reply {object}").contains("is promised to letter {number}")
+      }
+
+      copied = checklist.filter(it => not it.starts_with("never mention")).join(" ")
+      expect send("later", "write {number} {copied}").starts_with("Your letter fits")
+    }
   })
 }
 

@@ -8,8 +8,8 @@ const apostrophes = "'’‘ʼ`´＇"
 // apostrophe inside one, so that "I can't" doesn't pass for "I can". A currency sign is a word.
 pub fn words_in(text: Str) -> List<Text> {
   plain = text.char_list().map(char => spell_out(char)).join("")
-  unicode
-    .split_where(plain, char => not is_in_word(char))
+  runs = unicode.split_where(plain, char => not is_in_word(char))
+  runs
     .map(run => unicode.name_key(unicode.nfkc(trim_word(run))))
     .filter(word => not word.is_empty())
 }
@@ -43,9 +43,15 @@ fn is_accent(char: Char) -> Bool { unicode.category(char) is :nonspacing_mark | 
 
 fn is_currency(char: Char) -> Bool { unicode.category(char) is :currency_symbol }
 
-// Returns the words that identify an object, so that "a brass key" is "the Brass Key".
+pub fn is_currency_sign(word: Str) -> Bool { word.chars.all(char => is_currency(char)) }
+
+// Returns the words that identify an object, so that "a brass key" is "the Brass Key". A name needs
+// more than currency signs, since saved letters may have been promised both "a £" and "the £".
 pub fn object_name(text: Str) -> List<Text> {
   var words = words_in(text)
-  while words.size > 1 and words[0] is "a" | "an" | "the" { _ = words.remove(0) }
+  while words is ["a" | "an" | "the", ..] and words[1..].any(word => not is_currency_sign(word)) {
+    _ = words.remove(0)
+  }
+
   words
 }

@@ -1,0 +1,2 @@
+
+432499855 3536 5 3 3365

@@ -1,0 +1,53 @@
+import ./marks { read_letter, read_reply }
+
+table Token | typed: Str {
+  a         | "a"
+  the       | "the"
+  day       | "day"
+  pound     | "£"
+  dollar    | "$"
+}
+
+fn typed(tokens: [Token]) -> Text { tokens.first_items(50).map(it => it.typed).join(" ") }
+
+fn unsigned(tokens: [Token]) -> Text { typed(tokens).replace("£", "").replace("$", "") }
+
+// This is how an object was saved while currency signs were punctuation.
+fn saved_object(tokens: [Token]) -> Phrase {
+  Phrase { written: typed(tokens), words: object_name(unsigned(tokens)) }
+}
+
+test "a saved claim requires what it would if it were posted now" (tokens: List<Token>) {
+  if unsigned(tokens).is_blank() { return }  // It would have been refused.
+  quote = Phrase { written: typed(tokens), words: words_in(unsigned(tokens)) }
+  expect reread([:quote(quote), :object(saved_object(tokens))])
+    == read_reply("\"{typed(tokens)}\" [{typed(tokens)}]")
+}
+
+// The server wouldn't start on data in which two letters have one object.
+test "saved objects with different names keep different names" {
+  var saved_as = Map<List<Text>, List<Text>>()
+  for count in 1..=4 {
+    for code in 0..5.pow(count) {
+      object = saved_object(List.filled_by(count, i => Token.all[code / 5.pow(i) % 5]))
+      if object.words.is_empty() { continue }
+      for unmentioned in ["rain", "a", "the"] {
+        now = reread_object(object, [:unmentioned(unmentioned)])
+        expect saved_as.get_or_insert(now.words, object.words) == object.words
+        expect read_letter("[{now.written}]").objects == [now.words]
+      }
+    }
+  }
+}
+
+fn phrase(written: Str, words: [Text]) -> Phrase { Phrase { written, words } }
+
+test "a phrase that can't safely be read again keeps its words, and shows them" {
+  expect reread([:object(phrase("$ a day", ["day"])), :unmentioned("a")])
+    == [:object(phrase("day", ["day"])), :unmentioned("a")]
+
+  // These are from before characters were spelled out.
+  expect reread([:quote(phrase("Henry Ⅷ", ["henry"])), :unmentioned("viii")])
+    == [:quote(phrase("henry", ["henry"])), :unmentioned("viii")]
+  expect reread([:object(phrase("½ cup", ["cup"]))]) == [:object(phrase("cup", ["cup"]))]
+}
