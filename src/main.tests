@@ -770,6 +770,39 @@ test "a player who posts too fast is held back for an hour, and nobody else is" 
   })
 }
 
+const address_refusal = "Refused: that's too many from your address in one hour. Try again later."
+
+test "players at one address share 1,000 posts an hour, of any kind, and can still read" {
+  with_server(() => {
+    names: List<Str> = ["ada", "bob", "cy", "dee", "eve"]
+    join(names)
+    _ = send("ada", "reply ~rain~")
+    posts = "reply no marks\nreply 9 ~rain~\nwrite 9 Sun.\nwrite 1 Rain.\nreply 1 \"rain\"\n"
+    answers = tasks.map(names, name => send(name, posts.repeat(50))).join("\n")
+    expect answers.count("Refused: ") == 1_250 and answers.count(address_refusal) == 251
+
+    expect send("bob", "letters").starts_with("Letter 1, due in")
+    expect send("bob", "write 1").starts_with("Your letter must:")
+    expect send("bob", "Sun.\n.") == address_refusal
+    join(["fay"])
+    expect send("fay", "reply ~snow~") == address_refusal
+    wait(58m, jumps: 10)
+    expect send("fay", "reply ~snow~") == address_refusal
+    wait(3m)
+    expect send("fay", "reply ~snow~").contains("Letter 2 is missing.")
+  })
+}
+
+test "posts past a player's own 300 use none of their address's 1,000" {
+  with_server(() => {
+    join(["ada", "bob", "cy", "dee"])
+    for _ in 0..4 { _ = send("ada", "reply 9 ~rain~\n".repeat(500)) }
+    answers = ["bob", "cy", "dee"].map(name => send(name, "reply 9 ~rain~\n".repeat(300)))
+    expect answers.map(it => it.count("there's no letter 9")) == [300, 300, 100]
+    expect send("ada", "reply ~rain~") == "Refused: that's too many in one hour. Try again later."
+  })
+}
+
 test "one address can't go on making names" {
   with_server(() => {
     expect send("guest", "join ada wax\n".repeat(60)).count("a password needs") == 60
