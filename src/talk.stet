@@ -6,6 +6,7 @@ import tasks
 import server/account
 import server/listener
 import server/rate
+import server/saved_state
 import ./accounts
 import ./commands { Command }
 import ./drafts { Draft }
@@ -124,6 +125,15 @@ fn Session.answer(edit self, edit connection: listener.Connection, line: [u8]) -
 fn ends_letter(line: [u8]) -> Bool { line.trim() == "." or line.trim() == "/cancel" }
 
 fn Session.carry_out(edit self, edit connection: listener.Connection, line: [u8]) -> Text? {
+  // Names are free, so whatever a line adds to the post office is rationed by its address.
+  claim before saved_state.Database.change {
+    any listener.Connection.source(_) returned source {
+      any rate.spend(pace, key, count) returned true {
+        key == "{source}" and count == 1 and pace.per == 1h and pace.n <= 1_000
+      }
+    }
+  }
+
   {
     if @draft.take() is some(draft) { return @continue_draft(draft, line) }
     if line.trim().is_empty() { return none }
