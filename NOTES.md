@@ -9,7 +9,6 @@
 - **Who are the "other players"?** Taken as anyone who hasn't replied to that letter. If everyone replies to it, nobody can write it.
 - **What is "reading order"?** Taken as the letter first, and then its replies in the order they were posted, which is the order that the post office accepted them in, whatever its clock said.
 - **Can a paradox be mended?** Taken as no.
-- **How much may strangers store?** Nothing is ever removed, and it's all in memory, at up to 23 KB for a reply. Anyone can make 60 names an hour, so one address can add 400 MB in its first hour, and more after that. Once memory is full, nobody can post or join. The alternatives are a quota of posts for each address, invitations, or putting the wall and the paradoxes on disk.
 - **Should an overdue letter free its objects at once?** Taken as when it's made a paradox, which errs toward refusing. The alternative is for a post to make paradoxes of the letters in its way.
 - **Do look-alikes count?** Taken as no. So "mother" with a Cyrillic о is another word, as is one that's joined to its neighbor by a blank-looking filler. The alternative is to refuse mixed scripts.
 - **Is it played in Chinese, Japanese or Thai?** Taken as no. There a word runs to the next punctuation, so ~ ~ misses a word inside a sentence, and so does a quotation. The alternative is to match those scripts by character.
@@ -38,6 +37,7 @@
 - Nothing can be edited or taken back.
 - A reply has up to 1,000 bytes and 10 marks, and a missing letter up to 8 replies. A letter has up to 8,000 bytes and 200 lines, and stands for up to 10 missing ones.
 - A player can have 20 letters traveling that they replied to first, and can try 300 posts an hour. An address can try to join 60 times an hour.
+- An address can try 1,000 posts an hour, across all its names and connections. A post that's refused for the player's own 300 uses none of those, but one that's refused for the address still counts as the player's try. An IPv6 /48 is one address, and a restart resets all the hourly counts.
 - An address is sent up to 100 pages of the wall at once, and then 10 a second. Its other requests for the wall wait their turn.
 - A name is 2 to 20 of a to z, digits and underscores, in either case. A password has from 8 characters to 4,096 bytes, and can't be changed or recovered.
 - The connection closes after a wrong password, a first line that isn't a command, or a line of over 9,000 bytes. It also closes after a silence of 5 minutes from a guest, or 12 hours from a player.

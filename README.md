@@ -14,6 +14,11 @@ Players connect with any line-by-line client, such as `nc 127.0.0.1 7070`, and t
 Everything is saved in the data folder. The connection isn't encrypted, so use a password that you
 use nowhere else.
 
+The post is all held in memory, and is never removed. Once memory is full, nobody can join or post.
+One address can try 1,000 posts an hour, and can send them all in a few seconds. With the largest
+replies, that adds about 45 MB an hour, or about 1.1 GB a day, and each further address can add as
+much.
+
 Data from before currency signs were words opens as it is. Copy the folder first if you may want to
 go back, since the older build then refuses it.
 
@@ -87,8 +92,12 @@ panics, a post that's over the hourly quota, or a change that the store can't sa
 be written from its checklist, and keeps its objects to itself, is only tested. The rules above are
 about the letter once it's been read that way.
 
-**Of each line on a connection:** once a line is taken for a `write` and its numbers, no line runs
-as a command until a full stop or `/cancel`. Telling which lines those are is only tested.
+**Of each line on a connection:**
+
+- Once a line is taken for a `write` and its numbers, no line runs as a command until a full stop or
+  `/cancel`. Telling which lines those are is only tested.
+- A line only changes what's saved after it's been counted against an allowance of its address's,
+  of at most 1,000 an hour. That all posts share one allowance, and the counting, are only tested.
 
 **Also checked as the server runs:** no change is saved that alters the wall, a paradox or a
 password, takes anything from a traveling letter, counts a reply out of turn, ends a letter at the

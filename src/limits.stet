@@ -18,9 +18,10 @@ pub const longest_journey = 24h * 7
 pub const max_news_items = 100
 
 // These keep one person from hoarding objects, or from filling the post office.
-pub const max_traveling_per_player = 20  // the letters that they were the first to reply to
-pub const max_posts_per_hour = 300       // for each player, whether or not they're accepted
-pub const max_joins_per_hour = 60        // for each network address
+pub const max_traveling_per_player = 20       // the letters that they were the first to reply to
+pub const max_posts_per_hour = 300            // for each player, whether or not they're accepted
+pub const max_address_posts_per_hour = 1_000  // for each network address, in the same way
+pub const max_joins_per_hour = 60             // for each network address
 
 // These keep one network address from using up the server's time on its largest pages.
 pub const max_wall_pages_at_once = 100

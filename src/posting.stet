@@ -6,22 +6,26 @@ import server/rules
 import server/saved_state
 import ./exchanges { Letter }
 import ./letters { Post, Reply }
-import ./limits { max_posts_per_hour }
+import ./limits { max_address_posts_per_hour, max_posts_per_hour }
 import ./names { Name }
 import ./pages
 import ./refusal { Refusal }
 import ./state { State, database }
 
 const pace = rate.Rate { name: "posts", n: max_posts_per_hour, per: 1h }
+const address_pace = rate.Rate { name: "address posts", n: max_address_posts_per_hour, per: 1h }
 
-fn keep_pace(author: Name) {
+// `source` stands for the network address that asks. The player's own quota comes first, so that
+// one player can't use up the allowance of everyone who shares their address.
+fn keep_pace(author: Name, source: u64) {
   if not rate.spend(pace, author, 1) { fail Refusal.too_fast }
+  if not rate.spend(address_pace, "{source}", 1) { fail Refusal.address_too_fast }
 }
 
-pub fn first_reply(author: Name, journey: Duration, text: Str) -> Text {
+pub fn first_reply(author: Name, journey: Duration, text: Str, source: u64) -> Text {
   claim if succeeds { State.post_first_reply returned _ }
 
-  keep_pace(author)
+  keep_pace(author, source)
   database.change(rules.no_caller(), (state, tx) => {
     claim before State.post_first_reply(_, reply, asked) {
       asked == journey and reply.post == Post { author, text, posted: old tx.now }
@@ -32,10 +36,10 @@ pub fn first_reply(author: Name, journey: Duration, text: Str) -> Text {
   })
 }
 
-pub fn further_reply(author: Name, number: Int, text: Str) -> Text {
+pub fn further_reply(author: Name, number: Int, text: Str, source: u64) -> Text {
   claim if succeeds { State.post_further_reply returned _ }
 
-  keep_pace(author)
+  keep_pace(author, source)
   database.change(rules.no_caller(), (state, tx) => {
     claim before State.post_further_reply(_, asked, reply) {
       asked == number and reply.post == Post { author, text, posted: old tx.now }
@@ -46,10 +50,10 @@ pub fn further_reply(author: Name, number: Int, text: Str) -> Text {
   })
 }
 
-pub fn letter(author: Name, numbers: [Int], text: Str) -> Text {
+pub fn letter(author: Name, numbers: [Int], text: Str, source: u64) -> Text {
   claim if succeeds { State.post_letter returned _ }
 
-  keep_pace(author)
+  keep_pace(author, source)
   exchange = database.change(rules.no_caller(), (state, tx) => {
     claim before State.post_letter(_, asked, written) {
       asked == numbers and written.post == Post { author, text, posted: old tx.now }

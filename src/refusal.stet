@@ -28,6 +28,7 @@ pub type Refusal =
   | blank_letter
   | signed_out
   | too_fast
+  | address_too_fast
   | too_many_traveling
   | bad_journey
   | no_such_page(last: Int)
@@ -64,6 +65,7 @@ pub fn Refusal.explanation(self) -> Text {
     :blank_letter => "a letter needs some words."
     :signed_out => "that's for correspondents. Use join or login first."
     :too_fast => "that's too many in one hour. Try again later."
+    :address_too_fast => "that's too many from your address in one hour. Try again later."
     :too_many_traveling =>
       "you've set {max_traveling_per_player} letters traveling. Wait for one of them to end."
     :bad_journey => "after reply comes a letter's number, a time from 1m to 7d, or your text."

@@ -135,7 +135,7 @@ fn Session.carry_out(edit self, edit connection: listener.Connection, line: [u8]
   }
 
   {
-    if @draft.take() is some(draft) { return @continue_draft(draft, line) }
+    if @draft.take() is some(draft) { return @continue_draft(draft, line, connection.source()) }
     if line.trim().is_empty() { return none }
     command = commands.parse(commands.read_text(line))
     @has_sent_command = true
@@ -164,21 +164,21 @@ fn Session.refuse(edit self, refusal: Refusal) -> Text {
 
 fn Session.run(edit self, edit connection: listener.Connection, command: Command) -> Text {
   // A post is made in the signed-in player's name, and is what the command asked for.
-  claim before posting.first_reply(author, journey, text) {
+  claim before posting.first_reply(author, journey, text, _) {
     old @player == author
       and command is :first_reply(asked, typed)
       and journey == asked
       and text == typed
   }
 
-  claim before posting.further_reply(author, number, text) {
+  claim before posting.further_reply(author, number, text, _) {
     old @player == author
       and command is :further_reply(asked, typed)
       and number == asked
       and text == typed
   }
 
-  claim before posting.letter(author, numbers, text) {
+  claim before posting.letter(author, numbers, text, _) {
     old @player == author and command is :write(asked, typed) and numbers == asked and text == typed
   }
 
@@ -203,9 +203,11 @@ fn Session.run(edit self, edit connection: listener.Connection, command: Command
     }
     :mine => pages.own_replies(database.state(), @author(), Clock.now())
     :read(number) => pages.letter(database.state(), number, Clock.now())
-    :first_reply(journey, text) => posting.first_reply(@author(), journey, text)
-    :further_reply(number, text) => posting.further_reply(@author(), number, text)
-    :write(numbers, text) => posting.letter(@author(), numbers, text)
+    :first_reply(journey, text) =>
+      posting.first_reply(@author(), journey, text, connection.source())
+    :further_reply(number, text) =>
+      posting.further_reply(@author(), number, text, connection.source())
+    :write(numbers, text) => posting.letter(@author(), numbers, text, connection.source())
     :start_draft(numbers) => @start_draft(numbers)
     :letters(page) => pages.missing_letters(database.state(), page, Clock.now())
     :wall(page) => {
@@ -234,13 +236,13 @@ fn Session.start_draft(edit self, numbers: [Int]) -> Text {
   pages.blank_sheet(awaited)
 }
 
-fn Session.continue_draft(edit self, take draft: Draft, line: [u8]) -> Text? {
-  claim before posting.letter(author, numbers, _) {
+fn Session.continue_draft(edit self, take draft: Draft, line: [u8], source: u64) -> Text? {
+  claim before posting.letter(author, numbers, _, _) {
     old @player == author and numbers == (old draft).numbers
   }
 
   if line.trim() == "." {
-    return posting.letter(@author(), draft.numbers, draft.finish())
+    return posting.letter(@author(), draft.numbers, draft.finish(), source)
   }
 
   if line.trim() == "/cancel" { return "You tear the letter up." }
