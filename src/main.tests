@@ -132,6 +132,16 @@ test "joining takes a plain name and a good password" {
   })
 }
 
+const too_long_password = "Refused: a password can be up to 4,096 bytes long."
+
+test "a password can have 4,096 bytes, and a longer one is told so" {
+  with_server(() => {
+    expect send("dee", "join dee {"x".repeat(4_097)}") == too_long_password
+    expect send("dee", "join dee {"x".repeat(4_096)}").starts_with("Welcome, dee.")
+    expect send("later", "login dee {"x".repeat(4_096)}").starts_with("Welcome back, dee.")
+  })
+}
+
 test "when two people join under one name at once, only one gets it" {
   with_server(() => {
     answers =
