@@ -142,6 +142,25 @@ test "a password can have 4,096 bytes, and a longer one is told so" {
   })
 }
 
+test "a password of any size, in any kind of character, is accepted or told what's wrong" {
+  with_server(() => {
+    // Normalizing makes the third of these shorter, and the fourth longer.
+    for kind, letter in ["^", "é", "e\u{301}", "\u{958}", "🕯"] {
+      most = 4_096 / letter.size
+      for count in [3, 8, most, most + 1, 8_900 / letter.size] {
+        answer = send("guest", "join p{kind}_{count} {letter.repeat(count)}")
+        if count > most {
+          expect answer == too_long_password
+        } else {
+          expect answer.starts_with(
+            if count < 8 { "Refused: a password needs 8" } else { "Welcome" }
+          )
+        }
+      }
+    }
+  })
+}
+
 test "when two people join under one name at once, only one gets it" {
   with_server(() => {
     answers =
