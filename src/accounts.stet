@@ -5,7 +5,7 @@ import server/credentials
 import server/rate
 import server/rules
 import ./commands { Login }
-import ./limits { max_joins_per_hour }
+import ./limits { max_joins_per_hour, max_password_size }
 import ./refusal { Refusal }
 import ./state { State, database }
 
@@ -17,6 +17,7 @@ pub fn join(source: u64, login: Login) {
   claim if succeeds { State.add_player(name: login.name) returned _ }
 
   if not rate.spend(pace, "{source}", 1) { fail Refusal.too_fast }
+  if login.password.size > max_password_size { fail Refusal.password_too_long }
   hash = account.check_and_hash(login.password, account.PasswordRules {}) catch e {
     fail if e.status == 400 { Refusal.weak_password } else { Refusal.busy }
   }

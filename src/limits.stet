@@ -9,6 +9,8 @@ pub const max_letters_at_once = 10  // the missing letters that one written lett
 pub const max_letter_size = max_replies_per_letter * max_reply_size
 pub const max_letter_lines = 200
 
+pub const max_password_size = 4_096  // in bytes, and the most that the server library will hash
+
 // How long after its first reply a letter's postmark falls due.
 pub const shortest_journey = 1m
 pub const usual_journey = 24h

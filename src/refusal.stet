@@ -1,6 +1,6 @@
 import ./layout { bullets }
 import ./limits {
-  max_letter_lines, max_letter_size, max_letters_at_once, max_marks_per_reply,
+  max_letter_lines, max_letter_size, max_letters_at_once, max_marks_per_reply, max_password_size,
   max_replies_per_letter, max_reply_size, max_traveling_per_player,
 }
 import ./requirements { Contradiction, Requirement }
@@ -15,6 +15,7 @@ pub type Refusal =
   | bad_name
   | name_taken
   | weak_password
+  | password_too_long
   | wrong_password
   | busy
   | stray_mark(Char)
@@ -51,6 +52,7 @@ pub fn Refusal.explanation(self) -> Text {
     :bad_name => "a name is 2 to 20 of the letters a to z, digits and underscores."
     :name_taken => "that name is taken. If it's yours, use login."
     :weak_password => "a password needs 8 characters or more, and can't be a common one."
+    :password_too_long => "a password can be up to {max_password_size.with_commas()} bytes long."
     :wrong_password => "the name or the password is wrong."
     :busy => "the post office can't see to that now. Try again later."
     :stray_mark(char) => "the mark {char} is out of place. Marks come in pairs, one pair at a time."
