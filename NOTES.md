@@ -3,15 +3,6 @@
 ## Open questions
 - **Should `write 1 2`, with no comma, be refused?** Taken as no, so it's still letter 1 with the text "2", and goes on the wall if that fits. The lines after it are skipped even then, for rule 7. The alternative is to refuse a one-line letter that's only numbers.
 - **Is [the £] the same object as [a £] or [£]?** Taken as no, since the first two were different objects before currency signs were words, and saved letters may be promised both. The alternative is to drop the article there too, and a server wouldn't start on data that had such a pair.
-- **What is "word for word"?** Taken as the same words in the same order with none between. Case, punctuation and line breaks don't count.
-- **When does a letter travel?** Taken as from its first reply until it's written or its postmark falls due. Its objects are free again after either.
-- **Can a letter enclose more than it was thanked for?** Taken as yes, except an object that's promised to another traveling letter.
-- **Who are the "other players"?** Taken as anyone who hasn't replied to that letter. If everyone replies to it, nobody can write it.
-- **What is "reading order"?** Taken as the letter first, and then its replies in the order they were posted, which is the order that the post office accepted them in, whatever its clock said.
-- **Can a paradox be mended?** Taken as no.
-- **Should an overdue letter free its objects at once?** Taken as when it's made a paradox, which errs toward refusing. The alternative is for a post to make paradoxes of the letters in its way.
-- **Do look-alikes count?** Taken as no. So "mother" with a Cyrillic о is another word, as is one that's joined to its neighbor by a blank-looking filler. The alternative is to refuse mixed scripts.
-- **Is it played in Chinese, Japanese or Thai?** Taken as no. There a word runs to the next punctuation, so ~ ~ misses a word inside a sentence, and so does a quotation. The alternative is to match those scripts by character.
 
 ## Rules that must always hold
 1. A letter is accepted only if it satisfies every marked claim in its replies, with quotations word for word.
@@ -24,17 +15,24 @@
 8. A quotation is never met with a different currency sign, or without its own.
 
 ## Other rules
+- "Word for word" is the same words in the same order, with none between. Case, punctuation and line breaks don't count.
 - A word is a run of letters and digits, with any apostrophes inside it. So ~mother~ allows "mothers" and "mother's", but not "mother-in-law". Accents count, and invisible characters don't.
 - A currency sign, as Unicode classes them, is a word of its own. So "£5" matches "£ 5", but not "$5", "5£" or "5". ~£~ is a fair claim, and ~£5~ is two words. Other symbols are punctuation.
 - A character counts as the plain text that it stands for, so ⓜ is m, Ⅳ is IV, ＄ is $, ₨ is Rs, and ’ ‘ ʼ ´ and a backtick are apostrophes. A sign such as ™, ² or ½ is never part of the word beside it.
+- Look-alike letters are different letters, so "mother" with a Cyrillic о is another word. So is one that's joined to its neighbor by a blank-looking filler.
+- Chinese, Japanese and Thai aren't matched by character, so a word there runs to the next space or punctuation.
 - An object is known by its words, without a leading "a", "an" or "the", unless the rest is only currency signs. Enclosing it mentions those words.
 - A letter that was traveling before currency signs were words needs the signs that its quotations and objects show, and its objects stay promised to it. Its ~£5~ still forbids "5". A phrase keeps its old words, and the checklist shows those, if the new ones would contradict the letter or change an object's name by more than its signs. So [$ a day] beside ~a~ is [day].
 - A reply has to mark at least one claim. Marks can't be inside each other, a stray one is refused, and ~ ~ holds one word. A quotation takes straight, curly or low („) double marks, and others such as « » are only punctuation. In a letter, only brackets are marks.
+- A letter travels from its first reply until it's written or its postmark falls due. Its objects are free again after either.
+- A letter can enclose more than it was thanked for, except an object that's promised to another traveling letter.
+- Anyone who hasn't replied to a letter can write it. If everyone replies to it, nobody can.
 - A letter's first reply sets its postmark, from a minute to a week ahead, and a day unless it says. Later replies don't move it, and time passes while the server is down.
 - An overdue letter is refused at once, but its objects and its place in its first replier's quota are only freed when it's made a paradox. That's a moment later, or up to 2 seconds after the clock jumps. It's longer when many fall due together, as after a restart, when 2,000 take a second or two.
 - A letter that's sent as several missing ones is accepted for all of them or for none.
 - A line with nothing after `write` but digits, commas, `#` and spaces either opens a draft or starts skipping, for guests too. Its answer then ends by saying so, and the lines that follow get no answer and do nothing, until `.` or `/cancel` is answered "Nothing was sent." A `write` with any other text skips nothing.
-- Nothing can be edited or taken back.
+- The wall's reading order is the letter, and then its replies in the order that the post office accepted them, whatever its clock said.
+- Nothing can be edited or taken back, and a paradox can't be mended.
 - A reply has up to 1,000 bytes and 10 marks, and a missing letter up to 8 replies. A letter has up to 8,000 bytes and 200 lines, and stands for up to 10 missing ones.
 - A player can have 20 letters traveling that they replied to first, and can try 300 posts an hour. An address can try to join 60 times an hour.
 - An address can try 1,000 posts an hour, across all its names and connections. A post that's refused for the player's own 300 uses none of those, but one that's refused for the address still counts as the player's try. An IPv6 /48 is one address, and a restart resets all the hourly counts.

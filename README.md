@@ -30,6 +30,14 @@ go back, since the older build then refuses it.
 | `[brass key]` | encloses the object, by naming it in brackets too |
 | `~mother~` | never mentions this word |
 
+Letters and digits make words, and each currency sign is a word of its own, so "£5" matches "£ 5"
+but not "$5" or "5". A sign that stands for plain text, such as ™ or ½, counts as that text. Every
+other symbol, such as %, + or an emoji, is punctuation, and doesn't count. There are two limits:
+
+- Look-alike letters are different letters, so "mother" with a Cyrillic о gets past `~mother~`.
+- In Chinese, Japanese and Thai, a word runs to the next space or punctuation, so `~ ~` and
+  quotations miss a word inside a sentence.
+
 Ada starts two letters traveling, and makes the first one harder:
 
     join ada sealing wax
