@@ -2,7 +2,6 @@
 
 ## Open questions
 - **Should `write 1 2`, with no comma, be refused?** Taken as no, so it's still letter 1 with the text "2", and goes on the wall if that fits. The lines after it are skipped even then, for rule 7. The alternative is to refuse a one-line letter that's only numbers.
-- **Is [the £] the same object as [a £] or [£]?** Taken as no, since the first two were different objects before currency signs were words, and saved letters may be promised both. The alternative is to drop the article there too, and a server wouldn't start on data that had such a pair.
 
 ## Rules that must always hold
 1. A letter is accepted only if it satisfies every marked claim in its replies, with quotations word for word.
@@ -21,8 +20,8 @@
 - A character counts as the plain text that it stands for, so ⓜ is m, Ⅳ is IV, ＄ is $, ₨ is Rs, and ’ ‘ ʼ ´ and a backtick are apostrophes. A sign such as ™, ² or ½ is never part of the word beside it.
 - Look-alike letters are different letters, so "mother" with a Cyrillic о is another word. So is one that's joined to its neighbor by a blank-looking filler.
 - Chinese, Japanese and Thai aren't matched by character, so a word there runs to the next space or punctuation.
-- An object is known by its words, without a leading "a", "an" or "the", unless the rest is only currency signs. Enclosing it mentions those words.
-- A letter that was traveling before currency signs were words needs the signs that its quotations and objects show, and its objects stay promised to it. Its ~£5~ still forbids "5". A phrase keeps its old words, and the checklist shows those, if the new ones would contradict the letter or change an object's name by more than its signs. So [$ a day] beside ~a~ is [day].
+- An object is known by its words, without a leading "a", "an" or "the". Enclosing it mentions those words.
+- A letter that was traveling before currency signs were words needs the signs that its quotations and objects show, and its objects stay promised to it. Its ~£5~ still forbids "5". A phrase keeps its old words, and the checklist shows those, if the new ones would contradict the letter or change an object's name by more than its signs. So [$ a day] beside ~a~ is [day]. An object that's only signs keeps its article there, since [a £] and [the £] were two objects, and no new letter can have [£] meanwhile.
 - A reply has to mark at least one claim. Marks can't be inside each other, a stray one is refused, and ~ ~ holds one word. A quotation takes straight, curly or low („) double marks, and others such as « » are only punctuation. In a letter, only brackets are marks.
 - A letter travels from its first reply until it's written or its postmark falls due. Its objects are free again after either.
 - A letter can enclose more than it was thanked for, except an object that's promised to another traveling letter.

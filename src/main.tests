@@ -653,6 +653,20 @@ test "a letter from before currency signs were words needs its signs, and keeps 
   })
 }
 
+test "saved letters that have [a €] and [the €] keep it from new ones until both have ended" {
+  with_old_data(() => {
+    expect send("bob", "write 2 Here is [the €].").ends_with("letter 2 must enclose [a €]")
+    for (number, object) in [(2, "[a €]"), (3, "[the €]")] {
+      expect send("cy", "reply [€]")
+        == "Refused: {object} is promised to letter {number}, which is still traveling."
+      expect send("bob", "write {number} Here is {object}.").starts_with("Your letter fits")
+    }
+
+    expect send("cy", "reply [a €]").contains("Letter 6 is missing.")
+    expect send("bob", "write 6 Here is [the €].").starts_with("Your letter fits")
+  })
+}
+
 test "each letter from before currency signs were words is written by copying its checklist" {
   with_old_data(() => {
     // Letter 1 is saved again in the new form, and the others stay in the old one.

@@ -2,6 +2,7 @@
 import ./limits { max_letter_size, max_marks_per_reply, max_reply_size }
 import ./refusal { Refusal }
 import ./requirements { Contents, Phrase, Requirement }
+import ./rereading { name_with_article }
 import ./words { object_name, words_in }
 
 table Mark    | openers: Str     | closers: Str {
@@ -71,5 +72,7 @@ pub fn read_letter(text: Str) -> Contents {
   if text.size > max_letter_size { fail Refusal.letter_too_long }
   words = words_in(text)
   if words.is_empty() { fail Refusal.blank_letter }
-  Contents { words, objects: marked_parts(text, [:object]).map(part => part.phrase().words) }
+  enclosures = marked_parts(text, [:object]).map(part => part.phrase())
+  older_names = enclosures.filter_map(it => name_with_article(it.written))
+  Contents { words, objects: enclosures.map(it => it.words) + older_names }
 }

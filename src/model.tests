@@ -7,7 +7,14 @@ import ./state { State }
 
 const brackets = ascii_set("[]")
 
-type Word = red | rain | cup
+table Word | typed: Str {
+  red      | "red"
+  rain     | "rain"
+  cup      | "cup"
+  pound    | "£"
+  dollar   | "$"
+}
+
 type Player = ada | bob | cy
 type Number = Int where 1 <= it <= 4
 type Minutes = Int where 1 <= it <= 5
@@ -55,9 +62,9 @@ fn Model.replies_to(self, numbers: [Int]) -> List<Text> {
 
 fn Claim.typed(self) -> Text {
   match self {
-    :quotes(first, second) => "\"{first.name} {second.name}\""
-    :thanks(object) => "[the {object.name}]"
-    :misses(word) => "~{word.name}~"
+    :quotes(first, second) => "\"{first.typed} {second.typed}\""
+    :thanks(object) => "[the {object.typed}]"
+    :misses(word) => "~{word.typed}~"
   }
 }
 
@@ -71,17 +78,17 @@ fn Claim.pieces(self) -> List<Piece> {
 
 fn Piece.typed(self) -> Text {
   match self {
-    :plain(word) => word.name
-    :enclosed(word) => "[{word.name}]"
+    :plain(word) => word.typed
+    :enclosed(word) => "[{word.typed}]"
   }
 }
 
 fn Claim.is_true_of(self, pieces: [Piece]) -> Bool {
   plain = " {pieces.map(piece => Text(piece.typed().trim_chars(brackets))).join(" ")} "
   match self {
-    :quotes(first, second) => plain.contains(" {first.name} {second.name} ")
+    :quotes(first, second) => plain.contains(" {first.typed} {second.typed} ")
     :thanks(object) => pieces.has(:enclosed(object))
-    :misses(word) => not plain.contains(" {word.name} ")
+    :misses(word) => not plain.contains(" {word.typed} ")
   }
 }
 

@@ -1,6 +1,6 @@
 // Brings saved requirements up to date with what a word is, by reading what their players typed.
 import ./requirements { Phrase, Requirement, is_consistent }
-import ./words { is_currency_sign, object_name, words_in }
+import ./words { articles, is_currency_sign, object_name, words_in }
 
 pub fn reread(saved: [Requirement]) -> List<Requirement> {
   claim if is_consistent(saved) { is_consistent(result) }
@@ -14,7 +14,7 @@ pub fn reread(saved: [Requirement]) -> List<Requirement> {
 
 // A name only changes by its currency signs, so two letters' objects never become one.
 fn reread_object(object: Phrase, saved: [Requirement]) -> Phrase {
-  name = object_name(object.written)
+  name = name_with_article(object.written) else object_name(object.written)
   without_signs = name.filter(word => not is_currency_sign(word)).join(" ")
   if object_name(without_signs) != object.words { return as_it_was_read(object) }
   with_words(object, name, saved)
@@ -28,3 +28,25 @@ fn with_words(phrase: Phrase, take words: List<Text>, saved: [Requirement]) -> P
 
 // The checklist has to show the words that count, or a writer couldn't copy it.
 fn as_it_was_read(phrase: Phrase) -> Phrase { Phrase { ..phrase, written: phrase.words.join(" ") } }
+
+// ## Objects that are only currency signs
+// [a £] and [the £] were saved as two objects, and now they're one. Two letters may have them, so a
+// saved one keeps its article. No name that's read today is like that.
+
+// Returns the name that a saved letter has for this object, if it keeps its article.
+pub fn name_with_article(written: Str) -> List<Text>? {
+  name = object_name(written)
+  words = words_in(written)
+  if is_only_signs(name) and words.size > name.size {
+    words.last_items(name.size + 1)
+  } else {
+    none
+  }
+}
+
+// Returns each such name that an object could already be promised under.
+pub fn names_with_articles(name: [Text]) -> List<List<Text>> {
+  if is_only_signs(name) { articles.map(article => [article] + name) } else { [] }
+}
+
+fn is_only_signs(name: [Text]) -> Bool { name.all(word => is_currency_sign(word)) }

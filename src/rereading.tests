@@ -20,8 +20,13 @@ fn saved_object(tokens: [Token]) -> Phrase {
 test "a saved claim requires what it would if it were posted now" (tokens: List<Token>) {
   if unsigned(tokens).is_blank() { return }  // It would have been refused.
   quote = Phrase { written: typed(tokens), words: words_in(unsigned(tokens)) }
-  expect reread([:quote(quote), :object(saved_object(tokens))])
-    == read_reply("\"{typed(tokens)}\" [{typed(tokens)}]")
+  expect reread([:quote(quote)]) == read_reply("\"{typed(tokens)}\"")
+
+  // A name of only signs keeps the article that it was known by.
+  object = saved_object(tokens)
+  name = object_name(object.written)
+  article: List<Text> = if name.all(word => word is "£" | "$") { object.words } else { [] }
+  expect reread([:object(object)]) == [:object(Phrase { ..object, words: article + name })]
 }
 
 // The server wouldn't start on data in which two letters have one object.
@@ -34,7 +39,9 @@ test "saved objects with different names keep different names" {
       for unmentioned in ["rain", "a", "the"] {
         now = reread_object(object, [:unmentioned(unmentioned)])
         expect saved_as.get_or_insert(now.words, object.words) == object.words
-        expect read_letter("[{now.written}]").objects == [now.words]
+        expect read_letter("[{now.written}]").objects.last() == now.words
+        name = object_name(now.written)
+        expect name == now.words or names_with_articles(name).has(now.words)
       }
     }
   }

@@ -9,6 +9,7 @@ import ./names { Name }
 import ./news { News }
 import ./refusal { Refusal }
 import ./requirements { Requirement, is_consistent }
+import ./rereading { names_with_articles }
 
 data Player { password_hash: Text }
 
@@ -280,15 +281,24 @@ fn State.check_object_is_free(self, name: List<Text>, numbers: [Int]) {
   }
 }
 
+// No other letter has the object, under this name or an older one.
+spec fn State.may_promise(self, name: List<Text>, number: Int) -> Bool {
+  @is_free(name, [number])
+    and every older in names_with_articles(name) { @is_free(older, [number]) }
+}
+
 fn State.check_promises(self, number: Int, missing: Missing) {
-  claim succeeds == every object in missing.objects() { @is_free(object.words, [number]) }
+  claim succeeds == every object in missing.objects() { @may_promise(object.words, number) }
   claim if succeeds {
     every other: Int, name: List<Text> {
       if missing.is_promised(name) and @promises(other, name) { other == number }
     }
   }
 
-  for object in missing.objects() { @check_object_is_free(object.words, [number]) }
+  for object in missing.objects() {
+    @check_object_is_free(object.words, [number])
+    for older in names_with_articles(object.words) { @check_object_is_free(older, [number]) }
+  }
 }
 
 // ## Replies
@@ -313,7 +323,7 @@ pub fn State.answered_by(self, player: Name, count: Int) -> List<Int> {
 spec fn State.allows(self, number: Int, earlier: [Requirement], reply: Reply) -> Bool {
   is_consistent(earlier + reply.requirements)
     and every requirement in earlier + reply.requirements {
-      if requirement is :object(object) { @is_free(object.words, [number]) }
+      if requirement is :object(object) { @may_promise(object.words, number) }
     }
 }
 

@@ -45,13 +45,11 @@ fn is_currency(char: Char) -> Bool { unicode.category(char) is :currency_symbol 
 
 pub fn is_currency_sign(word: Str) -> Bool { word.chars.all(char => is_currency(char)) }
 
-// Returns the words that identify an object, so that "a brass key" is "the Brass Key". A name needs
-// more than currency signs, since saved letters may have been promised both "a £" and "the £".
+pub const articles: List<Text> = ["a", "an", "the"]
+
+// Returns the words that identify an object, so that "a brass key" is "the Brass Key".
 pub fn object_name(text: Str) -> List<Text> {
   var words = words_in(text)
-  while words is ["a" | "an" | "the", ..] and words[1..].any(word => not is_currency_sign(word)) {
-    _ = words.remove(0)
-  }
-
+  while words.size > 1 and articles.has(words[0]) { _ = words.remove(0) }
   words
 }

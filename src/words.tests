@@ -18,11 +18,7 @@ test "an object's name leaves out its article" {
   expect object_name("key to the door") == ["key", "to", "the", "door"]
   expect object_name("an A") == ["a"]
   expect object_name("the £5 note") == ["£", "5", "note"]
-}
-
-test "an object's name keeps its article if the rest is only currency signs" {
-  expect object_name("the £") == ["the", "£"]
-  expect object_name("the A $$") == ["a", "$", "$"]
+  expect object_name(each("£", "a £", "the £")) == ["£"]
 }
 
 // ## Every character
