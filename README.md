@@ -20,7 +20,7 @@ replies, that adds about 45 MB an hour, or about 1.1 GB a day, and each further 
 much.
 
 Data from before currency signs were words opens as it is. Copy the folder first if you may want to
-go back, since the older build then refuses it.
+go back, since the older build refuses it once this one has saved a reply or a paradox.
 
 ## Playing
 
@@ -98,7 +98,7 @@ panics, a post that's over the hourly quota, or a change that the store can't sa
 
 **Of old data:** reading a saved letter's currency signs never gives it a contradiction. That it can
 be written from its checklist, and keeps its objects to itself, is only tested. The rules above are
-about the letter once it's been read that way.
+about the letter once it's been read that way, and take a saved [a £] and [the £] for two objects.
 
 **Of each line on a connection:**
 
