@@ -107,17 +107,29 @@ test "a quotation or an object is never met with another currency sign, or witho
   }
 }
 
+fn Marked.typed(self) -> Text {
+  "{@mark.openers.char_list()[0]}{@text}{@mark.closers.char_list()[0]}"
+}
+
 // The proof that consistent requirements can be met is about words. This shows that those words
 // can be typed, whatever characters they're made of.
 test "a reply's own quotations and objects make a letter that satisfies it" (parts: List<Marked>) {
-  var reply = "", letter = ""
+  var reply = ""
   for part in parts.first_items(max_marks_per_reply) {
-    marked = "{part.mark.openers.char_list()[0]}{part.text}{part.mark.closers.char_list()[0]}"
-    _ = read_reply(reply + marked) catch _ { continue }
-    reply.add(marked)
-    if part.mark is not :unmentioned { letter.add(marked) }
+    _ = read_reply(reply + part.typed()) catch _ { continue }
+    reply.add(part.typed())
   }
 
+  expect_own_marks_satisfy(reply)
+}
+
+test "the words between a reply's quotations aren't needed in its letter" {
+  expect_own_marks_satisfy(`~aa~"a"aa"a"`)
+}
+
+fn expect_own_marks_satisfy(reply: Str) {
+  copied = marked_parts(reply, Mark.all).filter(part => part.mark is not :unmentioned)
+  letter = copied.map(part => part.typed()).join("")
   if letter.is_empty() { return }
   requirements = read_reply(reply)
   if find_contradiction(requirements) is not none { return }
