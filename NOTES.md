@@ -1,7 +1,8 @@
 # Notes
 
 ## Open questions
-- **Should `write 1 2`, with no comma, be refused?** Taken as no, so it's still letter 1 with the text "2", and goes on the wall if that fits. The lines after it are skipped even then, for rule 7. The alternative is to refuse a one-line letter that's only numbers.
+- **Is a letter with no words, such as `?!`, "blank"?** Taken as yes, since the post office already refuses it as it does an empty one. So it isn't kept, and no edit may leave a draft that way. The alternative is to keep anything that has a character in it.
+- **Should a refused `send A` end with "It's on your desk as draft A."?** Taken as no, since nothing new is kept. It gives the reason that a typed letter would get, with neither that ending nor "It wasn't kept."
 
 ## Rules that must always hold
 1. A letter is accepted only if it satisfies every marked claim in its replies, with quotations word for word.
@@ -9,9 +10,12 @@
 3. No object is promised to two letters that travel at the same time.
 4. Nobody writes the letter that their own reply answers.
 5. A missing letter ends once, and for good: on the wall if it's written before its postmark falls due, and otherwise as a paradox.
-6. Nothing that the post office has accepted is lost or altered, and what it refuses changes nothing.
+6. No reply or letter that the post office has accepted is lost or altered. What it refuses changes nothing, except that a letter that's refused at its closing full stop is kept as a draft.
 7. No line of a letter that's pasted under a `write` and its numbers ever runs as a command.
 8. A quotation is never met with a different currency sign, or without its own.
+9. A desk says that a draft fits exactly when sending it then would put it on the wall, hourly allowances aside, and what goes up is the text that the desk shows.
+10. Unless its writer burns it, a kept draft is either on their desk or on the wall, never both and never neither.
+11. Until a draft is on the wall, nothing that another player sees or can do depends on it, beyond their address's allowance.
 
 ## Other rules
 - "Word for word" is the same words in the same order, with none between. Case, punctuation and line breaks don't count.
@@ -29,14 +33,19 @@
 - A letter's first reply sets its postmark, from a minute to a week ahead, and a day unless it says. Later replies don't move it, and time passes while the server is down.
 - An overdue letter is refused at once, but its objects and its place in its first replier's quota are only freed when it's made a paradox. That's a moment later, or up to 2 seconds after the clock jumps. It's longer when many fall due together, as after a restart, when 2,000 take a second or two.
 - A letter that's sent as several missing ones is accepted for all of them or for none.
-- A line with nothing after `write` but digits, commas, `#` and spaces either opens a draft or starts skipping, for guests too. Its answer then ends by saying so, and the lines that follow get no answer and do nothing, until `.` or `/cancel` is answered "Nothing was sent." A `write` with any other text skips nothing.
+- A line with nothing after `write` but digits, commas, `#` and spaces either opens a letter of several lines or starts skipping, for guests too. Its answer then ends by saying so, and the lines that follow get no answer and do nothing, until `.`, `/keep` or `/cancel` is answered "Nothing was sent." So `write 1 42` is refused for its form, though "42" can be sent under `write 1` or from a desk. A `write` with any other text skips nothing.
 - The wall's reading order is the letter, and then its replies in the order that the post office accepted them, whatever its clock said.
-- Nothing can be edited or taken back, and a paradox can't be mended.
+- No reply or letter can be edited or taken back once it's accepted, and a paradox can't be mended.
+- A desk holds five drafts, A to E, and a new one takes the first free label. A draft stays until it's accepted or burned, even if its missing letters end, and it reserves nothing.
+- A letter that's refused at its full stop or ended with `/keep` is kept, unless it's blank, too long, unreadable or over an hourly allowance, or the desk is full, or the post office can't save it. The refusal then ends "It wasn't kept." A letter with a stray bracket is kept. One-line letters, `/cancel` and dropped connections keep nothing.
+- Blank lines at either end of a draft are dropped, and an edit is held to a letter's limits after that. While a letter is being typed, they count toward its limits.
+- `address` is refused whenever `write` would be for those numbers. The reason that `desk A` gives leaves out the hourly allowances.
+- `/keep`, `amend`, `insert`, `address`, `send` and `burn` each count as one post, even if they're refused, and a refused letter that's kept counts once. A line that's refused for its form doesn't count, and nor does a letter that's too long or unreadable at its full stop.
 - A reply has up to 1,000 bytes and 10 marks, and a missing letter up to 8 replies. A letter has up to 8,000 bytes and 200 lines, and stands for up to 10 missing ones.
 - A player can have 20 letters traveling that they replied to first, and can try 300 posts an hour. An address can try to join 60 times an hour.
 - An address can try 1,000 posts an hour, across all its names and connections. A post that's refused for the player's own 300 uses none of those, but one that's refused for the address still counts as the player's try. An IPv6 /48 is one address, and a restart resets all the hourly counts.
 - An address is sent up to 100 pages of the wall at once, and then 10 a second. Its other requests for the wall wait their turn.
 - A name is 2 to 20 of a to z, digits and underscores, in either case. A password has from 8 characters to 4,096 bytes, and can't be changed or recovered.
 - The connection closes after a wrong password, a first line that isn't a command, or a line of over 9,000 bytes. It also closes after a silence of 5 minutes from a guest, or 12 hours from a player.
-- A blank line ends each answer, and a line of news begins with `* `. News waits while a letter is being typed or skipped, and only the latest 100 items are kept. A draft isn't kept if it's refused or the connection ends.
+- A blank line ends each answer, and a line of news begins with `* `. News waits while a letter is being typed or skipped, and only the latest 100 items are kept.
 - `wall` and `paradoxes` show their newest page, of 5 items, oldest first. `letters` shows 10 to a page, and `mine` the newest 30 letters that the player has replied to.
