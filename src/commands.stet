@@ -50,7 +50,11 @@ pub fn parse(line: Str) -> Command {
 // A heading is `write` and at most some numbers, however mistyped, so a letter may be under it.
 pub fn is_heading(line: [u8]) -> Bool {
   rest = line.trim().lower_ascii().strip_prefix("write") else return false
-  rest.utf8_lossy().chars.all(char => char is '0'..='9' | ',' | '#' or char.is_space())
+  is_only_numbers(rest.utf8_lossy())
+}
+
+fn is_only_numbers(text: Str) -> Bool {
+  text.chars.all(char => char is '0'..='9' | ',' | '#' or char.is_space())
 }
 
 fn split_first_word(text: Str) -> (Str, Str) {
@@ -91,14 +95,21 @@ fn parse_journey(word: Str) -> Duration? {
   none
 }
 
+// A text of only numbers is likelier to be a mistyped list than a letter.
 fn parse_write(text: Str) -> Command {
+  form = "write NUMBER[,NUMBER...] [TEXT]"
   (list, rest) = split_first_word(text)
+  if rest.is_empty() { return :start_draft(parse_numbers(list, form)) }
+  if is_only_numbers(rest) { fail Refusal.usage(form) }
+  :write(parse_numbers(list, form), rest)
+}
+
+fn parse_numbers(list: Str, form: Str) -> List<Int> {
   var numbers = Set<Int>()
   for word in list.split(',') {
-    numbers.add(parse_number(word) else fail Refusal.usage("write NUMBER[,NUMBER...] [TEXT]"))
+    numbers.add(parse_number(word) else fail Refusal.usage(form))
   }
 
   if numbers.size > max_letters_at_once { fail Refusal.too_many_letters }
-  sorted = numbers.keys().sorted()
-  if rest.is_empty() { :start_draft(sorted) } else { :write(sorted, rest) }
+  numbers.keys().sorted()
 }

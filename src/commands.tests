@@ -20,6 +20,11 @@ test "a letter names up to ten missing ones, and each counts once" {
   expect parse(each("write", "write Dear Ada", "write 3, 4 So")) fails :usage(_)
 }
 
+test "a letter of one line needs more than digits, commas, # and spaces" {
+  expect parse("write 1 {each("2", ",2", "#2, 3", "#", "2\u{a0}3")}") fails :usage(_)
+  expect parse("write 1 2.") == :write([1], "2.")
+}
+
 test "a heading has nothing after write but digits, commas, # and spaces" {
   expect is_heading(each("write", " WRITE\t#1, 2 ", "write 1 2", "write1", "write ,"))
   expect not is_heading(each("", "1", "writer", "write 1.", "write 1 So", "write -1", "read 1"))

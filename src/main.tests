@@ -584,11 +584,15 @@ test "no line that's pasted under a write and its numbers runs as a command" (
   })
 }
 
-// The second of these numbers is read as the text of a letter, which fits.
-test "no line runs as a command under numbers that lack their comma" {
+// As the text of a letter, the second of these numbers would fit.
+test "numbers that lack their comma are refused, and no line under them runs as a command" {
   with_server(() => {
     post_letters_of_every_kind()
-    expect_no_line_runs("bob", each("write 1 2", "write 1 ,2"), Pasted.all)
+    heading = each("write 1 2", "write 1 ,2")
+    expect_no_line_runs("bob", heading, Pasted.all)
+    expect send("bob", "{heading}\n.")
+      == skipped_after("the form is: write NUMBER[,NUMBER...] [TEXT]")
+    expect send("bob", "write 1\n2\n.").contains("Your letter fits")
   })
 }
 
