@@ -115,7 +115,7 @@ number twice is stopped too, though the parser has already dropped repeats.
 **Checked by the compiler:** the function that gives a password's hash is only called to check a
 login.
 
-**Only tested:** reading words, marks and commands; keeping a draft's numbers and lines; that a
+**Only tested:** reading words, marks and commands; keeping a typed letter's numbers and lines; that a
 letter has room for all its requirements; that objects with different names are told apart; whose
 quota a letter counts against, and the hourly quotas; that the paradox step runs on time; how long
 a letter takes to check, and the pace at which the wall is sent; what the pages and the news show,

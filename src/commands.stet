@@ -15,7 +15,7 @@ pub type Command =
   | first_reply(journey: Duration, text: Text)
   | further_reply(number: Int, text: Text)
   | write(numbers: List<Int>, text: Text)
-  | start_draft(numbers: List<Int>)
+  | start_sheet(numbers: List<Int>)
   | letters(page: Int?)
   | wall(page: Int?)
   | paradoxes(page: Int?)
@@ -99,7 +99,7 @@ fn parse_journey(word: Str) -> Duration? {
 fn parse_write(text: Str) -> Command {
   form = "write NUMBER[,NUMBER...] [TEXT]"
   (list, rest) = split_first_word(text)
-  if rest.is_empty() { return :start_draft(parse_numbers(list, form)) }
+  if rest.is_empty() { return :start_sheet(parse_numbers(list, form)) }
   if is_only_numbers(rest) { fail Refusal.usage(form) }
   :write(parse_numbers(list, form), rest)
 }

@@ -14,7 +14,7 @@ test "a journey takes from a minute to a week" {
 
 test "a letter names up to ten missing ones, and each counts once" {
   expect parse("write 7,#3,7 2 days") == :write([3, 7], "2 days")
-  expect parse("write 7,3") == :start_draft([3, 7])
+  expect parse("write 7,3") == :start_sheet([3, 7])
   expect parse("write 1,2,3,4,5,6,7,8,9,10 So") is :write(_, _)
   expect parse("write 1,2,3,4,5,6,7,8,9,10,11 So") fails :too_many_letters
   expect parse(each("write", "write Dear Ada", "write 3, 4 So")) fails :usage(_)

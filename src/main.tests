@@ -90,15 +90,15 @@ test "a refused join doesn't sign anyone in" {
   })
 }
 
-// Returns all that bob is sent, while ada has this password and is typing this draft.
-fn seen_by_bob(password: Str, draft: Str) -> Text {
+// Returns all that bob is sent, while ada has this password and is typing this letter.
+fn seen_by_bob(password: Str, typed: Str) -> Text {
   var seen = ""
   with_server(() => {
     join(["bob"])
     _ = send("ada", "join ada {password}")
     for line in ["reply 1m ~rain~", "reply ~snow~", "reply ~hail~"] { _ = send("ada", line) }
     for line in ["reply ~fog~", "write 2 Sun."] { _ = send("bob", line) }
-    expect send("ada", "write 4\n{draft}").starts_with("Your letter must:")
+    expect send("ada", "write 4\n{typed}").starts_with("Your letter must:")
     wait(1m)
 
     lines = [
@@ -440,7 +440,7 @@ test "a letter can be written over several lines, and the news waits for it" {
   })
 }
 
-test "a draft that's canceled, unreadable or overtaken by a reply isn't posted" {
+test "a typed letter that's canceled, unreadable or overtaken by a reply isn't posted" {
   with_server(() => {
     join(["ada", "bob"])
     _ = send("ada", "reply ~rain~")

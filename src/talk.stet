@@ -9,7 +9,7 @@ import server/rate
 import server/saved_state
 import ./accounts
 import ./commands { Command }
-import ./drafts { Draft }
+import ./sheets { Sheet }
 import ./exchanges
 import ./limits { max_letter_size, max_wall_pages_at_once, max_wall_pages_per_second }
 import ./names { Name }
@@ -34,20 +34,20 @@ pub const options: listener.Options = listener.Options {
   idle_timeout: 5m,
   shutdown_timeout: 4s,
   files_per_connection: 0,
-  memory_per_connection: 64 << 10,  // A connection may hold a line and a draft.
+  memory_per_connection: 64 << 10,  // A connection may hold a line and a sheet.
   limits: tasks.Limits { cpu: :per_slice(10s), memory: (8 << 20) + account.hash_memory_bytes },
 }
 
 type Session {
   player: Name? = none,
   news_heard: Int = 0,
-  draft: Draft? = none,
-  is_skipping: Bool = false,  // the lines of a letter that has no draft to go in
+  sheet: Sheet? = none,
+  is_skipping: Bool = false,  // the lines of a letter that has no sheet to go on
   has_sent_command: Bool = false,
   is_over: Bool = false,
 }
 
-fn Session.is_in_letter(self) -> Bool { @draft is not none or @is_skipping }
+fn Session.is_in_letter(self) -> Bool { @sheet is not none or @is_skipping }
 
 pub fn handle_connection(edit connection: listener.Connection) {
   // Nobody is signed in under a name unless they've just taken it, or given its password.
@@ -118,7 +118,7 @@ fn Session.answer(edit self, edit connection: listener.Connection, line: [u8]) -
   }
 
   page = @carry_out(edit connection, line)
-  @is_skipping = commands.is_heading(line) and @draft is none and not @is_over
+  @is_skipping = commands.is_heading(line) and @sheet is none and not @is_over
   if @is_skipping { page.map(it => "{it}\n{pages.skipping}") } else { page }
 }
 
@@ -135,7 +135,7 @@ fn Session.carry_out(edit self, edit connection: listener.Connection, line: [u8]
   }
 
   {
-    if @draft.take() is some(draft) { return @continue_draft(draft, line, connection.source()) }
+    if @sheet.take() is some(sheet) { return @continue_sheet(sheet, line, connection.source()) }
     if line.trim().is_empty() { return none }
     command = commands.parse(commands.read_text(line))
     @has_sent_command = true
@@ -208,7 +208,7 @@ fn Session.run(edit self, edit connection: listener.Connection, command: Command
     :further_reply(number, text) =>
       posting.further_reply(@author(), number, text, connection.source())
     :write(numbers, text) => posting.letter(@author(), numbers, text, connection.source())
-    :start_draft(numbers) => @start_draft(numbers)
+    :start_sheet(numbers) => @start_sheet(numbers)
     :letters(page) => pages.missing_letters(database.state(), page, Clock.now())
     :wall(page) => {
       wait_for_turn_at_wall(edit connection)
@@ -228,26 +228,26 @@ fn wait_for_turn_at_wall(edit connection: listener.Connection) {
 }
 
 // The letter is checked in full when it's sent. This only saves the player from writing in vain.
-fn Session.start_draft(edit self, numbers: [Int]) -> Text {
+fn Session.start_sheet(edit self, numbers: [Int]) -> Text {
   author = @author()
   awaited = database.state().traveling_letters(numbers)
   for one in awaited { exchanges.check_may_write(author, Clock.now(), one) }
-  @draft = Draft(numbers)
+  @sheet = Sheet(numbers)
   pages.blank_sheet(awaited)
 }
 
-fn Session.continue_draft(edit self, take draft: Draft, line: [u8], source: u64) -> Text? {
+fn Session.continue_sheet(edit self, take sheet: Sheet, line: [u8], source: u64) -> Text? {
   claim before posting.letter(author, numbers, _, _) {
-    old @player == author and numbers == (old draft).numbers
+    old @player == author and numbers == (old sheet).numbers
   }
 
   if line.trim() == "." {
-    return posting.letter(@author(), draft.numbers, draft.finish(), source)
+    return posting.letter(@author(), sheet.numbers, sheet.finish(), source)
   }
 
   if line.trim() == "/cancel" { return "You tear the letter up." }
-  draft.add_line(line)
-  @draft = draft
+  sheet.add_line(line)
+  @sheet = sheet
   none
 }
 

@@ -3,23 +3,23 @@ import ./commands
 import ./limits { max_letter_lines, max_letter_size }
 import ./refusal { Refusal }
 
-// A bad line is only reported when the draft ends. Otherwise the lines that were pasted after it
+// A bad line is only reported when the letter ends. Otherwise the lines that were pasted after it
 // would run as commands.
-pub type Draft {
+pub type Sheet {
   pub readonly numbers: List<Int>,
   text: Text = "",
   line_count: Int = 0,
   problem: Refusal? = none,
 }
 
-pub fn Draft.new(numbers: [Int]) -> Draft { Draft { numbers } }
+pub fn Sheet.new(numbers: [Int]) -> Sheet { Sheet { numbers } }
 
-pub fn Draft.add_line(edit self, line: [u8]) {
+pub fn Sheet.add_line(edit self, line: [u8]) {
   if @problem is not none { return }
   @append(line) catch refusal { @problem = refusal }
 }
 
-fn Draft.append(edit self, line: [u8]) {
+fn Sheet.append(edit self, line: [u8]) {
   if @line_count > 0 { @text.push('\n') }
   @text.add(commands.read_text(line).trim())
   @line_count += 1
@@ -27,7 +27,7 @@ fn Draft.append(edit self, line: [u8]) {
   if @line_count > max_letter_lines { fail Refusal.letter_too_long }
 }
 
-pub fn Draft.finish(self) -> Text {
+pub fn Sheet.finish(self) -> Text {
   if @problem is some(refusal) { fail refusal }
   @text.trim()
 }
