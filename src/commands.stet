@@ -1,4 +1,5 @@
 // Turns the lines that a player types into commands.
+import ./desks { Label }
 import ./limits { longest_journey, max_letters_at_once, shortest_journey, usual_journey }
 import ./names { Name, parse_name }
 import ./refusal { Refusal }
@@ -16,6 +17,8 @@ pub type Command =
   | further_reply(number: Int, text: Text)
   | write(numbers: List<Int>, text: Text)
   | start_sheet(numbers: List<Int>)
+  | desk
+  | show_draft(Label)
   | letters(page: Int?)
   | wall(page: Int?)
   | paradoxes(page: Int?)
@@ -40,6 +43,7 @@ pub fn parse(line: Str) -> Command {
     "read" => :read(parse_number(rest) else fail Refusal.usage("read NUMBER"))
     "reply" => parse_reply(rest)
     "write" => parse_write(rest)
+    "desk" => if rest.is_empty() { :desk } else { :show_draft(parse_label(rest, "desk [DRAFT]")) }
     "letters" => :letters(parse_page(rest, "letters [PAGE]"))
     "wall" => :wall(parse_page(rest, "wall [PAGE]"))
     "paradoxes" => :paradoxes(parse_page(rest, "paradoxes [PAGE]"))
@@ -69,6 +73,10 @@ fn parse_login(text: Str, form: Str) -> Login {
 }
 
 fn parse_number(word: Str) -> Int? { word.trim_prefix("#").parse_digits(10) }
+
+fn parse_label(word: Str, form: Str) -> Label {
+  Label.of(word.upper_ascii()) else fail Refusal.usage(form)
+}
 
 fn parse_page(text: Str, form: Str) -> Int? {
   if text.is_empty() { return none }

@@ -30,3 +30,9 @@ test "a heading has nothing after write but digits, commas, # and spaces" {
   expect not is_heading(each("", "1", "writer", "write 1.", "write 1 So", "write -1", "read 1"))
   expect not is_heading(concat(["write 1", [u8(0xff)]]))
 }
+
+test "a draft's label is one letter, in either case" {
+  expect parse("desk") == :desk
+  expect parse(each("desk a", " DESK  A ")) == :show_draft("A")
+  expect parse("desk {each("1", "AB", "A B", "é")}") fails :usage(_)
+}

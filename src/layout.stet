@@ -20,6 +20,16 @@ pub fn wrap(text: Str, first: Str, rest: Str) -> Text {
 // A word that's wider than the page isn't broken, so a terminal may still wrap it past the margin.
 pub fn in_margin(text: Str) -> Text { wrap(text, "  | ", "  | ") }
 
+// The same margin, with each line's number in it.
+pub fn numbered(lines: [Text]) -> Text {
+  var rows = List<Text>()
+  for index, line in lines {
+    rows.push(wrap(line, "{index + 1} | ".pad_start(6), "    | "))
+  }
+
+  rows.join("\n")
+}
+
 // Several replies may make the same claim, so a repeated item is listed once.
 pub fn bullets(items: [Text]) -> Text {
   Set.of(items).keys().map(item => wrap(item, "  - ", "    ")).join("\n")
@@ -54,6 +64,9 @@ fn unless_zero(count: Int, unit: Str) -> Text {
 expect in_margin("Dear Ada,\n\nRefused: no.") == "  | Dear Ada,\n  |\n  | Refused: no."
 expect wrap("ab ".repeat(25), "- ", "  ") == "- {"ab ".repeat(24)}ab"
 expect wrap("ab ".repeat(26), "- ", "  ") == "- {"ab ".repeat(24)}ab\n  ab"
+
+expect numbered(["ab ".repeat(24), "", "No."])
+  == "  1 | {"ab ".repeat(22)}ab\n    | ab\n  2 |\n  3 | No."
 
 expect letters_numbered([3, 4, 7]) == "Letters 3, 4 and 7"
 

@@ -15,7 +15,7 @@ import ./state { database }
 import ./talk
 
 // An exchange is only made from the letters that are really traveling.
-claim never uses exchanges.complete except [state.State.post_letter]
+claim never uses exchanges.complete except [state.State.exchange_for]
 
 // A password's hash is only read to check a login, so no page or refusal can show it.
 claim never uses state.State.password_hash except [accounts.check_password]

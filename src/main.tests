@@ -596,6 +596,72 @@ test "numbers that lack their comma are refused, and no line under them runs as 
   })
 }
 
+// ## Desks
+
+// Types a letter of several lines and its ending, and returns the answer to that.
+fn type_letter(connection: Str, numbers: Str, text: Str, ending: Str) -> Text {
+  expect send(connection, "write {numbers}").starts_with("Your letter must:")
+  send(connection, "{text}\n{ending}")
+}
+
+fn on_desk(label: Str) -> Text { "It's on your desk as draft {label}." }
+
+fn keep(connection: Str, numbers: Str, text: Str, label: Str = "A") {
+  expect type_letter(connection, numbers, text, "/keep") == on_desk(label)
+}
+
+const empty_desk = "Your desk is empty."
+const no_draft_a = "Refused: there's no draft A on your desk."
+const signed_out = "Refused: that's for correspondents. Use join or login first."
+
+test "a kept draft is private, survives a crash, and is judged afresh" {
+  with_server(() => {
+    join(["ada", "bob", "cy"])
+    _ = send("ada", `reply "the tide was late"`)
+    keep("bob", "1", "The tide was late.")
+    expect listen("ada") == ""
+    expect send("cy", "desk") == empty_desk
+    expect send("cy", "desk A") == no_draft_a
+    for line in ["desk", "desk A"] { expect send("guest", line) == signed_out }
+
+    kill()
+    start([])
+    for name in ["bob", "cy"] { _ = send("{name} again", "login {name} sealing wax") }
+    expect send("bob again", "desk A") == "Draft A, for 1: fits.\n  1 | The tide was late."
+    _ = send("cy again", "reply 1 And the [owl]?")
+    expect send("bob again", "desk") == "Draft A, for 1: doesn't fit."
+  })
+}
+
+test "a desk lists its drafts in order, and shows each with its lines and its faults" {
+  with_server(() => {
+    join(["ada", "bob"])
+    for line in ["reply ~rain~", "reply ~snow~", "reply [cup]"] { _ = send("ada", line) }
+    keep("bob", "2,1", "Sun.")
+    keep("bob", "3", "\n Dear Ada,\n\nA [cup.\n", "B")
+    expect send("bob", "desk") == "Draft A, for 1,2: fits.\nDraft B, for 3: doesn't fit."
+    expect send("bob", "desk b") == """
+      Draft B, for 3: doesn't fit.
+        1 | Dear Ada,
+        2 |
+        3 | A [cup.
+      It would be refused: a mark is opened and never closed.
+      """
+  })
+}
+
+test "/keep ends the skipping under a refused write, and keeps nothing" {
+  with_server(() => {
+    join(["ada", "bob"])
+    _ = send("ada", "reply No ~cat~?")
+    keep("bob", "1", "Woof.")
+    expect send("bob", "write 1 2\nBurn a\n/keep")
+      == skipped_after("the form is: write NUMBER[,NUMBER...] [TEXT]")
+    expect send("bob", "read 1").starts_with("Letter 1 is missing.")
+    expect send("bob", "desk") == "Draft A, for 1: fits."
+  })
+}
+
 // ## Money
 
 test "a letter has to quote a sum in its own currency" {
@@ -654,6 +720,14 @@ test "a letter from before currency signs were words needs its signs, and keeps 
     expect send("bob", "write 1 You owe me £5. Here is a [£5 note].")
       .starts_with("Your letter fits")
     expect send("cy", "read 5").ends_with(`| "A ¥5 fine"`)
+  })
+}
+
+test "data from before there were desks opens with empty ones" {
+  with_old_data(() => {
+    expect send("bob", "desk") == empty_desk
+    keep("bob", "1", "You owe me £5. Here is a [£5 note].")
+    expect send("bob", "desk") == "Draft A, for 1: fits."
   })
 }
 

@@ -1,6 +1,7 @@
 // The text that players read. Each page is whole lines, without the last one's line ending.
+import ./desks { Draft, Label }
 import ./exchanges { Exchange, Numbered }
-import ./layout { bullets, date_and_time, in_margin, letters_numbered, time_left, wrap }
+import ./layout { bullets, date_and_time, in_margin, letters_numbered, numbered, time_left, wrap }
 import ./letters { Missing, Post }
 import ./names { Name }
 import ./refusal { Refusal }
@@ -43,6 +44,10 @@ pub const help = """
     wall [PAGE]           read the completed exchanges
     paradoxes [PAGE]      read the replies whose letters never came
     quit                  leave
+  Your desk holds five unfinished letters, drafts A to E, that only you see.
+  End a letter of several lines with /keep, and it's kept there unsent.
+    desk                  list your drafts, and whether each fits
+    desk A                read draft A, and why it would be refused
   """
 
 pub const skipping =
@@ -74,6 +79,31 @@ pub fn blank_sheet(awaited: [Numbered]) -> Text {
     checklist(awaited.flat_map(one => one.missing.requirements)),
     "Write away. End with a line of just a full stop (.) to send it, or /cancel.",
   ].join("\n")
+}
+
+pub fn on_desk(label: Label) -> Text { "It's on your desk as draft {label}." }
+
+pub fn desk(state: State, owner: Name, now: Moment) -> Text {
+  labels = state.desks.labels_in_use(owner)
+  if labels.is_empty() { return "Your desk is empty." }
+  labels
+    .map(label => {
+      kept = state.desks.draft(owner, label)
+      draft_heading(label, kept, fits: state.objection_to(kept, owner, now) is none)
+    })
+    .join("\n")
+}
+
+pub fn draft(state: State, owner: Name, label: Label, now: Moment) -> Text {
+  kept = state.desks.draft(owner, label)
+  objection = state.objection_to(kept, owner, now)
+  reason = if objection is some(it) { "\nIt would be refused: {it.explanation()}" } else { "" }
+  "{draft_heading(label, kept, fits: objection is none)}\n{numbered(kept.lines())}{reason}"
+}
+
+fn draft_heading(label: Label, kept: Draft, fits: Bool) -> Text {
+  numbers = kept.numbers.map(number => "{number}").join(",")
+  "Draft {label}, for {numbers}: {if fits { "fits" } else { "doesn't fit" }}."
 }
 
 pub fn missing_letters(state: State, asked: Int?, now: Moment) -> Text {

@@ -4,12 +4,14 @@ import server/jobs
 import server/rate
 import server/rules
 import server/saved_state
+import ./desks { Draft }
 import ./exchanges { Letter }
 import ./letters { Post, Reply }
 import ./limits { max_address_posts_per_hour, max_posts_per_hour }
 import ./names { Name }
 import ./pages
 import ./refusal { Refusal }
+import ./sheets { Sheet }
 import ./state { State, database }
 
 const pace = rate.Rate { name: "posts", n: max_posts_per_hour, per: 1h }
@@ -63,6 +65,12 @@ pub fn letter(author: Name, numbers: [Int], text: Str, source: u64) -> Text {
   })
 
   "Your letter fits, and goes up on the wall.\n{pages.exchange(exchange)}"
+}
+
+pub fn keep(author: Name, sheet: Sheet, source: u64) -> Text {
+  keep_pace(author, source)
+  draft = Draft(sheet.numbers, sheet.finish())
+  pages.on_desk(database.change(rules.no_caller(), (state, _) => state.desks.keep(author, draft)))
 }
 
 // Runs until the server stops. A letter that's overdue is refused even before this gets to it.

@@ -43,6 +43,8 @@ pub type Refusal =
   | too_late(Int)
   | own_reply(Int)
   | unmet(List<Unmet>)
+  | desk_full
+  | no_such_draft(label: Text)
 
 pub fn Refusal.explanation(self) -> Text {
   match self {
@@ -84,6 +86,8 @@ pub fn Refusal.explanation(self) -> Text {
     :too_late(number) => "letter {number}'s postmark has fallen due, and it's a paradox now."
     :own_reply(number) => "you replied to letter {number}, so someone else has to write it."
     :unmet(unmet) => "your letter doesn't fit its replies.\n{list_unmet(unmet)}"
+    :desk_full => "your desk is full."
+    :no_such_draft(label) => "there's no draft {label} on your desk."
   }
 }
 

@@ -2,6 +2,7 @@
 import server/rules
 import server/saved_state
 import server/store
+import ./desks { Desks, Draft }
 import ./exchanges { Exchange, Letter, Numbered, is_in_posted_order }
 import ./letters { Missing, Post, Reply }
 import ./limits { max_news_items, max_replies_per_letter, max_traveling_per_player }
@@ -73,6 +74,7 @@ pub type State {
   replied: store.Table<(Text, Int), Moment> = store.Table(),
   news: store.Table<Int, News> = store.Table(),
   pub readonly latest_news: Int = 0,  // the key of the newest item
+  pub desks: Desks = Desks(),
 }
 
 pub State is store.Tables
@@ -417,6 +419,15 @@ spec fn State.replies_to(self, number: Int) -> List<Post> {
   @traveling.row(number)?.replies else []
 }
 
+// What the letter would become on the wall. The desk asks this too, so it can't disagree.
+fn State.exchange_for(self, numbers: [Int], letter: Letter) -> Exchange {
+  awaited = @traveling_letters(numbers)
+  proof flat_map_same(awaited, one => one.missing.replies, numbers, number => @replies_to(number))
+  exchange = exchanges.complete(letter, awaited)
+  for name in letter.contents.objects { @check_object_is_free(name, numbers) }
+  exchange
+}
+
 // Takes the letter as each of these missing ones, or as none of them.
 pub fn State.post_letter(edit self, numbers: [Int], letter: Letter) -> Exchange {
   require not numbers.is_empty()
@@ -461,14 +472,20 @@ pub fn State.post_letter(edit self, numbers: [Int], letter: Letter) -> Exchange 
     }
   }
 
-  awaited = @traveling_letters(numbers)
-  proof flat_map_same(awaited, one => one.missing.replies, numbers, number => @replies_to(number))
-  exchange = exchanges.complete(letter, awaited)
-  for name in letter.contents.objects { @check_object_is_free(name, numbers) }
+  exchange = @exchange_for(numbers, letter)
   @stop_traveling(numbers)
   @wall.insert(@wall.size() + 1, exchange)
   @announce(:written(letter.post.author, numbers))
   exchange
+}
+
+// ## Drafts
+
+// Why the draft would be refused if it were sent now.
+pub fn State.objection_to(self, draft: Draft, author: Name, now: Moment) -> Refusal? {
+  post = Post { author, text: draft.text, posted: now }
+  _ = @exchange_for(draft.numbers, Letter(post)) catch refusal { return refusal }
+  none
 }
 
 // ## Paradoxes

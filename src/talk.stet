@@ -122,7 +122,9 @@ fn Session.answer(edit self, edit connection: listener.Connection, line: [u8]) -
   if @is_skipping { page.map(it => "{it}\n{pages.skipping}") } else { page }
 }
 
-fn ends_letter(line: [u8]) -> Bool { line.trim() == "." or line.trim() == "/cancel" }
+fn ends_letter(line: [u8]) -> Bool {
+  line.trim() == "." or line.trim() == "/keep" or line.trim() == "/cancel"
+}
 
 fn Session.carry_out(edit self, edit connection: listener.Connection, line: [u8]) -> Text? {
   // Names are free, so whatever a line adds to the post office is rationed by its address.
@@ -209,6 +211,8 @@ fn Session.run(edit self, edit connection: listener.Connection, command: Command
       posting.further_reply(@author(), number, text, connection.source())
     :write(numbers, text) => posting.letter(@author(), numbers, text, connection.source())
     :start_sheet(numbers) => @start_sheet(numbers)
+    :desk => pages.desk(database.state(), @author(), Clock.now())
+    :show_draft(label) => pages.draft(database.state(), @author(), label, Clock.now())
     :letters(page) => pages.missing_letters(database.state(), page, Clock.now())
     :wall(page) => {
       wait_for_turn_at_wall(edit connection)
@@ -245,6 +249,7 @@ fn Session.continue_sheet(edit self, take sheet: Sheet, line: [u8], source: u64)
     return posting.letter(@author(), sheet.numbers, sheet.finish(), source)
   }
 
+  if line.trim() == "/keep" { return posting.keep(@author(), sheet, source) }
   if line.trim() == "/cancel" { return "You tear the letter up." }
   sheet.add_line(line)
   @sheet = sheet

@@ -1,0 +1,55 @@
+// The unfinished letters that players keep. Nothing here can touch the rest of the post.
+import server/store
+import ./limits { max_letter_lines, max_letter_size }
+import ./names { Name }
+import ./refusal { Refusal }
+import ./words { words_in }
+
+// What a player can call a draft, whether or not a desk has such a place.
+pub type Label = Text where it.size == 1 and it[0] is 'A'..='Z'
+
+const labels: List<Label> = ["A", "B", "C", "D", "E"]
+
+// A letter's lines, and the missing letters that it's for.
+pub type Draft { pub readonly numbers: List<Int>, pub readonly text: Text }
+
+pub Draft is store.Row
+
+// Drops the blank lines at either end.
+pub fn Draft.new(numbers: [Int], text: Str) -> Draft {
+  draft = Draft { numbers, text: text.trim() }
+  if draft.text.size > max_letter_size { fail Refusal.letter_too_long }
+  if draft.lines().size > max_letter_lines { fail Refusal.letter_too_long }
+  if words_in(draft.text).is_empty() { fail Refusal.blank_letter }
+  draft
+}
+
+// `Str.lines` would drop a byte order mark, and so alter the text.
+pub fn Draft.lines(self) -> List<Text> { @text.split('\n').map(line => Text(line)) }
+
+// A draft's key is its owner and its label.
+pub type Desks { drafts: store.Table<(Text, Text), Draft> = store.Table() }
+
+pub Desks is store.Tables
+
+pub fn Desks.new() -> Desks { Desks {} }
+
+pub fn Desks.labels_in_use(self, owner: Name) -> List<Label> {
+  labels.filter(label => @drafts.has((owner, label)))
+}
+
+pub fn Desks.is_full(self, owner: Name) -> Bool { @first_free_label(owner) is none }
+
+fn Desks.first_free_label(self, owner: Name) -> Label? {
+  labels.first_where(label => not @drafts.has((owner, label)))
+}
+
+pub fn Desks.draft(self, owner: Name, label: Label) -> Draft {
+  @drafts.get((owner, label)) else fail Refusal.no_such_draft(label)
+}
+
+pub fn Desks.keep(edit self, owner: Name, take draft: Draft) -> Label {
+  label = @first_free_label(owner) else fail Refusal.desk_full
+  @drafts.insert((owner, label), draft)
+  label
+}
