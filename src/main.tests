@@ -1,10 +1,11 @@
 // These tests run the real main on a simulated network, disk and clock.
 import tasks
 import server/scenarios {
-  checkpoint, kill, move_clock, power_loss, send_sigterm, start, wait, write_bytes,
-  write_bytes_until, write_file,
+  checkpoint, close, kill, move_clock, power_loss, send_sigterm, set_disk_fault, start, wait,
+  write_bytes, write_bytes_until, write_file,
 }
 import ./pages
+import ./refusal { Refusal }
 
 with scenarios
 
@@ -448,10 +449,10 @@ test "a typed letter that's canceled, unreadable or overtaken by a reply isn't p
     expect send("bob", "Sun.\n/cancel") == "You tear the letter up."
     _ = send("bob", "write 1")
     expect send("bob", "Sun.\u{7}\nquit\n.")
-      == "Refused: a line has to be UTF-8 text with no control characters."
+      == "Refused: a line has to be UTF-8 text with no control characters.\n{not_kept}"
     _ = send("bob", "write 1")
     _ = send("ada", "reply 1 ~sun~")
-    expect send("bob", "Sun.\n.").ends_with("letter 1 must never mention ~sun~")
+    expect send("bob", "Sun.\n.").ends_with("letter 1 must never mention ~sun~\n{on_desk("A")}")
     expect send("bob", "wall").starts_with("The wall is bare.")
   })
 }
@@ -610,6 +611,7 @@ fn keep(connection: Str, numbers: Str, text: Str, label: Str = "A") {
   expect type_letter(connection, numbers, text, "/keep") == on_desk(label)
 }
 
+const not_kept = "It wasn't kept."
 const empty_desk = "Your desk is empty."
 const no_draft_a = "Refused: there's no draft A on your desk."
 const signed_out = "Refused: that's for correspondents. Use join or login first."
@@ -647,6 +649,114 @@ test "a desk lists its drafts in order, and shows each with its lines and its fa
         3 | A [cup.
       It would be refused: a mark is opened and never closed.
       """
+  })
+}
+
+test "a letter that another player overtakes is kept" {
+  with_server(() => {
+    join(["ada", "bob", "cy"])
+    for line in [`reply "red"`, `reply "blue"`] { _ = send("ada", line) }
+    _ = send("bob", "write 1,2\nRed and blue.")
+    _ = send("cy", "write 1 Red.")
+    expect send("bob", ".")
+      == "Refused: letter 1 has been written. It's on the wall.\n{on_desk("A")}"
+    expect send("bob", "desk") == "Draft A, for 1,2: doesn't fit."
+  })
+}
+
+test "a full desk warns the writer and keeps no more, but a letter that fits still goes up" {
+  with_server(() => {
+    join(["ada", "bob"])
+    _ = send("ada", `reply "hello"`)
+    labels: List<Str> = ["A", "B", "C", "D", "E"]
+    for label in labels {
+      expect not send("bob", "write 1").contains("full,")
+      expect send("bob", "Hello.\n/keep") == on_desk(label)
+    }
+
+    expect send("bob", "write 1").contains("\nYour desk is full, so this letter can't be kept.\n")
+    expect send("bob", "Goodbye.\n.").ends_with("letter 1 must say \"hello\"\n{not_kept}")
+    expect type_letter("bob", "1", "Hello.", "/keep") == "Refused: your desk is full.\n{not_kept}"
+
+    expect type_letter("bob", "1", "Hello.", ".").starts_with("Your letter fits")
+    expect send("bob", "desk") == labels.map(it => "Draft {it}, for 1: doesn't fit.").join("\n")
+  })
+}
+
+test "a letter that's blank, too long or unreadable isn't kept, however it ends" {
+  with_server(() => {
+    join(["ada", "bob"])
+    _ = send("ada", `reply "hello"`)
+    for ending in [".", "/keep"] {
+      for (text, refusal) in [
+        ("", Refusal.blank_letter),
+        ("?!", :blank_letter),
+        ("x\n".repeat(200) + "x", Refusal.letter_too_long),
+        ("x".repeat(8_001), Refusal.letter_too_long),
+        ("x\n\u{7}", :unreadable),
+      ] {
+        expect type_letter("bob", "1", text, ending)
+          == "Refused: {refusal.explanation()}\n{not_kept}"
+      }
+    }
+
+    expect send("bob", "desk") == empty_desk
+  })
+}
+
+test "a letter of one line, /cancel and a dropped connection keep nothing" {
+  with_server(() => {
+    join(["ada", "bob"])
+    _ = send("ada", `reply "hello"`)
+    expect send("bob", "write 1 Goodbye.").ends_with(`must say "hello"`)
+    expect type_letter("bob", "1", "Goodbye.", "/cancel") == "You tear the letter up."
+    _ = send("bob", "write 1\nGoodbye.")
+    close("bob")
+    _ = send("later", "login bob sealing wax")
+    expect send("later", "desk") == empty_desk
+  })
+}
+
+test "whatever fails, a letter is on the desk if its writer was told so, and not if told otherwise" {
+  with_server(() => {
+    join(["ada", "bob"])
+    _ = send("ada", `reply "hello"`)
+    _ = send("bob", "write 1\nGoodbye.")
+    ending = each(".", "/keep")
+    answer = simulate(() => send("bob", ending))
+    wait_for_saves()
+
+    _ = send("later", "login bob sealing wax")
+    page = send("later", "desk A")
+    was_kept = page.starts_with("Draft A, for 1: doesn't fit.\n  1 | Goodbye.\n")
+    expect if was_kept { not answer.ends_with(not_kept) } else { page == no_draft_a }
+    expect was_kept or not answer.ends_with(on_desk("A"))
+  })
+}
+
+test "a letter that the disk has no room for isn't said to be kept" {
+  with_server(() => {
+    join(["ada", "bob"])
+    _ = send("ada", `reply "hello"`)
+    set_disk_fault(:full)
+    expect type_letter("bob", "1", "Goodbye.", each(".", "/keep"))
+      == "Refused: the post office can't see to that now. Try again later.\n{not_kept}"
+    expect send("bob", "desk") == empty_desk
+  })
+}
+
+test "two letters that are kept at once never share the last place on a desk" {
+  with_server(() => {
+    join(["ada", "bob"])
+    _ = send("ada", `reply "hello"`)
+    for label in ["A", "B", "C", "D"] { keep("bob", "1", "Hello.", label) }
+    _ = send("twin", "login bob sealing wax")
+    names: List<Str> = ["bob", "twin"]
+    for name in names { _ = send(name, "write 1\nFrom {name}.") }
+    answers = simulate(only: [], () => tasks.map(names, name => send(name, ".")))
+    winner = answers.find_where(it => it.ends_with(on_desk("E"))) else panic("neither was kept")
+    expect answers[1 - winner].ends_with(not_kept)
+    expect send("bob", "desk E").contains("1 | From {names[winner]}.")
   })
 }
 
@@ -904,7 +1014,7 @@ test "players at one address share 1,000 posts an hour, of any kind, and can sti
 
     expect send("bob", "letters").starts_with("Letter 1, due in")
     expect send("bob", "write 1").starts_with("Your letter must:")
-    expect send("bob", "Sun.\n.") == address_refusal
+    expect send("bob", "Sun.\n.") == "{address_refusal}\n{not_kept}"
     join(["fay"])
     expect send("fay", "reply ~snow~") == address_refusal
     wait(58m, jumps: 10)

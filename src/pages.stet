@@ -45,7 +45,8 @@ pub const help = """
     paradoxes [PAGE]      read the replies whose letters never came
     quit                  leave
   Your desk holds five unfinished letters, drafts A to E, that only you see.
-  End a letter of several lines with /keep, and it's kept there unsent.
+  A letter of several lines is kept there if it's refused, or if you end it
+  with a line of just /keep.
     desk                  list your drafts, and whether each fits
     desk A                read draft A, and why it would be refused
   """
@@ -73,13 +74,22 @@ pub fn letter(state: State, number: Int, now: Moment) -> Text {
   ].join("\n")
 }
 
-pub fn blank_sheet(awaited: [Numbered]) -> Text {
+pub fn blank_sheet(awaited: [Numbered], is_desk_full: Bool) -> Text {
+  warning = if is_desk_full { "Your desk is full, so this letter can't be kept.\n" } else { "" }
   [
     "Your letter must:",
     checklist(awaited.flat_map(one => one.missing.requirements)),
-    "Write away. End with a line of just a full stop (.) to send it, or /cancel.",
+    "{warning}Write away. End with a line of just a full stop (.) to send it, or /cancel.",
   ].join("\n")
 }
+
+pub fn accepted(written: Exchange) -> Text {
+  "Your letter fits, and goes up on the wall.\n{exchange(written)}"
+}
+
+pub fn refused(refusal: Refusal) -> Text { "Refused: {refusal.explanation()}" }
+
+pub const not_kept = "It wasn't kept."
 
 pub fn on_desk(label: Label) -> Text { "It's on your desk as draft {label}." }
 

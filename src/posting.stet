@@ -64,7 +64,20 @@ pub fn letter(author: Name, numbers: [Int], text: Str, source: u64) -> Text {
     state.post_letter(numbers, Letter(Post { author, text, posted: tx.now }))
   })
 
-  "Your letter fits, and goes up on the wall.\n{pages.exchange(exchange)}"
+  pages.accepted(exchange)
+}
+
+// A letter of several lines is judged and kept in one change, so it counts as one post.
+pub fn letter_or_draft(author: Name, numbers: [Int], text: Str, source: u64) -> Text {
+  keep_pace(author, source)
+  outcome = database.change(rules.no_caller(), (state, tx) => {
+    state.post_or_keep(numbers, Post { author, text, posted: tx.now })
+  })
+
+  match outcome {
+    :posted(exchange) => pages.accepted(exchange)
+    :kept(label, refusal) => "{pages.refused(refusal)}\n{pages.on_desk(label)}"
+  }
 }
 
 pub fn keep(author: Name, sheet: Sheet, source: u64) -> Text {

@@ -7,7 +7,7 @@ import ./requirements { Contradiction, Requirement }
 
 pub data Unmet { number: Int, requirement: Requirement }
 
-// Every reason that the post office gives for turning a request down. A refusal changes nothing.
+// Every reason that the post office gives for turning a request down.
 pub type Refusal =
   | not_a_command
   | usage(Text)

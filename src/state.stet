@@ -2,7 +2,7 @@
 import server/rules
 import server/saved_state
 import server/store
-import ./desks { Desks, Draft }
+import ./desks { Desks, Draft, Label }
 import ./exchanges { Exchange, Letter, Numbered, is_in_posted_order }
 import ./letters { Missing, Post, Reply }
 import ./limits { max_news_items, max_replies_per_letter, max_traveling_per_player }
@@ -486,6 +486,18 @@ pub fn State.objection_to(self, draft: Draft, author: Name, now: Moment) -> Refu
   post = Post { author, text: draft.text, posted: now }
   _ = @exchange_for(draft.numbers, Letter(post)) catch refusal { return refusal }
   none
+}
+
+pub type Outcome = posted(Exchange) | kept(Label, Refusal)
+
+// A refused letter becomes a draft. If it can't, this fails with the letter's own refusal.
+pub fn State.post_or_keep(edit self, numbers: [Int], post: Post) -> Outcome {
+  exchange = @post_letter(numbers, Letter(post)) catch refusal {
+    label = @desks.keep(post.author, Draft(numbers, post.text)) catch _ { fail refusal }
+    return :kept(label, refusal)
+  }
+
+  :posted(exchange)
 }
 
 // ## Paradoxes

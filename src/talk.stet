@@ -136,6 +136,8 @@ fn Session.carry_out(edit self, edit connection: listener.Connection, line: [u8]
     }
   }
 
+  // A sheet is only refused at its end, and one that's kept doesn't fail.
+  ending = if @sheet is none { "" } else { "\n{pages.not_kept}" }
   {
     if @sheet.take() is some(sheet) { return @continue_sheet(sheet, line, connection.source()) }
     if line.trim().is_empty() { return none }
@@ -144,11 +146,11 @@ fn Session.carry_out(edit self, edit connection: listener.Connection, line: [u8]
     @run(edit connection, command)
   } catch e {
     match e {
-      Refusal(refusal) => @refuse(refusal)
+      Refusal(refusal) => "{@refuse(refusal)}{ending}"
       listener.EndReason(reason) => fail reason
       error.Error(failure) => {
         Log.line("can't save a change: {failure}")
-        if failure.had_no_effect() { return @refuse(:busy) }
+        if failure.had_no_effect() { return "{@refuse(:busy)}{ending}" }
         "The post office can't tell whether that was saved. Look before you send it again."
       }
     }
@@ -161,7 +163,7 @@ fn Session.refuse(edit self, refusal: Refusal) -> Text {
   is_stranger = refusal is :not_a_command | :unreadable and not @has_sent_command
   @is_over = is_stranger or refusal is :wrong_password
   ending = if @is_over { "\nThe counter closes. Connect again to carry on." } else { "" }
-  "Refused: {refusal.explanation()}{ending}"
+  "{pages.refused(refusal)}{ending}"
 }
 
 fn Session.run(edit self, edit connection: listener.Connection, command: Command) -> Text {
@@ -234,19 +236,20 @@ fn wait_for_turn_at_wall(edit connection: listener.Connection) {
 // The letter is checked in full when it's sent. This only saves the player from writing in vain.
 fn Session.start_sheet(edit self, numbers: [Int]) -> Text {
   author = @author()
-  awaited = database.state().traveling_letters(numbers)
+  state = database.state()
+  awaited = state.traveling_letters(numbers)
   for one in awaited { exchanges.check_may_write(author, Clock.now(), one) }
   @sheet = Sheet(numbers)
-  pages.blank_sheet(awaited)
+  pages.blank_sheet(awaited, state.desks.is_full(author))
 }
 
 fn Session.continue_sheet(edit self, take sheet: Sheet, line: [u8], source: u64) -> Text? {
-  claim before posting.letter(author, numbers, _, _) {
+  claim before posting.letter_or_draft(author, numbers, _, _) {
     old @player == author and numbers == (old sheet).numbers
   }
 
   if line.trim() == "." {
-    return posting.letter(@author(), sheet.numbers, sheet.finish(), source)
+    return posting.letter_or_draft(@author(), sheet.numbers, sheet.finish(), source)
   }
 
   if line.trim() == "/keep" { return posting.keep(@author(), sheet, source) }
