@@ -19,6 +19,8 @@ pub type Command =
   | start_sheet(numbers: List<Int>)
   | desk
   | show_draft(Label)
+  | send(Label)
+  | burn(Label)
   | letters(page: Int?)
   | wall(page: Int?)
   | paradoxes(page: Int?)
@@ -44,6 +46,8 @@ pub fn parse(line: Str) -> Command {
     "reply" => parse_reply(rest)
     "write" => parse_write(rest)
     "desk" => if rest.is_empty() { :desk } else { :show_draft(parse_label(rest, "desk [DRAFT]")) }
+    "send" => :send(parse_label(rest, "send DRAFT"))
+    "burn" => :burn(parse_label(rest, "burn DRAFT"))
     "letters" => :letters(parse_page(rest, "letters [PAGE]"))
     "wall" => :wall(parse_page(rest, "wall [PAGE]"))
     "paradoxes" => :paradoxes(parse_page(rest, "paradoxes [PAGE]"))

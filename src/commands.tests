@@ -36,3 +36,11 @@ test "a draft's label is one letter, in either case" {
   expect parse(each("desk a", " DESK  A ")) == :show_draft("A")
   expect parse("desk {each("1", "AB", "A B", "é")}") fails :usage(_)
 }
+
+test "a sentence never sends or burns a draft" {
+  expect parse("Send b") == :send("B")
+  expect parse("Burn a") == :burn("A")
+  expect parse(each("send", "burn", "Send a reply soon", "Burn a candle", "burn all")) fails :usage(
+    _
+  )
+}

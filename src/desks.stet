@@ -53,3 +53,8 @@ pub fn Desks.keep(edit self, owner: Name, take draft: Draft) -> Label {
   @drafts.insert((owner, label), draft)
   label
 }
+
+pub fn Desks.remove(edit self, owner: Name, label: Label) {
+  if not @drafts.has((owner, label)) { fail Refusal.no_such_draft(label) }
+  @drafts.remove((owner, label))
+}

@@ -623,14 +623,19 @@ test "a kept draft is private, survives a crash, and is judged afresh" {
     keep("bob", "1", "The tide was late.")
     expect listen("ada") == ""
     expect send("cy", "desk") == empty_desk
-    expect send("cy", "desk A") == no_draft_a
-    for line in ["desk", "desk A"] { expect send("guest", line) == signed_out }
+    expect send("guest", "desk") == signed_out
+    for line in ["desk A", "send A", "burn A"] {
+      expect send("cy", line) == no_draft_a
+      expect send("guest", line) == signed_out
+    }
 
     kill()
     start([])
     for name in ["bob", "cy"] { _ = send("{name} again", "login {name} sealing wax") }
     expect send("bob again", "desk A") == "Draft A, for 1: fits.\n  1 | The tide was late."
     _ = send("cy again", "reply 1 And the [owl]?")
+    expect send("bob again", "send A")
+      == "Refused: your letter doesn't fit its replies.\n  - letter 1 must enclose [owl]"
     expect send("bob again", "desk") == "Draft A, for 1: doesn't fit."
   })
 }
@@ -677,6 +682,9 @@ test "a full desk warns the writer and keeps no more, but a letter that fits sti
     expect send("bob", "write 1").contains("\nYour desk is full, so this letter can't be kept.\n")
     expect send("bob", "Goodbye.\n.").ends_with("letter 1 must say \"hello\"\n{not_kept}")
     expect type_letter("bob", "1", "Hello.", "/keep") == "Refused: your desk is full.\n{not_kept}"
+    expect send("bob", "burn C") == "Draft C is burned."
+    expect send("bob", "burn C") == "Refused: there's no draft C on your desk."
+    keep("bob", "1", "Hello again.", "C")
 
     expect type_letter("bob", "1", "Hello.", ".").starts_with("Your letter fits")
     expect send("bob", "desk") == labels.map(it => "Draft {it}, for 1: doesn't fit.").join("\n")
@@ -757,6 +765,50 @@ test "two letters that are kept at once never share the last place on a desk" {
     winner = answers.find_where(it => it.ends_with(on_desk("E"))) else panic("neither was kept")
     expect answers[1 - winner].ends_with(not_kept)
     expect send("bob", "desk E").contains("1 | From {names[winner]}.")
+  })
+}
+
+test "a draft that's sent on two connections at once goes on the wall once, and leaves the desk" {
+  with_server(() => {
+    join(["ada", "bob"])
+    _ = send("ada", `reply "hello"`)
+    keep("bob", "1", "Hello.")
+    _ = send("twin", "login bob sealing wax")
+    answers = simulate(only: [], () => tasks.map(["bob", "twin"], name => send(name, "send A")))
+    wall = send("guest", "wall")
+    expect answers.sorted() == [no_draft_a, "Your letter fits, and goes up on the wall.\n{wall}"]
+    expect send("bob", "desk") == empty_desk
+    expect listen("ada") == "* Letter 1 turned up, written by bob."
+  })
+}
+
+test "a draft that's burned as it's sent is either burned or on the wall" {
+  with_server(() => {
+    join(["ada", "bob"])
+    _ = send("ada", `reply "hello"`)
+    keep("bob", "1", "Hello.")
+    _ = send("twin", "login bob sealing wax")
+    (sent, burned) =
+      simulate(only: [], () => tasks.all(() => send("bob", "send A"), () => send("twin", "burn A")))
+    was_sent = send("guest", "wall").contains("| Hello.")
+    expect sent.starts_with(if was_sent { "Your letter fits" } else { no_draft_a })
+    expect burned == if was_sent { no_draft_a } else { "Draft A is burned." }
+  })
+}
+
+test "whatever fails as a draft is sent, it's on the desk or on the wall, and never both" {
+  with_server(() => {
+    join(["ada", "bob"])
+    _ = send("ada", `reply "hello"`)
+    keep("bob", "1", "Hello.")
+    answer = simulate(() => send("bob", "send A"))
+    wait_for_saves()
+
+    _ = send("later", "login bob sealing wax")
+    (desk, page) = (send("later", "desk"), send("later", "read 1"))
+    was_sent = desk == empty_desk and page.contains("bob writes:\n  | Hello.\n")
+    was_left = desk == "Draft A, for 1: fits." and page.starts_with("Letter 1 is missing.")
+    expect was_sent or (was_left and not answer.starts_with("Your letter fits"))
   })
 }
 

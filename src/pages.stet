@@ -49,6 +49,8 @@ pub const help = """
   with a line of just /keep.
     desk                  list your drafts, and whether each fits
     desk A                read draft A, and why it would be refused
+    send A                send it as a letter
+    burn A                throw it away
   """
 
 pub const skipping =

@@ -4,7 +4,7 @@ import server/jobs
 import server/rate
 import server/rules
 import server/saved_state
-import ./desks { Draft }
+import ./desks { Draft, Label }
 import ./exchanges { Letter }
 import ./letters { Post, Reply }
 import ./limits { max_address_posts_per_hour, max_posts_per_hour }
@@ -84,6 +84,19 @@ pub fn keep(author: Name, sheet: Sheet, source: u64) -> Text {
   keep_pace(author, source)
   draft = Draft(sheet.numbers, sheet.finish())
   pages.on_desk(database.change(rules.no_caller(), (state, _) => state.desks.keep(author, draft)))
+}
+
+pub fn send(author: Name, label: Label, source: u64) -> Text {
+  keep_pace(author, source)
+  exchange =
+    database.change(rules.no_caller(), (state, tx) => state.send_draft(author, label, tx.now))
+  pages.accepted(exchange)
+}
+
+pub fn burn(author: Name, label: Label, source: u64) -> Text {
+  keep_pace(author, source)
+  database.change(rules.no_caller(), (state, _) => state.desks.remove(author, label))
+  "Draft {label} is burned."
 }
 
 // Runs until the server stops. A letter that's overdue is refused even before this gets to it.

@@ -488,6 +488,13 @@ pub fn State.objection_to(self, draft: Draft, author: Name, now: Moment) -> Refu
   none
 }
 
+pub fn State.send_draft(edit self, author: Name, label: Label, now: Moment) -> Exchange {
+  draft = @desks.draft(author, label)
+  exchange = @post_letter(draft.numbers, Letter(Post { author, text: draft.text, posted: now }))
+  @desks.remove(author, label)
+  exchange
+}
+
 pub type Outcome = posted(Exchange) | kept(Label, Refusal)
 
 // A refused letter becomes a draft. If it can't, this fails with the letter's own refusal.

@@ -215,6 +215,8 @@ fn Session.run(edit self, edit connection: listener.Connection, command: Command
     :start_sheet(numbers) => @start_sheet(numbers)
     :desk => pages.desk(database.state(), @author(), Clock.now())
     :show_draft(label) => pages.draft(database.state(), @author(), label, Clock.now())
+    :send(label) => posting.send(@author(), label, connection.source())
+    :burn(label) => posting.burn(@author(), label, connection.source())
     :letters(page) => pages.missing_letters(database.state(), page, Clock.now())
     :wall(page) => {
       wait_for_turn_at_wall(edit connection)
