@@ -1,5 +1,5 @@
 // Turns the lines that a player types into commands.
-import ./desks { Label }
+import ./desks { Label, Revision }
 import ./limits { longest_journey, max_letters_at_once, shortest_journey, usual_journey }
 import ./names { Name, parse_name }
 import ./refusal { Refusal }
@@ -19,6 +19,7 @@ pub type Command =
   | start_sheet(numbers: List<Int>)
   | desk
   | show_draft(Label)
+  | revise(Label, Revision)
   | send(Label)
   | burn(Label)
   | letters(page: Int?)
@@ -46,6 +47,15 @@ pub fn parse(line: Str) -> Command {
     "reply" => parse_reply(rest)
     "write" => parse_write(rest)
     "desk" => if rest.is_empty() { :desk } else { :show_draft(parse_label(rest, "desk [DRAFT]")) }
+    "amend" => {
+      (label, number, text) = parse_line_edit(rest, "amend DRAFT LINE [TEXT]")
+      :revise(label, :amend(number, text))
+    }
+    "insert" => {
+      (label, number, text) = parse_line_edit(rest, "insert DRAFT LINE [TEXT]")
+      :revise(label, :insert(number, text))
+    }
+    "address" => parse_address(rest)
     "send" => :send(parse_label(rest, "send DRAFT"))
     "burn" => :burn(parse_label(rest, "burn DRAFT"))
     "letters" => :letters(parse_page(rest, "letters [PAGE]"))
@@ -124,4 +134,16 @@ fn parse_numbers(list: Str, form: Str) -> List<Int> {
 
   if numbers.size > max_letters_at_once { fail Refusal.too_many_letters }
   numbers.keys().sorted()
+}
+
+fn parse_line_edit(text: Str, form: Str) -> (Label, Int, Text) {
+  (label, after_label) = split_first_word(text)
+  (number, rest) = split_first_word(after_label)
+  (parse_label(label, form), number.parse_digits(10) else fail Refusal.usage(form), rest)
+}
+
+fn parse_address(text: Str) -> Command {
+  form = "address DRAFT NUMBER[,NUMBER...]"
+  (label, list) = split_first_word(text)
+  :revise(parse_label(label, form), :address(parse_numbers(list, form)))
 }

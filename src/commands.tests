@@ -44,3 +44,17 @@ test "a sentence never sends or burns a draft" {
     _
   )
 }
+
+test "an edit names a draft and a line, and the rest is its text" {
+  expect parse("amend a 3  4 owls. ") == :revise("A", :amend(3, "4 owls."))
+  expect parse("INSERT E 1") == :revise("E", :insert(1, ""))
+  expect parse("{each("amend", "insert")} {each("", "A", "3 So", "A So", "A -1 So")}") fails :usage(
+    _
+  )
+}
+
+test "address takes the numbers that write does" {
+  expect parse("address a 7,#3,7") == :revise("A", :address([3, 7]))
+  expect parse("address A {each("", "1 2", "1, 2", "1,", "1 So")}") fails :usage(_)
+  expect parse("address A 1,2,3,4,5,6,7,8,9,10,11") fails :too_many_letters
+}

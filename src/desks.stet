@@ -27,6 +27,28 @@ pub fn Draft.new(numbers: [Int], text: Str) -> Draft {
 // `Str.lines` would drop a byte order mark, and so alter the text.
 pub fn Draft.lines(self) -> List<Text> { @text.split('\n').map(line => Text(line)) }
 
+pub type Revision =
+  | amend(line: Int, text: Text)
+  | insert(line: Int, text: Text)
+  | address(List<Int>)
+
+pub fn Draft.revised(self, revision: Revision) -> Draft {
+  var lines = @lines()
+  match revision {
+    :amend(line, text) => {
+      if not 1 <= line <= lines.size { fail Refusal.no_such_line(last: lines.size) }
+      if text.is_empty() { _ = lines.remove(line - 1) } else { lines[line - 1] = text }
+    }
+    :insert(line, text) => {
+      if not 1 <= line <= lines.size + 1 { fail Refusal.no_such_line(last: lines.size) }
+      lines.insert(line - 1, text)
+    }
+    :address(numbers) => return Draft { ..self, numbers }
+  }
+
+  Draft(@numbers, lines.join("\n"))
+}
+
 // A draft's key is its owner and its label.
 pub type Desks { drafts: store.Table<(Text, Text), Draft> = store.Table() }
 
@@ -52,6 +74,10 @@ pub fn Desks.keep(edit self, owner: Name, take draft: Draft) -> Label {
   label = @first_free_label(owner) else fail Refusal.desk_full
   @drafts.insert((owner, label), draft)
   label
+}
+
+pub fn Desks.revise(edit self, owner: Name, label: Label, revision: Revision) {
+  @drafts.put((owner, label), @draft(owner, label).revised(revision))
 }
 
 pub fn Desks.remove(edit self, owner: Name, label: Label) {

@@ -616,6 +616,32 @@ const empty_desk = "Your desk is empty."
 const no_draft_a = "Refused: there's no draft A on your desk."
 const signed_out = "Refused: that's for correspondents. Use join or login first."
 
+test "a refused letter is kept, amended and sent" {
+  with_server(() => {
+    join(["ada", "bob"])
+    _ = send("ada", "reply Thanks for the [brass key]. No word of ~mother~!")
+    reason = "your letter doesn't fit its replies.\n  - letter 1 must never mention ~mother~"
+    expect type_letter("bob", "1", "Dear Ada,\n\nMother sends the [brass key].", ".")
+      == "Refused: {reason}\n{on_desk("A")}"
+    expect send("bob", "desk") == "Draft A, for 1: doesn't fit."
+    expect send("bob", "desk a") == """
+      Draft A, for 1: doesn't fit.
+        1 | Dear Ada,
+        2 |
+        3 | Mother sends the [brass key].
+      It would be refused: {reason}
+      """
+
+    amended = send("bob", "amend A 3 Father sends the [brass key].")
+    expect amended.starts_with("Draft A, for 1: fits.") and amended == send("bob", "desk A")
+    expect send("bob", "send A").starts_with("Your letter fits")
+    expect send("guest", "wall")
+      .contains("bob writes:\n  | Dear Ada,\n  |\n  | Father sends the [brass key].\nada replies:")
+    expect send("bob", "desk") == empty_desk
+    expect send("bob", "send A") == no_draft_a
+  })
+}
+
 test "a kept draft is private, survives a crash, and is judged afresh" {
   with_server(() => {
     join(["ada", "bob", "cy"])
@@ -624,7 +650,7 @@ test "a kept draft is private, survives a crash, and is judged afresh" {
     expect listen("ada") == ""
     expect send("cy", "desk") == empty_desk
     expect send("guest", "desk") == signed_out
-    for line in ["desk A", "send A", "burn A"] {
+    for line in ["desk A", "send A", "burn A", "amend A 1 x", "insert A 1 x", "address A 1"] {
       expect send("cy", line) == no_draft_a
       expect send("guest", line) == signed_out
     }
@@ -637,6 +663,8 @@ test "a kept draft is private, survives a crash, and is judged afresh" {
     expect send("bob again", "send A")
       == "Refused: your letter doesn't fit its replies.\n  - letter 1 must enclose [owl]"
     expect send("bob again", "desk") == "Draft A, for 1: doesn't fit."
+    expect send("bob again", "insert A 2 Here's an [owl].")
+      == "Draft A, for 1: fits.\n  1 | The tide was late.\n  2 | Here's an [owl]."
   })
 }
 
@@ -657,7 +685,7 @@ test "a desk lists its drafts in order, and shows each with its lines and its fa
   })
 }
 
-test "a letter that another player overtakes is kept" {
+test "a letter that another player overtakes is kept, and can be addressed anew" {
   with_server(() => {
     join(["ada", "bob", "cy"])
     for line in [`reply "red"`, `reply "blue"`] { _ = send("ada", line) }
@@ -665,7 +693,73 @@ test "a letter that another player overtakes is kept" {
     _ = send("cy", "write 1 Red.")
     expect send("bob", ".")
       == "Refused: letter 1 has been written. It's on the wall.\n{on_desk("A")}"
+    expect send("bob", "address A 1") == "Refused: letter 1 has been written. It's on the wall."
+    expect send("bob", "address A 9") == "Refused: there's no letter 9."
     expect send("bob", "desk") == "Draft A, for 1,2: doesn't fit."
+    expect send("bob", "address A 2") == "Draft A, for 2: fits.\n  1 | Red and blue."
+    expect send("bob", "send A").contains("goes up on the wall.\n=== Letter 2,")
+  })
+}
+
+test "a draft reserves no object or time, and outlasts its letter" {
+  with_server(() => {
+    join(["ada", "bob", "cy"])
+    _ = send("ada", `reply 1m "hello"`)
+    keep("bob", "1", "Hello, and have an [owl].")
+    expect send("bob", "desk") == "Draft A, for 1: fits."
+    expect send("cy", "reply Thanks for the [owl].").contains("Letter 2 is missing.")
+    expect send("bob", "desk") == "Draft A, for 1: doesn't fit."
+    expect send("bob", "desk A")
+      .ends_with("[owl] is promised to letter 2, which is still traveling.")
+
+    wait(1m)
+    _ = listen("bob")
+    expect send("bob", "read 1").starts_with("=== Paradox")
+    for line in ["desk A", "address A 1"] {
+      expect send("bob", line).ends_with("it's a paradox now.")
+    }
+
+    expect send("bob", "address A 2").starts_with("Draft A, for 2: fits.")
+
+    _ = send("bob", "reply 2 No ~cat~?")
+    expect send("bob", "desk") == "Draft A, for 2: doesn't fit."
+    for line in ["send A", "address A 2"] {
+      expect send("bob", line)
+        == "Refused: you replied to letter 2, so someone else has to write it."
+    }
+  })
+}
+
+test "an edit is refused if there's no such line, or it would leave a draft blank or too long" {
+  with_server(() => {
+    join(["ada", "bob"])
+    _ = send("ada", `reply "hello"`)
+    keep("bob", "1", List.filled(200, Text("x")).join("\n"))
+    before = send("bob", "desk A")
+    expect before.contains("\n200 | x\n")
+    expect send("bob", "insert A 1 x").starts_with("Refused: a letter can have up to")
+    for line in ["amend A 0 x", "amend A 201 x"] {
+      expect send("bob", line) == "Refused: there's no such line. The last is 200."
+    }
+
+    expect send("bob", "amend F 1 x") == "Refused: there's no draft F on your desk."
+    expect send("bob", "desk A") == before
+
+    keep("bob", "1", "one\n\ntwo", "B")
+    amended = send("bob", "amend B 1")
+    expect amended.starts_with("Draft B, for 1: doesn't fit.\n  1 | two\nIt would be refused")
+    expect send("bob", "amend B 1") == "Refused: a letter needs some words."
+    expect send("bob", "desk B") == amended
+  })
+}
+
+test "a draft's lines go on the wall as they are, even those that would end a typed letter" {
+  with_server(() => {
+    join(["ada", "bob"])
+    _ = send("ada", `reply "42"`)
+    keep("bob", "1", "42")
+    for line in ["/keep", "/cancel", "."] { _ = send("bob", "insert A 1 {line}") }
+    expect send("bob", "send A").contains("bob writes:\n  | .\n  | /cancel\n  | /keep\n  | 42\n")
   })
 }
 
@@ -793,6 +887,24 @@ test "a draft that's burned as it's sent is either burned or on the wall" {
     was_sent = send("guest", "wall").contains("| Hello.")
     expect sent.starts_with(if was_sent { "Your letter fits" } else { no_draft_a })
     expect burned == if was_sent { no_draft_a } else { "Draft A is burned." }
+  })
+}
+
+test "a draft that's amended as it's sent goes up as it was judged, and doesn't come back" {
+  with_server(() => {
+    join(["ada", "bob"])
+    _ = send("ada", `reply "hello"`)
+    keep("bob", "1", "Hello.")
+    _ = send("twin", "login bob sealing wax")
+    (sent, amended) = simulate(
+      only: [],
+      () => tasks.all(() => send("bob", "send A"), () => send("twin", "amend A 1 Goodbye.")),
+    )
+    if amended == no_draft_a {
+      expect sent.contains("| Hello.") and send("bob", "desk") == empty_desk
+    } else {
+      expect sent.starts_with("Refused: your letter") and send("bob", "desk A") == amended
+    }
   })
 }
 

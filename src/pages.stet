@@ -49,6 +49,9 @@ pub const help = """
   with a line of just /keep.
     desk                  list your drafts, and whether each fits
     desk A                read draft A, and why it would be refused
+    amend A 3 TEXT        replace its line 3, or with no text remove it
+    insert A 3 TEXT       add a line before line 3, or after a last line 2
+    address A 2,5         make it a letter for 2 and 5 instead
     send A                send it as a letter
     burn A                throw it away
   """

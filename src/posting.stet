@@ -4,7 +4,7 @@ import server/jobs
 import server/rate
 import server/rules
 import server/saved_state
-import ./desks { Draft, Label }
+import ./desks { Draft, Label, Revision }
 import ./exchanges { Letter }
 import ./letters { Post, Reply }
 import ./limits { max_address_posts_per_hour, max_posts_per_hour }
@@ -84,6 +84,14 @@ pub fn keep(author: Name, sheet: Sheet, source: u64) -> Text {
   keep_pace(author, source)
   draft = Draft(sheet.numbers, sheet.finish())
   pages.on_desk(database.change(rules.no_caller(), (state, _) => state.desks.keep(author, draft)))
+}
+
+pub fn revise(author: Name, label: Label, revision: Revision, source: u64) -> Text {
+  keep_pace(author, source)
+  database.change(rules.no_caller(), (state, tx) => {
+    state.revise_draft(author, label, revision, tx.now)
+    pages.draft(state, author, label, tx.now)
+  })
 }
 
 pub fn send(author: Name, label: Label, source: u64) -> Text {

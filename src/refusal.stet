@@ -45,6 +45,7 @@ pub type Refusal =
   | unmet(List<Unmet>)
   | desk_full
   | no_such_draft(label: Text)
+  | no_such_line(last: Int)
 
 pub fn Refusal.explanation(self) -> Text {
   match self {
@@ -88,6 +89,7 @@ pub fn Refusal.explanation(self) -> Text {
     :unmet(unmet) => "your letter doesn't fit its replies.\n{list_unmet(unmet)}"
     :desk_full => "your desk is full."
     :no_such_draft(label) => "there's no draft {label} on your desk."
+    :no_such_line(last) => "there's no such line. The last is {last}."
   }
 }
 

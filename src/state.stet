@@ -2,7 +2,7 @@
 import server/rules
 import server/saved_state
 import server/store
-import ./desks { Desks, Draft, Label }
+import ./desks { Desks, Draft, Label, Revision }
 import ./exchanges { Exchange, Letter, Numbered, is_in_posted_order }
 import ./letters { Missing, Post, Reply }
 import ./limits { max_news_items, max_replies_per_letter, max_traveling_per_player }
@@ -405,6 +405,13 @@ pub fn State.traveling_letters(self, numbers: [Int]) -> List<Numbered> {
   found
 }
 
+// The missing letters, if the player may write them all.
+pub fn State.open_to(self, author: Name, numbers: [Int], now: Moment) -> List<Numbered> {
+  awaited = @traveling_letters(numbers)
+  for one in awaited { exchanges.check_may_write(author, now, one) }
+  awaited
+}
+
 fn State.stop_traveling(edit self, numbers: [Int]) {
   claim identical(self, State { ..old self, traveling: @traveling })
   claim every number: Int {
@@ -486,6 +493,11 @@ pub fn State.objection_to(self, draft: Draft, author: Name, now: Moment) -> Refu
   post = Post { author, text: draft.text, posted: now }
   _ = @exchange_for(draft.numbers, Letter(post)) catch refusal { return refusal }
   none
+}
+
+pub fn State.revise_draft(edit self, author: Name, label: Label, revision: Revision, now: Moment) {
+  if revision is :address(numbers) { _ = @open_to(author, numbers, now) }
+  @desks.revise(author, label, revision)
 }
 
 pub fn State.send_draft(edit self, author: Name, label: Label, now: Moment) -> Exchange {

@@ -10,7 +10,6 @@ import server/saved_state
 import ./accounts
 import ./commands { Command }
 import ./sheets { Sheet }
-import ./exchanges
 import ./limits { max_letter_size, max_wall_pages_at_once, max_wall_pages_per_second }
 import ./names { Name }
 import ./news
@@ -215,6 +214,7 @@ fn Session.run(edit self, edit connection: listener.Connection, command: Command
     :start_sheet(numbers) => @start_sheet(numbers)
     :desk => pages.desk(database.state(), @author(), Clock.now())
     :show_draft(label) => pages.draft(database.state(), @author(), label, Clock.now())
+    :revise(label, revision) => posting.revise(@author(), label, revision, connection.source())
     :send(label) => posting.send(@author(), label, connection.source())
     :burn(label) => posting.burn(@author(), label, connection.source())
     :letters(page) => pages.missing_letters(database.state(), page, Clock.now())
@@ -239,8 +239,7 @@ fn wait_for_turn_at_wall(edit connection: listener.Connection) {
 fn Session.start_sheet(edit self, numbers: [Int]) -> Text {
   author = @author()
   state = database.state()
-  awaited = state.traveling_letters(numbers)
-  for one in awaited { exchanges.check_may_write(author, Clock.now(), one) }
+  awaited = state.open_to(author, numbers, Clock.now())
   @sheet = Sheet(numbers)
   pages.blank_sheet(awaited, state.desks.is_full(author))
 }
