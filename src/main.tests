@@ -91,7 +91,8 @@ test "a refused join doesn't sign anyone in" {
   })
 }
 
-// Returns all that bob is sent, while ada has this password and is typing this letter.
+// Returns all that bob is sent, while ada has this password, has kept this letter, and is typing it
+// again.
 fn seen_by_bob(password: Str, typed: Str) -> Text {
   var seen = ""
   with_server(() => {
@@ -99,6 +100,7 @@ fn seen_by_bob(password: Str, typed: Str) -> Text {
     _ = send("ada", "join ada {password}")
     for line in ["reply 1m ~rain~", "reply ~snow~", "reply ~hail~"] { _ = send("ada", line) }
     for line in ["reply ~fog~", "write 2 Sun."] { _ = send("bob", line) }
+    keep("ada", "4", typed)
     expect send("ada", "write 4\n{typed}").starts_with("Your letter must:")
     wait(1m)
 
@@ -109,6 +111,12 @@ fn seen_by_bob(password: Str, typed: Str) -> Text {
       "mine",
       "wall",
       "paradoxes",
+      "desk",
+      "desk A",
+      "send A",
+      "write 3\nSun.\n/keep",
+      "write 3 A [cup].",
+      "reply 4 [cup] ~sun~",
       "join ada penny black",
       "login ada penny black",
     ]
@@ -1195,6 +1203,56 @@ test "posts past a player's own 300 use none of their address's 1,000" {
     answers = ["bob", "cy", "dee"].map(name => send(name, "reply 9 ~rain~\n".repeat(300)))
     expect answers.map(it => it.count("there's no letter 9")) == [300, 300, 100]
     expect send("ada", "reply ~rain~") == "Refused: that's too many in one hour. Try again later."
+  })
+}
+
+// Eight posts, which leave the desk empty, and some lines that aren't posts.
+const desk_work = """
+  write 1
+  Sun.
+  /keep
+  write 1
+  Rain.
+  .
+  desk
+  desk B
+  amend B 1 More rain.
+  insert B 9 Rain.
+  address B 1
+  send B
+  burn A
+  burn B
+
+  """
+
+test "each thing that's done at a desk counts as one post, but reading it doesn't" {
+  with_server(() => {
+    join(["ada", "bob", "cy", "dee"])
+    _ = send("ada", "reply ~rain~")
+    expect send("bob", desk_work.repeat(30)).count("Draft B is burned.") == 30
+    answers = ["bob", "cy", "dee", "ada"].map(name => send(name, "burn E\n".repeat(300)))
+    expect answers.map(it => it.count("there's no draft E")) == [60, 300, 300, 99]
+  })
+}
+
+test "a player who's over their allowance can read their desk, and can't change it" {
+  with_server(() => {
+    join(["ada", "bob"])
+    _ = send("ada", "reply ~rain~")
+    keep("bob", "1", "Sun.")
+    _ = send("bob", "burn E\n".repeat(299))
+
+    refusal = "Refused: that's too many in one hour. Try again later."
+    for line in ["amend A 1 Fog.", "insert A 1 Fog.", "address A 1", "send A", "burn A"] {
+      expect send("bob", line) == refusal
+    }
+
+    for ending in [".", "/keep"] {
+      expect type_letter("bob", "1", "Rain.", ending) == "{refusal}\n{not_kept}"
+    }
+
+    expect send("bob", "desk") == "Draft A, for 1: fits."
+    expect send("bob", "desk A") == "Draft A, for 1: fits.\n  1 | Sun."
   })
 }
 
