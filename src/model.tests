@@ -1,7 +1,10 @@
-// Plays random games against a plain model of SPEC.md, which calls none of the program's code.
+// Plays random games against a plain model of the rules, which calls none of the program's code.
 // The words and players are few, so that they often collide.
-import ./helpers { at_minute, letter, reply }
+import ./desks { Draft, Label, Revision }
+import ./helpers { at_minute, letter, post, reply }
 import ./letters { Post }
+import ./names { Name }
+import ./pages
 import ./refusal { Refusal }
 import ./state { State }
 
@@ -43,6 +46,7 @@ data Model {
   letters: List<Promise> = [],
   replies: List<Text> = [],  // all that were accepted, in order
   wall: List<(List<Int>, Text)> = [],
+  drafts: Map<(Player, Place), Kept> = Map(),
 }
 
 fn typed_reply(claims: [Claim]) -> Text { claims.map(it => it.typed()).join(", ") }
@@ -140,7 +144,7 @@ fn Model.first_reply(edit self, player: Player, minutes: Int, claims: [Claim]) -
   is_accepted
 }
 
-fn Model.write(edit self, player: Player, numbers: [Int], pieces: [Piece]) -> Bool {
+fn Model.write(edit self, player: Player, numbers: [Int], pieces: [Piece], text: Str) -> Bool {
   for number in numbers {
     if not @is_traveling(number) or @letters[number - 1].repliers.has(player) { return false }
     if not @letters[number - 1].claims.all(it => it.is_true_of(pieces)) { return false }
@@ -151,7 +155,7 @@ fn Model.write(edit self, player: Player, numbers: [Int], pieces: [Piece]) -> Bo
   }
 
   for number in numbers { @letters[number - 1].fate = :written }
-  @wall.push((copy numbers, signed(player.name, typed_letter(pieces))))
+  @wall.push((copy numbers, signed(player.name, text)))
   true
 }
 
@@ -170,7 +174,7 @@ fn is_accepted(action: fn() fails Refusal) -> Bool {
 fn write(edit state: State, edit model: Model, player: Player, numbers: [Int], pieces: [Piece]) {
   posted = letter(player.name, typed_letter(pieces), model.now)
   expect is_accepted(() => { _ = state.post_letter(numbers, posted) })
-    == model.write(player, numbers, pieces)
+    == model.write(player, numbers, pieces, typed_letter(pieces))
 }
 
 fn play(edit state: State, edit model: Model, step: Step) {
@@ -187,11 +191,8 @@ fn play(edit state: State, edit model: Model, step: Step) {
       expect is_accepted(() => state.post_further_reply(number, posted))
         == model.reply(player, number, [made])
     }
-    :write(player, first, second, pieces) => {
-      var numbers: List<Int> = [first]
-      if second is some(other) { numbers.push_unique(other) }
-      write(edit state, edit model, player, numbers, pieces.first_items(100))
-    }
+    :write(player, first, second, pieces) =>
+      write(edit state, edit model, player, one_or_two(first, second), pieces.first_items(100))
     // A random letter seldom fits, so this one is made for the newest two that the player may
     // write.
     :write_to_fit(player, extra) => {
@@ -243,6 +244,176 @@ test "the post office accepts and refuses what the model does" (steps: List<Step
       expect state.traveling.has(number) == (one.fate is :traveling)
       expect (state.exchange_of(number) is not none) == (one.fate is :written)
       expect (state.paradox_of(number) is not none) == (one.fate is :paradox)
+    }
+  }
+
+  expect_same_post(state, model)
+  expect_all_can_be_written(edit state, model)
+}
+
+// ## Desks
+
+type Place = a | b | c | d | e
+type LineNumber = Int where 0 <= it <= 4
+
+// A line is one piece, or is blank.
+data Kept { numbers: List<Int>, lines: List<Piece?> }
+
+type DeskStep =
+  | other(Step)
+  | finish(Player, Number, List<Piece?>, is_sent: Bool)
+  | amend(which: u8, LineNumber, Piece?)
+  | insert(which: u8, LineNumber, Piece?)
+  | address(which: u8, Number, Number?)
+  | send(which: u8)
+  | burn(which: u8)
+
+fn Player.signed_in(self) -> Name { Name(@name) }
+
+fn Place.label(self) -> Label { Label(@name.upper_ascii()) }
+
+fn typed_line(line: Piece?) -> Text { line?.typed() else "" }
+
+fn Kept.text(self) -> Text { @lines.map(line => typed_line(line)).join("\n") }
+
+fn Kept.trimmed(self) -> Kept? {
+  first = try @lines.find_where(line => line is not none)
+  last = try @lines.find_last_where(line => line is not none)
+  Kept { ..self, lines: @lines[first..last + 1] }
+}
+
+fn Model.accepts(edit self, player: Player, kept: Kept) -> Bool {
+  @write(player, kept.numbers, kept.lines.filter_map(line => line), kept.text())
+}
+
+fn Model.keep(edit self, player: Player, kept: Kept) -> Label? {
+  place = try Place.all.first_where(place => not @drafts.has((player, place)))
+  @drafts[(player, place)] = kept
+  place.label()
+}
+
+// A random label is seldom in use, so steps choose among the drafts that there are.
+fn Model.choose(self, which: u8) -> (Player, Place) {
+  if @drafts.is_empty() { (:ada, :a) } else { @drafts.keys()[Int(which) % @drafts.size] }
+}
+
+fn Model.after_revising(self, key: (Player, Place), step: DeskStep) -> Kept? {
+  var kept = try @drafts.get(key)
+  match step {
+    :amend(_, line, piece) => {
+      if line == 0 or line > kept.lines.size { return none }
+      _ = kept.lines.remove(line - 1)
+      if piece is not none { kept.lines.insert(line - 1, piece) }
+    }
+    :insert(_, line, piece) => {
+      if line == 0 or line > kept.lines.size + 1 { return none }
+      kept.lines.insert(line - 1, piece)
+    }
+    :address(_, first, second) => {
+      kept.numbers = one_or_two(first, second)
+      if not kept.numbers.all(number => @open_to(key.0).has(number)) { return none }
+    }
+    else => panic("that isn't a revision")
+  }
+
+  kept.trimmed()
+}
+
+fn one_or_two(first: Int, second: Int?) -> List<Int> { Set.of([first, second else first]).keys() }
+
+fn revise(edit state: State, edit model: Model, which: u8, step: DeskStep, revision: Revision) {
+  (player, place) = model.choose(which)
+  revised = model.after_revising((player, place), step)
+  now = at_minute(model.now)
+  expect is_accepted(() => state.revise_draft(player.signed_in(), place.label(), revision, now))
+    == (revised is not none)
+  if revised is some(kept) { model.drafts[(player, place)] = kept }
+}
+
+fn finish(edit state: State, edit model: Model, player: Player, typed: Kept, is_sent: Bool) {
+  kept = typed.trimmed()
+  text = kept?.text() else ""
+  var label: Label? = none
+  succeeded = is_accepted(() => {
+    if not is_sent {
+      label = state.desks.keep(player.signed_in(), Draft(typed.numbers, typed.text()))
+    } else if state.post_or_keep(typed.numbers, post(player.name, text, model.now))
+        is :kept(it, _) {
+      label = it
+    }
+  })
+
+  if kept is some(it) and is_sent and model.accepts(player, it) {
+    expect succeeded and label is none
+  } else {
+    expected = if kept is some(it) { model.keep(player, it) } else { none }
+    expect label == expected and succeeded == (expected is not none)
+  }
+}
+
+fn play_at_desk(edit state: State, edit model: Model, step: DeskStep) {
+  match step {
+    :other(other) => play(edit state, edit model, other)
+    :finish(player, number, lines, is_sent) => finish(
+      edit state,
+      edit model,
+      player,
+      Kept { numbers: [number], lines: lines.first_items(4) },
+      is_sent,
+    )
+    :amend(which, line, piece) =>
+      revise(edit state, edit model, which, step, :amend(line, typed_line(piece)))
+    :insert(which, line, piece) =>
+      revise(edit state, edit model, which, step, :insert(line, typed_line(piece)))
+    :address(which, first, second) =>
+      revise(edit state, edit model, which, step, :address(one_or_two(first, second)))
+    :send(which) => {
+      (player, place) = model.choose(which)
+      now = at_minute(model.now)
+      is_sent = model.drafts.get((player, place)) is some(kept) and model.accepts(player, kept)
+      if is_sent { model.drafts.swap_remove((player, place)) }
+      expect is_accepted(() => { _ = state.send_draft(player.signed_in(), place.label(), now) })
+        == is_sent
+    }
+    :burn(which) => {
+      (player, place) = model.choose(which)
+      expect is_accepted(() => state.desks.remove(player.signed_in(), place.label()))
+        == (model.drafts.swap_remove((player, place)) is not none)
+    }
+  }
+}
+
+// The model says whether a draft fits by sending it, in a copy of the game.
+fn Model.desk_page(self, player: Player) -> Text {
+  var rows = List<Text>()
+  for place in Place.all {
+    kept = @drafts.get((player, place)) else continue
+    var trial = copy self
+    verdict = if trial.accepts(player, kept) { "fits" } else { "doesn't fit" }
+    rows.push("Draft {place.label()}, for {kept.numbers.map(it => "{it}").join(",")}: {verdict}.")
+  }
+
+  if rows.is_empty() { "Your desk is empty." } else { rows.join("\n") }
+}
+
+test "each desk holds and judges what the model's does" (steps: List<DeskStep>) {
+  var state = State(), model = Model {}
+  for opening in [
+    Step.first_reply(:ada, 5, :misses(:rain), none),
+    Step.first_reply(:ada, 2, :misses(:red), none),
+    Step.first_reply(:bob, 5, :thanks(:cup), none),
+  ] {
+    play(edit state, edit model, opening)
+  }
+
+  for step in steps {
+    play_at_desk(edit state, edit model, step)
+    for player in Player.all {
+      expect pages.desk(state, player.signed_in(), at_minute(model.now)) == model.desk_page(player)
+    }
+
+    for (player, place), kept in model.drafts {
+      expect state.desks.draft(player.signed_in(), place.label()).text == kept.text()
     }
   }
 
