@@ -1,5 +1,6 @@
 // Handles one connection: it reads each line, runs its command, and sends the answer. A change is
 // only confirmed once it's safely on disk.
+import cores
 import error
 import net
 import tasks
@@ -10,6 +11,7 @@ import server/saved_state
 import ./accounts
 import ./commands { Command }
 import ./sheets { Sheet }
+import ./desks { Label }
 import ./limits { max_letter_size, max_wall_pages_at_once, max_wall_pages_per_second }
 import ./names { Name }
 import ./news
@@ -212,8 +214,8 @@ fn Session.run(edit self, edit connection: listener.Connection, command: Command
       posting.further_reply(@author(), number, text, connection.source())
     :write(numbers, text) => posting.letter(@author(), numbers, text, connection.source())
     :start_sheet(numbers) => @start_sheet(numbers)
-    :desk => pages.desk(database.state(), @author(), Clock.now())
-    :show_draft(label) => pages.draft(database.state(), @author(), label, Clock.now())
+    :desk => read_desk(@author(), none)
+    :show_draft(label) => read_desk(@author(), label)
     :revise(label, revision) => posting.revise(@author(), label, revision, connection.source())
     :send(label) => posting.send(@author(), label, connection.source())
     :burn(label) => posting.burn(@author(), label, connection.source())
@@ -225,6 +227,21 @@ fn Session.run(edit self, edit connection: listener.Connection, command: Command
     }
     :paradoxes(page) => pages.paradoxes(database.state(), page)
   }
+}
+
+// Judging five of the largest drafts takes a tenth of a second, and reading a desk isn't rationed,
+// so other players are served meanwhile.
+fn read_desk(owner: Name, label: Label?) -> Text {
+  (state, now) = (database.state(), Clock.now())
+  page = cores.compute(() => {
+    if label is some(it) {
+      pages.draft(state, owner, it, now)
+    } else {
+      pages.desk(state, owner, now)
+    }
+  })
+
+  page else fail listener.EndReason.draining
 }
 
 // A reader is slowed and not refused, so a client can still page through the whole wall.
