@@ -406,6 +406,15 @@ test "each desk holds and judges what the model's does" (steps: List<DeskStep>) 
     play(edit state, edit model, opening)
   }
 
+  // A random draft seldom fits, so the game begins with one that fits each letter.
+  for (number, piece) in [
+    (1, Piece.plain(:red)),
+    (2, Piece.plain(:rain)),
+    (3, Piece.enclosed(:cup)),
+  ] {
+    finish(edit state, edit model, :cy, Kept { numbers: [number], lines: [piece] }, is_sent: false)
+  }
+
   for step in steps {
     play_at_desk(edit state, edit model, step)
     for player in Player.all {
