@@ -1,5 +1,7 @@
 // The unfinished letters that players keep. Nothing here can touch the rest of the post.
 import server/store
+import ./exchanges { Letter }
+import ./letters { Post }
 import ./limits { max_letter_lines, max_letter_size }
 import ./names { Name }
 import ./refusal { Refusal }
@@ -26,6 +28,10 @@ pub fn Draft.new(numbers: [Int], text: Str) -> Draft {
 
 // `Str.lines` would drop a byte order mark, and so alter the text.
 pub fn Draft.lines(self) -> List<Text> { @text.split('\n').map(line => Text(line)) }
+
+pub fn Draft.as_letter(self, author: Name, now: Moment) -> Letter {
+  Letter(Post { author, text: @text, posted: now })
+}
 
 pub type Revision =
   | amend(line: Int, text: Text)
@@ -56,6 +62,15 @@ pub Desks is store.Tables
 
 pub fn Desks.new() -> Desks { Desks {} }
 
+pub spec fn Desks.at(self, owner: Text, label: Text) -> Draft? { @drafts.row((owner, label)) }
+
+// Every other place on every desk is as it was.
+pub spec fn Desks.only_differs_at(self, before: Desks, owner: Text, label: Text) -> Bool {
+  every player: Text, place: Text {
+    if player != owner or place != label { @at(player, place) == before.at(player, place) }
+  }
+}
+
 pub fn Desks.labels_in_use(self, owner: Name) -> List<Label> {
   labels.filter(label => @drafts.has((owner, label)))
 }
@@ -71,16 +86,37 @@ pub fn Desks.draft(self, owner: Name, label: Label) -> Draft {
 }
 
 pub fn Desks.keep(edit self, owner: Name, take draft: Draft) -> Label {
+  claim succeeds == any place in labels { (old self).at(owner, place) is none }
+  claim if succeeds {
+    labels.has(result)
+      and (old self).at(owner, result) is none
+      and @at(owner, result) == old draft
+      and @only_differs_at(old self, owner, result)
+  }
+
+  claim if fails { identical(self, old self) }
+
   label = @first_free_label(owner) else fail Refusal.desk_full
   @drafts.insert((owner, label), draft)
   label
 }
 
 pub fn Desks.revise(edit self, owner: Name, label: Label, revision: Revision) {
+  claim if succeeds {
+    (old self).at(owner, label) is not none
+      and @at(owner, label) is not none
+      and @only_differs_at(old self, owner, label)
+  }
+
+  claim if fails { identical(self, old self) }
+
   @drafts.put((owner, label), @draft(owner, label).revised(revision))
 }
 
 pub fn Desks.remove(edit self, owner: Name, label: Label) {
+  claim succeeds == ((old self).at(owner, label) is not none)
+  claim @at(owner, label) is none and @only_differs_at(old self, owner, label)
+
   if not @drafts.has((owner, label)) { fail Refusal.no_such_draft(label) }
   @drafts.remove((owner, label))
 }

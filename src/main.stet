@@ -9,6 +9,7 @@ import server/account
 import server/listener
 import server/saved_state
 import ./accounts
+import ./desks
 import ./exchanges
 import ./posting
 import ./state { database }
@@ -16,6 +17,9 @@ import ./talk
 
 // An exchange is only made from the letters that are really traveling.
 claim never uses exchanges.complete except [state.State.exchange_for]
+
+// A draft only leaves its desk to go on the wall or to be burned.
+claim never uses desks.Desks.remove except [state.State.send_draft, state.State.burn_draft]
 
 // A password's hash is only read to check a login, so no page or refusal can show it.
 claim never uses state.State.password_hash except [accounts.check_password]

@@ -336,7 +336,7 @@ fn finish(edit state: State, edit model: Model, player: Player, typed: Kept, is_
   var label: Label? = none
   succeeded = is_accepted(() => {
     if not is_sent {
-      label = state.desks.keep(player.signed_in(), Draft(typed.numbers, typed.text()))
+      label = state.keep_draft(player.signed_in(), Draft(typed.numbers, typed.text()))
     } else if state.post_or_keep(typed.numbers, post(player.name, text, model.now))
         is :kept(it, _) {
       label = it
@@ -377,7 +377,7 @@ fn play_at_desk(edit state: State, edit model: Model, step: DeskStep) {
     }
     :burn(which) => {
       (player, place) = model.choose(which)
-      expect is_accepted(() => state.desks.remove(player.signed_in(), place.label()))
+      expect is_accepted(() => state.burn_draft(player.signed_in(), place.label()))
         == (model.drafts.swap_remove((player, place)) is not none)
     }
   }

@@ -83,7 +83,7 @@ pub fn letter_or_draft(author: Name, numbers: [Int], text: Str, source: u64) -> 
 pub fn keep(author: Name, sheet: Sheet, source: u64) -> Text {
   keep_pace(author, source)
   draft = Draft(sheet.numbers, sheet.finish())
-  pages.on_desk(database.change(rules.no_caller(), (state, _) => state.desks.keep(author, draft)))
+  pages.on_desk(database.change(rules.no_caller(), (state, _) => state.keep_draft(author, draft)))
 }
 
 pub fn revise(author: Name, label: Label, revision: Revision, source: u64) -> Text {
@@ -103,7 +103,7 @@ pub fn send(author: Name, label: Label, source: u64) -> Text {
 
 pub fn burn(author: Name, label: Label, source: u64) -> Text {
   keep_pace(author, source)
-  database.change(rules.no_caller(), (state, _) => state.desks.remove(author, label))
+  database.change(rules.no_caller(), (state, _) => state.burn_draft(author, label))
   "Draft {label} is burned."
 }
 
