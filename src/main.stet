@@ -20,6 +20,7 @@ claim never uses exchanges.complete except [state.State.exchange_for]
 
 // A draft only leaves its desk to go on the wall or to be burned.
 claim never uses desks.Desks.remove except [state.State.send_draft, state.State.burn_draft]
+claim never uses state.State.burn_draft except [talk.Session.run]
 
 // A password's hash is only read to check a login, so no page or refusal can show it.
 claim never uses state.State.password_hash except [accounts.check_password]

@@ -61,6 +61,7 @@ pub fn letter(author: Name, numbers: [Int], text: Str, source: u64) -> Text {
       asked == numbers and written.post == Post { author, text, posted: old tx.now }
     }
 
+    // allow(slow-guard): a letter stands for ten missing ones at most.
     state.post_letter(numbers, Letter(Post { author, text, posted: tx.now }))
   })
 
@@ -69,8 +70,14 @@ pub fn letter(author: Name, numbers: [Int], text: Str, source: u64) -> Text {
 
 // A letter of several lines is judged and kept in one change, so it counts as one post.
 pub fn letter_or_draft(author: Name, numbers: [Int], text: Str, source: u64) -> Text {
+  claim if succeeds { State.post_or_keep returned _ }
+
   keep_pace(author, source)
   outcome = database.change(rules.no_caller(), (state, tx) => {
+    claim before State.post_or_keep(_, asked, post) {
+      asked == numbers and post == Post { author, text, posted: old tx.now }
+    }
+
     state.post_or_keep(numbers, Post { author, text, posted: tx.now })
   })
 
@@ -81,6 +88,8 @@ pub fn letter_or_draft(author: Name, numbers: [Int], text: Str, source: u64) -> 
 }
 
 pub fn keep(author: Name, sheet: Sheet, source: u64) -> Text {
+  claim if succeeds { State.keep_draft(author: author) returned _ }
+
   keep_pace(author, source)
   draft = Draft(sheet.numbers, sheet.finish())
   pages.on_desk(database.change(rules.no_caller(), (state, _) => state.keep_draft(author, draft)))
@@ -95,9 +104,17 @@ pub fn revise(author: Name, label: Label, revision: Revision, source: u64) -> Te
 }
 
 pub fn send(author: Name, label: Label, source: u64) -> Text {
+  claim if succeeds { State.send_draft returned _ }
+
   keep_pace(author, source)
-  exchange =
-    database.change(rules.no_caller(), (state, tx) => state.send_draft(author, label, tx.now))
+  exchange = database.change(rules.no_caller(), (state, tx) => {
+    claim before State.send_draft(_, owner, asked, now) {
+      owner == author and asked == label and now == old tx.now
+    }
+
+    state.send_draft(author, label, tx.now)
+  })
+
   pages.accepted(exchange)
 }
 

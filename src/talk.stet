@@ -11,14 +11,14 @@ import server/saved_state
 import ./accounts
 import ./commands { Command }
 import ./sheets { Sheet }
-import ./desks { Label }
+import ./desks { Desks, Label }
 import ./limits { max_letter_size, max_wall_pages_at_once, max_wall_pages_per_second }
 import ./names { Name }
 import ./news
 import ./pages
 import ./posting
 import ./refusal { Refusal }
-import ./state { database }
+import ./state { State, database }
 
 const max_line_size = max_letter_size + 1_000  // The rest is room for the command.
 
@@ -187,6 +187,16 @@ fn Session.run(edit self, edit connection: listener.Connection, command: Command
     old @player == author and command is :write(asked, typed) and numbers == asked and text == typed
   }
 
+  claim before posting.send(author, label, _) { old @player == author and command == :send(label) }
+
+  // A draft is only read or revised by its writer, and only burned when they ask for that.
+  claim before Desks.draft(_, owner, _) { old @player == owner }
+  claim before Desks.labels_in_use(_, owner) { old @player == owner }
+  claim before Desks.is_full(_, owner) { old @player == owner }
+  claim before State.burn_draft(_, owner, label) {
+    old @player == owner and command == :burn(label)
+  }
+
   // Sessions that keep reserving memory crowd out the rest, so each reservation is rationed.
   claim before listener.Connection.reserve_memory(_, _) { last rate.spend(_, _, _) returned true }
 
@@ -265,6 +275,8 @@ fn Session.continue_sheet(edit self, take sheet: Sheet, line: [u8], source: u64)
   claim before posting.letter_or_draft(author, numbers, _, _) {
     old @player == author and numbers == (old sheet).numbers
   }
+
+  claim before posting.keep(author, _, _) { old @player == author }
 
   if line.trim() == "." {
     return posting.letter_or_draft(@author(), sheet.numbers, sheet.finish(), source)
