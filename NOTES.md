@@ -40,7 +40,7 @@
 - A letter that's refused at its full stop or ended with `/keep` is kept, unless it's blank, too long, unreadable or over an hourly allowance, or the desk is full, or the post office can't save it. The refusal then ends "It wasn't kept." A letter with a stray bracket is kept. One-line letters, `/cancel` and dropped connections keep nothing.
 - Blank lines at either end of a draft are dropped, and an edit is held to a letter's limits after that. While a letter is being typed, they count toward its limits.
 - `address` is refused whenever `write` would be for those numbers. The reason that `desk A` gives leaves out the hourly allowances.
-- `/keep`, `amend`, `insert`, `address`, `send` and `burn` each count as one post, even if they're refused, and a refused letter that's kept counts once. A line that's refused for its form doesn't count, and nor does a letter that's too long or unreadable at its full stop.
+- `/keep`, `amend`, `insert`, `address`, `send` and `burn` each count as one post, even if they're refused, and a refused letter that's kept counts once. A line that's refused for its form or for naming over 10 letters doesn't count, and nor does a letter that's too long or unreadable at its full stop.
 - A reply has up to 1,000 bytes and 10 marks, and a missing letter up to 8 replies. A letter has up to 8,000 bytes and 200 lines, and stands for up to 10 missing ones.
 - A player can have 20 letters traveling that they replied to first, and can try 300 posts an hour. An address can try to join 60 times an hour.
 - An address can try 1,000 posts an hour, across all its names and connections. A post that's refused for the player's own 300 uses none of those, but one that's refused for the address still counts as the player's try. An IPv6 /48 is one address, and a restart resets all the hourly counts.

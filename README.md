@@ -14,13 +14,16 @@ Players connect with any line-by-line client, such as `nc 127.0.0.1 7070`, and t
 Everything is saved in the data folder. The connection isn't encrypted, so use a password that you
 use nowhere else.
 
-The post is all held in memory, and is never removed. Once memory is full, nobody can join or post.
+The post is all held in memory, and only drafts are ever removed. Once memory is full, nobody can
+join or post.
+
 One address can try 1,000 posts an hour, and can send them all in a few seconds. With the largest
 replies, that adds about 45 MB an hour, or about 1.1 GB a day, and each further address can add as
 much.
 
-Data from before currency signs were words opens as it is. Copy the folder first if you may want to
-go back, since the older build refuses it once this one has saved a reply or a paradox.
+Data from older builds opens as it is, and its players have empty desks. Copy the folder first if
+you may want to go back, since a build from before desks refuses it once this one has kept a draft.
+One from before currency signs were words refuses it after a reply or a paradox too.
 
 ## Playing
 
@@ -52,10 +55,31 @@ Bob sees what's missing, and writes one letter that is both:
     write 1,2 The tide was late, but the goat is innocent. Here's the [brass key].
     wall
 
-`write 1,2` with no text takes a letter of several lines, up to a line of just a full stop. If it's
-refused, those lines are skipped, so a letter is safe to paste. There are also `login`, `read`,
-`mine`, `paradoxes` and `quit`. Anyone can read, and players who are signed in hear the news as it
-happens. NOTES.md has the finer rules.
+`write 1,2` with no text takes a letter of several lines, up to a line of just a full stop. If that
+`write` is refused, as `write 1 2` is, those lines are skipped, so a letter is safe to paste. There
+are also `login`, `read`, `mine`, `paradoxes` and `quit`. Anyone can read, and players who are
+signed in hear the news as it happens. NOTES.md has the finer rules.
+
+### Your desk
+
+Each player has a desk for five unfinished letters, drafts A to E. A letter of several lines is kept
+there if it's refused at its full stop, or if you end it with `/keep` to try it first. It can't be
+kept if it's blank, too long, unreadable or over an hourly allowance, or if the desk is full, and the
+answer tells you.
+
+| Command | What it does |
+|-|-|
+| `desk` | lists your drafts, and whether each fits right now |
+| `desk A` | shows draft A's numbered lines, and why it would be refused |
+| `amend A 3 TEXT` | replaces line 3, or with no text removes it |
+| `insert A 3 TEXT` | adds a line before line 3, or after a last line 2; with no text, a blank one |
+| `address A 2,5` | makes it a letter for 2 and 5 instead |
+| `send A` | sends it, and takes it off the desk if it's accepted |
+| `burn A` | throws it away |
+
+A draft is saved like the post, and stays until it's accepted or burned. Other players can't see it,
+and it reserves nothing, so a draft that fits now may not fit later. `/keep`, and each of these but
+`desk`, counts as a post against the hourly allowances.
 
 ## What's proved
 
@@ -69,7 +93,7 @@ panics, a post that's over the hourly quota, or a change that the store can't sa
   asked for, at the time of the change. A connection is only signed in under a name once its `join`
   or its password check for that name has succeeded, and a `join` only succeeds if the name was
   free.
-- Posting only succeeds if the rules below accepted the post.
+- Posting only succeeds if the rules below accepted the post, or kept it as a draft.
 - Every claim of an accepted reply becomes a requirement of its letter.
 - A first reply's postmark is its time plus its journey, which is from a minute to a week.
 - A reply is accepted exactly when its letter is new or still missing, it's in time and within the
@@ -81,10 +105,25 @@ panics, a post that's over the hourly quota, or a change that the store can't sa
 - What goes on the wall is that letter, with exactly those numbers and their replies, in the order
   that the replies were accepted. Replies that were saved before the post office began to count them
   come first, by their clock times, so those can be out of order among themselves.
-- A reply or a letter that's refused changes nothing that's saved.
+- A reply or a letter that's refused changes nothing that's saved, except that a letter of several
+  lines may become a draft.
 - Requirements are called contradictory exactly when no sequence of words and enclosures could meet
   them.
 - The step that makes a paradox does so exactly when the letter is still missing and is overdue.
+
+**Of drafts:**
+
+- The check that a desk makes of a draft passes exactly when sending it at that moment would be
+  accepted. That the desk's pages show this verdict, and the draft's text, is only tested.
+- Sending a draft puts its text on the wall, with its numbers, and takes it off the desk, in one
+  change. If it's refused, nothing changes.
+- A draft is only taken off a desk by being sent, or by its writer's `burn` of that label. Keeping,
+  editing, sending or burning one leaves every other draft as it was.
+- A refused letter that's kept has the text and the numbers that were refused, in a place that was
+  free. That it's kept whenever it can be, and under the first free label, is only tested.
+- Keeping, editing or burning a draft changes nothing but the desks, and no draft affects whether
+  another reply or letter is accepted.
+- A command only reads the desk of the player who is signed in.
 
 **Of every change,** including those of any command that's added later:
 
@@ -102,8 +141,8 @@ about the letter once it's been read that way, and take a saved [a £] and [the 
 
 **Of each line on a connection:**
 
-- Once a line is taken for a `write` and its numbers, no line runs as a command until a full stop or
-  `/cancel`. Telling which lines those are is only tested.
+- Once a line is taken for a `write` and its numbers, no line runs as a command until a full stop,
+  `/keep` or `/cancel`. Telling which lines those are is only tested.
 - A line only changes what's saved after it's been counted against an allowance of its address's,
   of at most 1,000 an hour. That all posts share one allowance, and the counting, are only tested.
 
@@ -115,11 +154,11 @@ number twice is stopped too, though the parser has already dropped repeats.
 **Checked by the compiler:** the function that gives a password's hash is only called to check a
 login.
 
-**Only tested:** reading words, marks and commands; keeping a typed letter's numbers and lines; that a
-letter has room for all its requirements; that objects with different names are told apart; whose
-quota a letter counts against, and the hourly quotas; that the paradox step runs on time; how long
-a letter takes to check, and the pace at which the wall is sent; what the pages and the news show,
-and that it doesn't depend on another player's password or draft; that joining saves the right
-password and logging in checks it; players acting at once; and surviving crashes and disk faults.
-Random games are also compared with a plain model of the rules, down to the order of replies on the
-wall.
+**Only tested:** reading words, marks and commands; keeping a typed letter's numbers and lines; what
+an edit does to a draft, and when it's refused; that a letter has room for all its requirements;
+that objects with different names are told apart; whose quota a letter counts against, and the
+hourly quotas; that the paradox step runs on time; how long a letter takes to check, and the pace at
+which the wall is sent; what the pages and the news show, and that it doesn't depend on another
+player's password or draft; that joining saves the right password and logging in checks it; players
+acting at once; and surviving crashes and disk faults. Random games are also compared with a plain
+model of the rules, down to the order of replies on the wall and what each desk lists.
