@@ -64,8 +64,8 @@ signed in hear the news as it happens. NOTES.md has the finer rules.
 
 Each player has a desk for five unfinished letters, drafts A to E. A letter of several lines is kept
 there if it's refused at its full stop, or if you end it with `/keep` to try it first. It can't be
-kept if it's blank, too long, unreadable or over an hourly allowance, or if the desk is full, and the
-answer tells you.
+kept if it's blank, too long, unreadable or over an hourly allowance, or if the desk is full, and
+the answer tells you.
 
 | Command | What it does |
 |-|-|

@@ -49,7 +49,10 @@ sleep 0.2
 start=${EPOCHREALTIME/[.,]/}
 ask 'burn E' 'Draft E is burned.'
 waited=$((${EPOCHREALTIME/[.,]/} - start))
-[ "$waited" -lt $((one_desk * 10)) ] || { echo "it waited $waited us, and a desk takes $one_desk"; exit 1; }
+if [ "$waited" -ge $((one_desk * 10)) ]; then
+  echo "a post waited $waited us, and one desk takes $one_desk us"
+  exit 1
+fi
 
 ask 'desk A' "200 | ${row}bc"
 ask 'insert A 1 a' 'Refused: a letter can have up to'
