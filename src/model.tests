@@ -276,9 +276,11 @@ fn typed_line(line: Piece?) -> Text { line?.typed() else "" }
 
 fn Kept.text(self) -> Text { @lines.map(line => typed_line(line)).join("\n") }
 
+// Returns none if it's blank or too long. These lines are too short to reach 8,000 bytes.
 fn Kept.trimmed(self) -> Kept? {
   first = try @lines.find_where(line => line is not none)
   last = try @lines.find_last_where(line => line is not none)
+  if last - first + 1 > 200 { return none }
   Kept { ..self, lines: @lines[first..last + 1] }
 }
 
@@ -396,7 +398,7 @@ fn Model.desk_page(self, player: Player) -> Text {
   if rows.is_empty() { "Your desk is empty." } else { rows.join("\n") }
 }
 
-test "each desk holds and judges what the model's does" (steps: List<DeskStep>) {
+fn expect_same_desks(steps: [DeskStep]) {
   var state = State(), model = Model {}
   for opening in [
     Step.first_reply(:ada, 5, :misses(:rain), none),
@@ -428,4 +430,12 @@ test "each desk holds and judges what the model's does" (steps: List<DeskStep>) 
 
   expect_same_post(state, model)
   expect_all_can_be_written(edit state, model)
+}
+
+test "each desk holds and judges what the model's does" (steps: List<DeskStep>) {
+  expect_same_desks(steps)
+}
+
+test "a draft stops growing where the model's does" {
+  expect_same_desks(List.filled(200, DeskStep.insert(10, 1, Piece.plain(:dollar))))
 }
