@@ -1,8 +1,8 @@
 # Notes
 
 ## Open questions
-- **Is a letter with no words, such as `?!`, "blank"?** Taken as yes, since the post office already refuses it as it does an empty one. So it isn't kept, and no edit may leave a draft that way. The alternative is to keep anything that has a character in it.
-- **Should a refused `send A` end with "It's on your desk as draft A."?** Taken as no, since nothing new is kept. It gives the reason that a typed letter would get, with neither that ending nor "It wasn't kept."
+- **What should become of a saved letter that has to say "mother's" and never mention ~mother~?** The new rule would leave nobody able to write it, against rule 2. So on that letter alone, that ~mother~ still allows "mother's", anywhere in the text. The alternative is to let such a letter become a paradox.
+- **Does ~mother~ forbid "mother's's"?** Taken as no, since no ending but 's counts. ~mother's~ does forbid it. The alternative is to take off 's as often as it comes.
 
 ## Rules that must always hold
 1. A letter is accepted only if it satisfies every marked claim in its replies, with quotations word for word.
@@ -16,10 +16,14 @@
 9. A desk says that a draft fits exactly when sending it then would put it on the wall, hourly allowances aside, and what goes up is the text that the desk shows.
 10. Unless its writer burns it, a kept draft is either on their desk or on the wall, never both and never neither.
 11. Until a draft is on the wall, nothing that another player sees or can do depends on it, beyond their address's allowance.
+12. A word that a new reply forbids can't be slipped into the letter by adding 's to it.
+13. Quotations and objects match by their exact words, so "mother's" is no way to say "mother".
 
 ## Other rules
 - "Word for word" is the same words in the same order, with none between. Case, punctuation and line breaks don't count.
-- A word is a run of letters and digits, with any apostrophes inside it. So ~mother~ allows "mothers" and "mother's", but not "mother-in-law". Accents count, and invisible characters don't.
+- A word is a run of letters and digits, with any apostrophes inside it. So ~mother~ allows "mothers", but not "mother-in-law". Accents count, and invisible characters don't.
+- A letter also mentions a word if it has that word with an apostrophe and an s after it, whatever that means, and in an enclosure too. So ~it~ forbids "it's". No other ending counts, and ~mother's~ allows "mother".
+- ~mother~ contradicts a quotation or an object that has "mother's". A letter that already had both before 's counted may still have "mother's", though not "mother", and a further ~mother~ on it is refused. Every other saved letter and draft is held to the new rule, and the wall isn't judged again.
 - A currency sign, as Unicode classes them, is a word of its own. So "£5" matches "£ 5", but not "$5", "5£" or "5". ~£~ is a fair claim, and ~£5~ is two words. Other symbols are punctuation.
 - A character counts as the plain text that it stands for, so ⓜ is m, Ⅳ is IV, ＄ is $, ₨ is Rs, and ’ ‘ ʼ ´ and a backtick are apostrophes. A sign such as ™, ² or ½ is never part of the word beside it.
 - Look-alike letters are different letters, so "mother" with a Cyrillic о is another word. So is one that's joined to its neighbor by a blank-looking filler.
@@ -38,6 +42,9 @@
 - No reply or letter can be edited or taken back once it's accepted, and a paradox can't be mended.
 - A desk holds five drafts, A to E, and a new one takes the first free label. A draft stays until it's accepted or burned, even if its missing letters end, and it reserves nothing.
 - A letter that's refused at its full stop or ended with `/keep` is kept, unless it's blank, too long, unreadable or over an hourly allowance, or the desk is full, or the post office can't save it. The refusal then ends "It wasn't kept." A letter with a stray bracket is kept. One-line letters, `/cancel` and dropped connections keep nothing.
+- A letter with no words, such as `?!`, is blank. So it isn't kept, and no edit may leave a draft that way.
+- A refused `send A` gives just its reason, with neither "It's on your desk as draft A." nor "It wasn't kept."
+- The prompt for a letter of several lines mentions `/keep`, even after the warning that the desk is full.
 - Blank lines at either end of a draft are dropped, and an edit is held to a letter's limits after that. While a letter is being typed, they count toward its limits.
 - `address` is refused whenever `write` would be for those numbers. The reason that `desk A` gives leaves out the hourly allowances.
 - `/keep`, `amend`, `insert`, `address`, `send` and `burn` each count as one post, even if they're refused, and a refused letter that's kept counts once. A line that's refused for its form or for naming over 10 letters doesn't count, and nor does a letter that's too long or unreadable at its full stop.
