@@ -624,6 +624,19 @@ const empty_desk = "Your desk is empty."
 const no_draft_a = "Refused: there's no draft A on your desk."
 const signed_out = "Refused: that's for correspondents. Use join or login first."
 
+test "the prompt for a letter of several lines gives each way to end it" {
+  with_server(() => {
+    join(["ada", "bob"])
+    _ = send("ada", "reply No ~cat~?")
+    expect send("bob", "write 1") == """
+      Your letter must:
+        - never mention ~cat~
+      Write away. End with a line of just a full stop (.) to send it, /keep to put
+      it on your desk, or /cancel.
+      """
+  })
+}
+
 test "a refused letter is kept, amended and sent" {
   with_server(() => {
     join(["ada", "bob"])

@@ -84,7 +84,8 @@ pub fn blank_sheet(awaited: [Numbered], is_desk_full: Bool) -> Text {
   [
     "Your letter must:",
     checklist(awaited.flat_map(one => one.missing.requirements)),
-    "{warning}Write away. End with a line of just a full stop (.) to send it, or /cancel.",
+    "{warning}Write away. End with a line of just a full stop (.) to send it, /keep to put",
+    "it on your desk, or /cancel.",
   ].join("\n")
 }
 
