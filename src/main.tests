@@ -992,11 +992,16 @@ test "a currency sign is a word in an object's name, and in a contradiction" {
 //   5  "A ¥5 fine", which became a paradox
 const old_data = embed "before_currency/"
 
+// Starts the server on files that were saved on 2027-01-07.
+fn start_on(files: [(Str, [u8])]) {
+  for (name, contents) in files { write_file("data/{name}", contents) }
+  move_clock(-24h * 52)  // to the morning after
+  start(["--listen", "127.0.0.1:8090"])
+}
+
 fn with_old_data(scenario: fn()) {
   scenarios.run(main, autostart: false, () => {
-    for (name, contents) in old_data { write_file("data/{name}", contents) }
-    move_clock(-24h * 52)  // to the morning after
-    start(["--listen", "127.0.0.1:8090"])
+    start_on(old_data)
     join(["bob", "cy"])
     scenario()
   })
@@ -1057,6 +1062,64 @@ test "each letter from before currency signs were words is written by copying it
       copied = checklist.filter(it => not it.starts_with("never mention")).join(" ")
       expect send("later", "write {number} {copied}").starts_with("Your letter fits")
     }
+  })
+}
+
+// ## Words that end in 's
+
+// The build from before 's counted saved these replies of ada's, on 2027-01-07. It ran in a test,
+// since a test can't check a real password hash.
+//   1  No ~mother~?, which bob wrote as: Mother's well.
+//   2  No ~mother~?, for which bob kept the draft: Mother's ill.
+//   3  So "mother's well", but no ~mother~ and no ~father~?
+//   4  Thanks for the [cat's cradle]. A second reply: No ~cat~?
+//   5  So "father's well".
+//   6  "It's lost", and you never mention ~it~. This became a paradox.
+const data_before_possessives = embed "before_possessives/"
+
+fn with_data_before_possessives(scenario: fn()) {
+  scenarios.run(main, autostart: false, () => {
+    start_on(data_before_possessives)
+    expect send("bob", "login bob sealing wax").starts_with("Welcome back, bob.")
+    join(["cy"])
+    scenario()
+  })
+}
+
+test "the wall and the paradoxes from before 's counted are as they were" {
+  with_data_before_possessives(() => {
+    for line in ["read 1", "wall"] {
+      expect send("guest", line) == """
+        === Letter 1, 2027-01-07 15:00 UTC ===
+        bob writes:
+          | Mother's well.
+        ada replies:
+          | No ~mother~?
+        """
+    }
+
+    expect send("guest", "paradoxes") == """
+      === Paradox: letter 6, 2027-01-07 15:01 UTC ===
+      Nobody ever wrote it, and yet:
+      ada replies:
+        | "It's lost", and you never mention ~it~.
+      """
+  })
+}
+
+test "a saved letter that needs a forbidden word with 's can still be written" {
+  with_data_before_possessives(() => {
+    expect send("bob", "read 3").ends_with("""
+      The letter must:
+        - say "mother's well"
+        - never mention ~mother~
+        - never mention ~father~
+      """)
+    expect send("bob", "write 3 Mother's well, says mother.")
+      .ends_with("replies.\n  - letter 3 must never mention ~mother~")
+    expect send("bob", "write 3 Mother's well.").starts_with("Your letter fits")
+    expect send("cy", "reply [cat's cradle]").contains("is promised to letter 4")
+    expect send("bob", "write 4 Here's a [cat's cradle].").starts_with("Your letter fits")
   })
 }
 

@@ -1,0 +1,2 @@
+
+2474474232 4132 5 3 3921
