@@ -5,7 +5,7 @@ import ./marks
 import ./names { Name }
 import ./refusal { Refusal }
 import ./requirements { Phrase, Requirement, find_contradiction, is_consistent }
-import ./rereading
+import ./rereading { allow_needed_possessives, was_consistent }
 
 // Something that a player wrote.
 pub data Post {
@@ -42,16 +42,33 @@ pub type Missing {
   claim is_consistent(@requirements)
 
 pub Missing is store.Row {
+  version = 3
+  fn upgrade(take old: MissingV2) -> Missing {
+    requirements = allow_needed_possessives(old.requirements)
+    Missing { due: old.due, replies: old.replies, requirements }
+  }
+}
+
+// A missing letter as it was saved while "mother's" didn't mention ~mother~.
+type MissingV2 { due: Moment, replies: List<Post> = [], requirements: List<Requirement> = [] }
+  // allow(slow-guard): the limits on replies and their marks keep the list short.
+  claim was_consistent(@requirements)
+
+pub MissingV2 is store.Row {
   version = 2
-  fn upgrade(take old: MissingV1) -> Missing {
-    Missing { due: old.due, replies: old.replies, requirements: rereading.reread(old.requirements) }
+  fn upgrade(take old: MissingV1) -> MissingV2 {
+    MissingV2 {
+      due: old.due,
+      replies: old.replies,
+      requirements: rereading.reread(old.requirements),
+    }
   }
 }
 
 // A missing letter as it was saved while currency signs were punctuation.
 type MissingV1 { due: Moment, replies: List<Post> = [], requirements: List<Requirement> = [] }
   // allow(slow-guard): the limits on replies and their marks keep the list short.
-  claim is_consistent(@requirements)
+  claim was_consistent(@requirements)
 
 pub MissingV1 is store.Row
 

@@ -25,6 +25,20 @@ test "a letter takes up to eight replies, until its postmark falls due" {
   expect missing.add_reply(reply("bob", "~hail~", minute: 9)) fails :too_many_replies
 }
 
+test "a letter from before currency signs were words is also read for its 's" {
+  quote = Phrase { written: "it's £5", words: ["it's", "5"] }
+  saved = MissingV1 {
+    due: at_minute(10),
+    requirements: [:unmentioned("it"), :quote(quote), :unmentioned("rain")],
+  }
+
+  expect Missing.upgrade(MissingV2.upgrade(saved)).requirements == [
+    :unmentioned_exactly("it"),
+    :quote(Phrase { ..quote, words: ["it's", "£", "5"] }),
+    :unmentioned("rain"),
+  ]
+}
+
 test "a letter can't lose or change a requirement, or gain one without a reply" {
   earlier = missing_with(["~rain~ ~fog~"])
   later = missing_with(["~rain~ ~fog~", "[cup]"])

@@ -1067,6 +1067,94 @@ test "each letter from before currency signs were words is written by copying it
 
 // ## Words that end in 's
 
+fn refused_for(number: Int, requirement: Str) -> Text {
+  "Refused: your letter doesn't fit its replies.\n  - letter {number} must {requirement}"
+}
+
+// Ada posts the reply. Each of bob's letters is refused for its one requirement, and then the
+// fitting one goes on the wall.
+fn expect_judged(reply: Str, refused: [(Str, Str)], fitting: Str) {
+  with_server(() => {
+    join(["ada", "bob"])
+    expect send("ada", "reply {reply}").starts_with("Your reply has arrived")
+    for (text, requirement) in refused {
+      expect send("bob", "write 1 {text}") == refused_for(1, requirement)
+    }
+
+    expect send("bob", "write 1 {fitting}").starts_with("Your letter fits")
+    expect send("guest", "wall").contains("bob writes:\n  | {fitting}\n")
+  })
+}
+
+test "a word with 's mentions the word, in either case and in an enclosure" {
+  rule = "never mention ~mother~"
+  expect_judged(
+    "Not one word about ~mother~!",
+    [("My mother's well.", rule), ("MOTHER’S well.", rule), ("Here's [mother's ring].", rule)],
+    "Father's well.",
+  )
+}
+
+test "no other ending mentions a word" {
+  expect_judged(
+    "No ~mother~, and no ~can~.",
+    [],
+    "The mothers' union can't meet at grandmother's, but mother'll come.",
+  )
+}
+
+test "it doesn't matter what the 's means" {
+  expect_judged(
+    "You never mention ~it~.",
+    [("It's lost.", "never mention ~it~")],
+    "Its lid is lost.",
+  )
+}
+
+test "a word that's forbidden with its 's is allowed without it" {
+  expect_judged(
+    "No ~mother's~ this time.",
+    [("Mother's well.", "never mention ~mother's~")],
+    "Mother is well.",
+  )
+}
+
+test "a word with 's is no way to say a quotation or to name an object" {
+  expect_judged(
+    `So "my mother" sent the [owl].`,
+    [
+      ("It's my mother's [owl].", `say "my mother"`),
+      ("My mother has the [owl's].", "enclose [owl]"),
+    ],
+    "My mother sends the [owl].",
+  )
+}
+
+test "a typed letter that mentions a word with 's is kept, and fits once it's amended" {
+  with_server(() => {
+    join(["ada", "bob"])
+    _ = send("ada", "reply No ~cat~?")
+    expect type_letter("bob", "1", "The cat's asleep.", ".")
+      == "{refused_for(1, "never mention ~cat~")}\n{on_desk("A")}"
+    expect send("bob", "desk") == "Draft A, for 1: doesn't fit."
+    expect send("bob", "send A") == refused_for(1, "never mention ~cat~")
+    expect send("bob", "amend A 1 The dog's asleep.").starts_with("Draft A, for 1: fits.")
+  })
+}
+
+test "replies can't need a word with 's and forbid it without, in either order" {
+  (mark, needed) = each((`"cat's ill"`, `say "cat's ill"`), ("[cat's toy]", "enclose [cat's toy]"))
+  (first, second) = each((mark, "~cat~"), ("~cat~", mark))
+  with_server(() => {
+    join(["ada"])
+    refusal = "Refused: no letter could {needed} and never mention ~cat~."
+    expect send("ada", "reply {first} {second}") == refusal
+    expect send("ada", "reply {first}").contains("Letter 1 is missing.")
+    expect send("ada", "reply 1 {second}") == refusal
+    expect send("ada", `reply "cat" ~cat's~`).contains("Letter 2 is missing.")
+  })
+}
+
 // The build from before 's counted saved these replies of ada's, on 2027-01-07. It ran in a test,
 // since a test can't check a real password hash.
 //   1  No ~mother~?, which bob wrote as: Mother's well.
@@ -1107,6 +1195,16 @@ test "the wall and the paradoxes from before 's counted are as they were" {
   })
 }
 
+test "a saved letter and its draft are held to the rule about 's" {
+  with_data_before_possessives(() => {
+    expect send("bob", "desk") == "Draft A, for 2: doesn't fit."
+    expect send("bob", "send A") == refused_for(2, "never mention ~mother~")
+    expect send("bob", "amend A 1 Father's ill.").starts_with("Draft A, for 2: fits.")
+    expect send("bob", "send A").starts_with("Your letter fits")
+    expect send("guest", "read 2").contains("bob writes:\n  | Father's ill.\n")
+  })
+}
+
 test "a saved letter that needs a forbidden word with 's can still be written" {
   with_data_before_possessives(() => {
     expect send("bob", "read 3").ends_with("""
@@ -1116,10 +1214,34 @@ test "a saved letter that needs a forbidden word with 's can still be written" {
         - never mention ~father~
       """)
     expect send("bob", "write 3 Mother's well, says mother.")
-      .ends_with("replies.\n  - letter 3 must never mention ~mother~")
+      == refused_for(3, "never mention ~mother~")
     expect send("bob", "write 3 Mother's well.").starts_with("Your letter fits")
     expect send("cy", "reply [cat's cradle]").contains("is promised to letter 4")
     expect send("bob", "write 4 Here's a [cat's cradle].").starts_with("Your letter fits")
+  })
+}
+
+test "a saved letter's leave to have a word with 's reaches no other word, reply or letter" {
+  with_data_before_possessives(() => {
+    expect send("cy", "reply 3 ~mother~")
+      == `Refused: no letter could say "mother's well" and never mention ~mother~.`
+    expect send("cy", "reply 5 ~father~")
+      == `Refused: no letter could say "father's well" and never mention ~father~.`
+    for reply in [`2 "mother's ill"`, `3 "mother"`, `3 "father's ill"`] {
+      expect send("cy", "reply {reply}").starts_with("Refused: no letter could")
+    }
+
+    // Letter 3 is saved again in the new form, and the others stay in the old one.
+    expect send("cy", `reply 3 "mother's ring" ~rain~`).starts_with("Your reply joins")
+    power_loss()
+    start(["--listen", "127.0.0.1:8090"])
+    _ = send("later", "login bob sealing wax")
+
+    text = "Mother's well, and has mother's ring."
+    expect send("later", "write 3 {text} Father's ill.") == refused_for(3, "never mention ~father~")
+    expect send("later", "write 3 {text} Rain's due.") == refused_for(3, "never mention ~rain~")
+    expect send("later", "write 2,3 {text}") == refused_for(2, "never mention ~mother~")
+    expect send("later", "write 3 {text}").starts_with("Your letter fits")
   })
 }
 

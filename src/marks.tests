@@ -80,6 +80,13 @@ test "a letter can't get past a claim by how its words are spelled" {
   expect not fits(reply, letter)
 }
 
+test "'s mentions a word with any apostrophe, but no longer ending does" {
+  apostrophe = each("'", "’", "‘", "ʼ", "`", "´", "＇", "\u{200b}'\u{200b}")
+  expect not fits("~mother~", "My mother{apostrophe}{each("s", "S", "ⓢ", "s'")} well.")
+  expect fits("~mother~", "mother{apostrophe}st mother{apostrophe}s{apostrophe}s")
+  expect not fits("~mother's~", "mother{apostrophe}s{apostrophe}s")
+}
+
 test "a letter that says a quotation meets it, however its words are spelled" {
   expect fits(`"I can't"`, each("I can‘t", "I canʼt", "I can´t", "I can`t", "I can＇t"))
   expect fits(`"Henry IV"`, "Henry Ⅳ")

@@ -4,14 +4,28 @@ import ./quotes { appears_at, has_quote }
 // `written` is what the player typed. It's only for showing, and `words` is what counts.
 pub data Phrase { written: Text, words: List<Text> }
 
-pub type Requirement = quote(Phrase) | object(Phrase) | unmentioned(Text)
+pub type Requirement =
+  | quote(Phrase)
+  | object(Phrase)
+  | unmentioned(Text)  // either as it is or with 's
+  // This allows the word with 's. No reply makes one, and rereading.stet says which letters have
+  // it.
+  | unmentioned_exactly(Text)
 
 // Completes the sentence "The letter must …".
 pub fn Requirement.describe(self) -> Text {
   match self {
     :quote(quote) => "say \"{quote.written}\""
     :object(object) => "enclose [{object.written}]"
-    :unmentioned(word) => "never mention ~{word}~"
+    :unmentioned(word) | :unmentioned_exactly(word) => "never mention ~{word}~"
+  }
+}
+
+fn Requirement.forbidden_words(self) -> List<Text> {
+  match self {
+    :quote(_) | :object(_) => []
+    :unmentioned(word) => [word, word + "'s"]
+    :unmentioned_exactly(word) => [word]
   }
 }
 
@@ -24,8 +38,13 @@ pub spec fn meets(words: [Text], objects: [List<Text>], requirement: Requirement
   match requirement {
     :quote(quote) => any at in 0..=words.size { appears_at(words, quote.words, at) }
     :object(object) => objects.has(object.words)
-    :unmentioned(word) => not words.has(word) and every name in objects { not name.has(word) }
+    :unmentioned(word) => lacks(words, objects, word) and lacks(words, objects, word + "'s")
+    :unmentioned_exactly(word) => lacks(words, objects, word)
   }
+}
+
+spec fn lacks(words: [Text], objects: [List<Text>], word: Text) -> Bool {
+  not words.has(word) and every name in objects { not name.has(word) }
 }
 
 pub fn Contents.satisfies(self, requirement: Requirement) -> Bool {
@@ -34,34 +53,51 @@ pub fn Contents.satisfies(self, requirement: Requirement) -> Bool {
   match requirement {
     :quote(quote) => has_quote(@words, quote.words)
     :object(object) => @objects.has(object.words)
-    :unmentioned(word) => not (@words.has(word) or @objects.any(name => name.has(word)))
+    :unmentioned(_) | :unmentioned_exactly(_) =>
+      not requirement.forbidden_words().any(word => @has_word(word))
   }
+}
+
+fn Contents.has_word(self, word: Text) -> Bool {
+  @words.has(word) or @objects.any(name => name.has(word))
 }
 
 // ## Contradictions
 
-// One requirement puts a word in the letter, and another says that it was never mentioned.
+// One requirement puts a word in the letter, and another says that it was never mentioned. `word`
+// is the one that was marked, so it may lack the other's 's.
 pub data Contradiction { word: Text, needed_by: Requirement }
 
 pub spec fn needs(requirement: Requirement, word: Text) -> Bool {
   requirement is :quote(phrase) | :object(phrase) and phrase.words.has(word)
 }
 
+pub spec fn none_needs(requirements: [Requirement], word: Text) -> Bool {
+  every requirement in requirements { not needs(requirement, word) }
+}
+
 pub spec fn is_consistent(requirements: [Requirement]) -> Bool {
   every complaint in requirements {
-    if complaint is :unmentioned(word) {
-      every other in requirements { not needs(other, word) }
+    match complaint {
+      :quote(_) | :object(_) => true
+      :unmentioned(word) => none_needs(requirements, word) and none_needs(requirements, word + "'s")
+      :unmentioned_exactly(word) => none_needs(requirements, word)
     }
   }
+}
+
+pub fn Requirement.needs_word(self, word: Text) -> Bool {
+  self is :quote(phrase) | :object(phrase) and phrase.words.has(word)
 }
 
 pub fn find_contradiction(requirements: [Requirement]) -> Contradiction? {
   claim (result is none) == is_consistent(requirements)
 
   for complaint in requirements {
-    :unmentioned(word) = complaint else continue
+    :unmentioned(word) | :unmentioned_exactly(word) = complaint else continue
+    forbidden = complaint.forbidden_words()
     for other in requirements {
-      if other is :quote(phrase) | :object(phrase) and phrase.words.has(word) {
+      if forbidden.any(it => other.needs_word(it)) {
         return Contradiction { word, needed_by: other }
       }
     }

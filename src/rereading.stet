@@ -1,14 +1,21 @@
 // Brings saved requirements up to date with what a word is, by reading what their players typed.
-import ./requirements { Phrase, Requirement, is_consistent }
+import ./requirements { Phrase, Requirement, is_consistent, none_needs }
 import ./words { articles, is_currency_sign, object_name, words_in }
 
+// There was no contradiction while "mother's" didn't mention ~mother~.
+pub spec fn was_consistent(saved: [Requirement]) -> Bool {
+  every complaint in saved {
+    if complaint is :unmentioned(word) | :unmentioned_exactly(word) { none_needs(saved, word) }
+  }
+}
+
 pub fn reread(saved: [Requirement]) -> List<Requirement> {
-  claim if is_consistent(saved) { is_consistent(result) }
+  claim if was_consistent(saved) { was_consistent(result) }
 
   saved.map(requirement => match requirement {
     :quote(quote) => :quote(with_words(quote, words_in(quote.written), saved))
     :object(object) => :object(reread_object(object, saved))
-    :unmentioned(word) => :unmentioned(word)
+    :unmentioned(_) | :unmentioned_exactly(_) => requirement
   })
 }
 
@@ -22,7 +29,10 @@ fn reread_object(object: Phrase, saved: [Requirement]) -> Phrase {
 
 // New words mustn't make a contradiction, as [$ a day] would beside ~a~. It was saved as [day].
 fn with_words(phrase: Phrase, take words: List<Text>, saved: [Requirement]) -> Phrase {
-  if words.any(word => saved.has(:unmentioned(word))) { return as_it_was_read(phrase) }
+  if words.any(word => saved.has(:unmentioned(word)) or saved.has(:unmentioned_exactly(word))) {
+    return as_it_was_read(phrase)
+  }
+
   Phrase { ..phrase, words }
 }
 
@@ -50,3 +60,19 @@ pub fn names_with_articles(name: [Text]) -> List<List<Text>> {
 }
 
 fn is_only_signs(name: [Text]) -> Bool { name.all(word => is_currency_sign(word)) }
+
+// ## Words that are needed with 's
+// A saved letter may have to say "mother's" and never mention ~mother~. It has to stay possible to
+// write, so that complaint keeps its old meaning.
+
+pub fn allow_needed_possessives(saved: [Requirement]) -> List<Requirement> {
+  claim if was_consistent(saved) { is_consistent(result) }
+
+  saved.map(requirement => {
+    if requirement is :unmentioned(word) and saved.any(other => other.needs_word(word + "'s")) {
+      :unmentioned_exactly(word)
+    } else {
+      requirement
+    }
+  })
+}

@@ -46,6 +46,16 @@ test "a word that has been read is one word, and reads as itself" {
   expect exceptions_to(char => words_in("a{char}b").all(word => words_in(word) == [word])) == []
 }
 
+// A Greek Σ, for one, has a small form of its own at the end of a word.
+test "adding 's to a word doesn't change how the rest of it reads" {
+  expect exceptions_to(char => {
+    if apostrophes.contains("{char}") { return true }  // It would be no part of the word.
+    [word] = words_in("a{char}") else return true
+    words = words_in("a{char}'s")
+    words.has(word) or words.has(word + "'s")
+  }) == []
+}
+
 test "no number can be slipped between two words unnoticed" {
   expect exceptions_to(char => {
     not unicode.category(char).label.starts_with("N") or words_in("a {char} b").size > 2
