@@ -16,6 +16,8 @@ table Word | typed: Str {
   cup      | "cup"
   pound    | "£"
   dollar   | "$"
+  rain_s   | "rain's"
+  cup_s    | "cup's"
 }
 
 type Player = ada | bob | cy
@@ -92,13 +94,14 @@ fn Claim.is_true_of(self, pieces: [Piece]) -> Bool {
   match self {
     :quotes(first, second) => plain.contains(" {first.typed} {second.typed} ")
     :thanks(object) => pieces.has(:enclosed(object))
-    :misses(word) => not plain.contains(" {word.typed} ")
+    :misses(word) => not plain.contains(" {word.typed} ") and not plain.contains(" {word.typed}'s ")
   }
 }
 
 // Tries the letter that has everything that can be said without an unmentioned word.
 fn can_be_written(claims: [Claim]) -> Bool {
-  allowed = Word.all.filter(word => not claims.has(:misses(word)))
+  complaints = claims.filter(it => it is :misses(_))
+  allowed = Word.all.filter(word => complaints.all(it => it.is_true_of([:plain(word)])))
   pieces = allowed.flat_map(a => allowed.flat_map(b => enclosing(a, b)))
   claims.all(it => it.is_true_of(pieces))
 }

@@ -58,3 +58,36 @@ test "a phrase that can't safely be read again keeps its words, and shows them" 
     == [:quote(phrase("henry", ["henry"])), :unmentioned("viii")]
   expect reread([:object(phrase("½ cup", ["cup"]))]) == [:object(phrase("cup", ["cup"]))]
 }
+
+// ## Words that are needed with 's
+
+table Word | typed: Str {
+  cat      | "cat"
+  cat_s    | "cat's"
+  cat_s_s  | "cat's's"
+  dog      | "dog"
+  dog_s    | "dog's"
+}
+
+// The older build refused a word that was both needed and unmentioned, and nothing else.
+test "a saved letter only allows the words with 's that it needs" (
+  needed: List<(Word, Bool)>,
+  complaints: List<Word>,
+) {
+  marks = needed.first_items(3).map(((word, is_object)) => {
+    if is_object { "[{word.typed}]" } else { "\"{word.typed}\"" }
+  })
+
+  said = needed.first_items(3).map(it => Text(it.0.typed))
+  missed = complaints.first_items(3).map(it => Text(it.typed)).filter(it => not said.has(it))
+  saved = (marks + missed.map(it => "~{it}~")).flat_map(it => read_reply(it))
+
+  requirements = allow_needed_possessives(saved)
+  expect requirements.map(it => it.describe()) == saved.map(it => it.describe())
+  for extra in Word.all.map(it => Text(it.typed)) {
+    is_new_mention =
+      missed.any(word => extra == word or extra == "{word}'s") and not said.has(extra)
+    contents = read_letter("{marks.join(" ")} {extra}")
+    expect requirements.all(it => contents.satisfies(it)) == not is_new_mention
+  }
+}
