@@ -52,6 +52,18 @@ pub fn complete(letter: Letter, awaited: [Numbered]) -> Exchange {
       and is_in_posted_order(result.replies)
   }
 
+  // A forbidden word can't be slipped in by adding 's to it.
+  claim if succeeds {
+    every one in awaited {
+      every requirement in one.missing.requirements {
+        if requirement is :unmentioned(word) {
+          not letter.contents.words.has(word + "'s")
+            and every name in letter.contents.objects { not name.has(word + "'s") }
+        }
+      }
+    }
+  }
+
   for one in awaited { check_may_write(letter.post.author, letter.post.posted, one) }
   unmet = awaited.flat_map(one => unmet_by(letter.contents, one))
   if not unmet.is_empty() { fail Refusal.unmet(unmet) }

@@ -60,6 +60,11 @@ fn Marked.requirement(self) -> Requirement {
 }
 
 pub fn read_reply(text: Str) -> List<Requirement> {
+  // A word that's forbidden from now on is forbidden with 's too.
+  claim if succeeds {
+    every requirement in result { requirement is not :unmentioned_exactly(_) }
+  }
+
   if text.size > max_reply_size { fail Refusal.reply_too_long }
   parts = marked_parts(text, Mark.all)
   if parts.is_empty() { fail Refusal.no_marks }

@@ -68,6 +68,15 @@ fn is_only_signs(name: [Text]) -> Bool { name.all(word => is_currency_sign(word)
 pub fn allow_needed_possessives(saved: [Requirement]) -> List<Requirement> {
   claim if was_consistent(saved) { is_consistent(result) }
 
+  // Nothing else is let off the new rule, or changed.
+  claim result.size == saved.size and every i in 0..saved.size {
+    if saved[i] is :unmentioned(word) and not none_needs(saved, word + "'s") {
+      result[i] == :unmentioned_exactly(word)
+    } else {
+      result[i] == saved[i]
+    }
+  }
+
   saved.map(requirement => {
     if requirement is :unmentioned(word) and saved.any(other => other.needs_word(word + "'s")) {
       :unmentioned_exactly(word)
