@@ -54,5 +54,6 @@ done
 
 compare "$(repeat "[$(repeat 'b ' 48)x]" 10)" "$(repeat "[$(repeat 'b ' 48)c]" 80)"
 compare "$(repeat '~bbx~' 9)\"x\"" "$(repeat '[bbc]' 1600)"
+compare "$(repeat '~bbx~' 9)\"x\"" "$(repeat "[bbc's]" 1142)"
 
 [ -z "$failed" ]
