@@ -22,8 +22,11 @@ replies, that adds about 45 MB an hour, or about 1.1 GB a day, and each further 
 much.
 
 Data from older builds opens as it is, and its players have empty desks. Copy the folder first if
-you may want to go back, since a build from before desks refuses it once this one has kept a draft.
-One from before currency signs were words refuses it after a reply or a paradox too.
+you may want to go back, since any older build refuses it once this one has saved a reply or a
+paradox. One from before desks refuses it after a kept draft too.
+
+Saved letters and drafts are held to the rule about 's, below. But a letter that already had to say
+"mother's" and never mention `~mother~` still allows "mother's", so that it can be written.
 
 ## Playing
 
@@ -32,6 +35,8 @@ One from before currency signs were words refuses it after a reply or a paradox 
 | `"the tide was late"` | says this, word for word |
 | `[brass key]` | encloses the object, by naming it in brackets too |
 | `~mother~` | never mentions this word |
+
+Adding 's still mentions a word, so `~mother~` also forbids "mother's". No other ending counts.
 
 Letters and digits make words, and each currency sign is a word of its own, so "£5" matches "£ 5"
 but not "$5" or "5". A sign that stands for plain text, such as ™ or ½, counts as that text. Every
@@ -102,6 +107,8 @@ panics, a post that's over the hourly quota, or a change that the store can't sa
 - A letter is accepted exactly when each letter that it's sent as is still missing, it meets all
   their requirements, it comes before their postmarks, it isn't from anyone who replied to them, and
   it encloses no other letter's object.
+- A word that a new reply forbids isn't in the accepted letter, or in one of its enclosures, either
+  as it is or with 's. That every kind of apostrophe, and either case, is read alike is only tested.
 - What goes on the wall is that letter, with exactly those numbers and their replies, in the order
   that the replies were accepted. Replies that were saved before the post office began to count them
   come first, by their clock times, so those can be out of order among themselves.
@@ -135,9 +142,11 @@ panics, a post that's over the hourly quota, or a change that the store can't sa
   of its replies. A paradox was overdue, and is just as it was when it traveled.
 - The wall, the paradoxes and each player's password are never altered.
 
-**Of old data:** reading a saved letter's currency signs never gives it a contradiction. That it can
-be written from its checklist, and keeps its objects to itself, is only tested. The rules above are
-about the letter once it's been read that way, and take a saved [a £] and [the £] for two objects.
+**Of old data:** neither reading a saved letter's currency signs nor the rule about 's ever gives it
+a contradiction. A saved complaint is let off that rule exactly when its letter needs the word with
+'s. That the letter can be written from its checklist, and keeps its objects to itself, is only
+tested. The rules above are about the letter once it's been read that way, and take a saved [a £]
+and [the £] for two objects.
 
 **Of each line on a connection:**
 

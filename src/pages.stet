@@ -25,6 +25,7 @@ pub const help = """
     "the tide was late"   the letter says this, word for word
     [brass key]           the letter encloses this object
     ~mother~              the letter never mentions this word
+  Adding 's still mentions a word, so ~mother~ also forbids "mother's".
   Then another player writes a letter that fits, before its postmark falls
   due. If nobody does, it becomes a paradox. For example:
     reply Thanks for the [brass key]. "The tide was late"? No word of ~mother~!

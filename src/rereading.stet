@@ -1,4 +1,5 @@
-// Brings saved requirements up to date with what a word is, by reading what their players typed.
+// Brings saved requirements up to date with what a word is, by reading what their players typed,
+// and with what mentions one.
 import ./requirements { Phrase, Requirement, is_consistent, none_needs }
 import ./words { articles, is_currency_sign, object_name, words_in }
 
