@@ -88,9 +88,13 @@ and it reserves nothing, so a draft that fits now may not fit later. `/keep`, an
 
 ## What's proved
 
-The proofs are about a text's words and marks once they've been read, and about a command once it's
-been parsed. They take the store's word for its tables and indexes, and say nothing of a call that
-panics, a post that's over the hourly quota, or a change that the store can't save.
+The proofs begin once a line has been read as a command, and its text as words and marks. That
+reading is only tested, including that capitals and every kind of apostrophe are read alike.
+REVIEWS.md has a case where it fails, with the Turkish İ and ı.
+
+The proofs trust the library that saves the data. They don't cover a command that crashes, a post
+that's over an hourly allowance, or a change that can't be saved. A player is a name, and nothing
+stops one person from having several.
 
 **Of each post:**
 
@@ -98,8 +102,8 @@ panics, a post that's over the hourly quota, or a change that the store can't sa
   asked for, at the time of the change. A connection is only signed in under a name once its `join`
   or its password check for that name has succeeded, and a `join` only succeeds if the name was
   free.
-- Posting only succeeds if the rules below accepted the post, or kept it as a draft.
-- Every claim of an accepted reply becomes a requirement of its letter.
+- It only succeeds if the rules below accepted it, or kept it as a draft.
+- Every marked claim of an accepted reply becomes a requirement of its letter.
 - A first reply's postmark is its time plus its journey, which is from a minute to a week.
 - A reply is accepted exactly when its letter is new or still missing, it's in time and within the
   limits on replies and traveling letters, it contradicts nothing, and no other letter has its
@@ -107,16 +111,17 @@ panics, a post that's over the hourly quota, or a change that the store can't sa
 - A letter is accepted exactly when each letter that it's sent as is still missing, it meets all
   their requirements, it comes before their postmarks, it isn't from anyone who replied to them, and
   it encloses no other letter's object.
-- A word that a new reply forbids isn't in the accepted letter, or in one of its enclosures, either
-  as it is or with 's. That every kind of apostrophe, and either case, is read alike is only tested.
+- A forbidden word isn't in the accepted letter or its enclosures, either as it is or with 's. "Of
+  old data", below, has the one exception.
 - What goes on the wall is that letter, with exactly those numbers and their replies, in the order
-  that the replies were accepted. Replies that were saved before the post office began to count them
-  come first, by their clock times, so those can be out of order among themselves.
+  that the replies were accepted. Replies that the first build saved come first, by their clock
+  times, so those can be out of order among themselves.
 - A reply or a letter that's refused changes nothing that's saved, except that a letter of several
   lines may become a draft.
 - Requirements are called contradictory exactly when no sequence of words and enclosures could meet
   them.
-- The step that makes a paradox does so exactly when the letter is still missing and is overdue.
+- When a letter's postmark is checked, it becomes a paradox exactly if it's still missing and is
+  overdue.
 
 **Of drafts:**
 
@@ -124,8 +129,9 @@ panics, a post that's over the hourly quota, or a change that the store can't sa
   accepted. That the desk's pages show this verdict, and the draft's text, is only tested.
 - Sending a draft puts its text on the wall, with its numbers, and takes it off the desk, in one
   change. If it's refused, nothing changes.
-- A draft is only taken off a desk by being sent, or by its writer's `burn` of that label. Keeping,
-  editing, sending or burning one leaves every other draft as it was.
+- A draft is only taken off a desk by being sent, or by its writer's `burn`. Keeping, editing,
+  sending or burning one leaves every other draft as it was. That an edit or a `burn` reaches the
+  draft that you named, and no other, is only tested.
 - A refused letter that's kept has the text and the numbers that were refused, in a place that was
   free. That it's kept whenever it can be, and under the first free label, is only tested.
 - Keeping, editing or burning a draft changes nothing but the desks, and no draft affects whether
@@ -142,23 +148,28 @@ panics, a post that's over the hourly quota, or a change that the store can't sa
   of its replies. A paradox was overdue, and is just as it was when it traveled.
 - The wall, the paradoxes and each player's password are never altered.
 
-**Of old data:** neither reading a saved letter's currency signs nor the rule about 's ever gives it
-a contradiction. A saved complaint is let off that rule exactly when its letter needs the word with
-'s. That the letter can be written from its checklist, and keeps its objects to itself, is only
-tested. The rules above are about the letter once it's been read that way, and take a saved [a £]
-and [the £] for two objects.
+**Of old data:** a missing letter that an older build saved is brought up to date with the rules
+about currency signs and 's. The rules above hold from then on, and count a saved [a £] and [the £]
+as two objects.
+
+- The update never gives a letter a contradiction.
+- A saved `~mother~` still allows "mother's" exactly when its letter has to contain "mother's".
+
+It's only tested that the update keeps a letter's postmark, replies and requirements, leaves it
+possible to write, and keeps its objects from other letters. REVIEWS.md has a case from the first
+build's data where that fails.
 
 **Of each line on a connection:**
 
-- Once a line is taken for a `write` and its numbers, no line runs as a command until a full stop,
-  `/keep` or `/cancel`. Telling which lines those are is only tested.
-- A line only changes what's saved after it's been counted against an allowance of its address's,
-  of at most 1,000 an hour. That all posts share one allowance, and the counting, are only tested.
+- After a line of just `write` and its numbers, no line runs as a command until a full stop, `/keep`
+  or `/cancel`. Recognizing such a `write` is only tested.
+- A line only changes what's saved after it's been counted against its address, under a limit of at
+  most 1,000 an hour. That all kinds of post share one limit, and the counting, are only tested.
 
 **Also checked as the server runs:** no change is saved that alters the wall, a paradox or a
-password, takes anything from a traveling letter, counts a reply out of turn, ends a letter at the
-wrong time or without its replies, or leaves one in two places or in none. A letter that names a
-number twice is stopped too, though the parser has already dropped repeats.
+password, takes anything from a traveling letter, puts a reply out of order, ends a letter at the
+wrong time or without its replies, or leaves one in two places or in none. Nor does a letter go on
+the wall with the same number twice.
 
 **Checked by the compiler:** the function that gives a password's hash is only called to check a
 login.
@@ -166,8 +177,8 @@ login.
 **Only tested:** reading words, marks and commands; keeping a typed letter's numbers and lines; what
 an edit does to a draft, and when it's refused; that a letter has room for all its requirements;
 that objects with different names are told apart; whose quota a letter counts against, and the
-hourly quotas; that the paradox step runs on time; how long a letter takes to check, and the pace at
-which the wall is sent; what the pages and the news show, and that it doesn't depend on another
-player's password or draft; that joining saves the right password and logging in checks it; players
-acting at once; and surviving crashes and disk faults. Random games are also compared with a plain
-model of the rules, down to the order of replies on the wall and what each desk lists.
+hourly allowances; that postmarks are checked on time; how long a letter takes to check, and the
+pace at which the wall is sent; what the pages and the news show, and that it doesn't depend on
+another player's password or draft; that joining saves the right password and logging in checks it;
+players acting at once; and surviving crashes and disk faults. Random games are also compared with a
+plain model of the rules, down to the order of replies on the wall and what each desk lists.
