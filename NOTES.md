@@ -1,8 +1,7 @@
 # Notes
 
 ## Open questions
-- **What should become of a saved letter that has to say "mother's" and never mention ~mother~?** The new rule would leave nobody able to write it, against rule 2. So on that letter alone, that ~mother~ still allows "mother's", anywhere in the text. The alternative is to let such a letter become a paradox.
-- **Does ~mother~ forbid "mother's's"?** Taken as no, since no ending but 's counts. ~mother's~ does forbid it. The alternative is to take off 's as often as it comes.
+None.
 
 ## Rules that must always hold
 1. A letter is accepted only if it satisfies every marked claim in its replies, with quotations word for word.
@@ -22,8 +21,8 @@
 ## Other rules
 - "Word for word" is the same words in the same order, with none between. Case, punctuation and line breaks don't count.
 - A word is a run of letters and digits, with any apostrophes inside it. So ~mother~ allows "mothers", but not "mother-in-law". Accents count, and invisible characters don't.
-- A letter also mentions a word if it has that word with an apostrophe and an s after it, whatever that means, and in an enclosure too. So ~it~ forbids "it's". No other ending counts, and ~mother's~ allows "mother".
-- ~mother~ contradicts a quotation or an object that has "mother's". A letter that already had both before 's counted may still have "mother's", though not "mother", and a further ~mother~ on it is refused. Every other saved letter and draft is held to the new rule, and the wall isn't judged again.
+- A letter also mentions a word if it has that word with an apostrophe and an s after it, whatever that means, and in an enclosure too. So ~it~ forbids "it's". No other ending counts, so ~mother~ allows "mother's's", and ~mother's~ allows "mother".
+- ~mother~ contradicts a quotation or an object that has "mother's". A letter that already had both before 's counted may still have "mother's" anywhere, though not "mother", and a further ~mother~ on it is refused. Every other saved letter and draft is held to the new rule, and the wall isn't judged again.
 - A currency sign, as Unicode classes them, is a word of its own. So "£5" matches "£ 5", but not "$5", "5£" or "5". ~£~ is a fair claim, and ~£5~ is two words. Other symbols are punctuation.
 - A character counts as the plain text that it stands for, so ⓜ is m, Ⅳ is IV, ＄ is $, ₨ is Rs, and ’ ‘ ʼ ´ and a backtick are apostrophes. A sign such as ™, ² or ½ is never part of the word beside it.
 - Look-alike letters are different letters, so "mother" with a Cyrillic о is another word. So is one that's joined to its neighbor by a blank-looking filler.
