@@ -605,6 +605,32 @@ test "numbers that lack their comma are refused, and no line under them runs as 
   })
 }
 
+const odd_heading = "that line has an odd or invisible character. Type it again by hand."
+
+test "a letter that's pasted under a write with an odd or invisible character is skipped" {
+  with_server(() => {
+    join(["ada", "bob"])
+    _ = send("ada", "reply No ~mother~.")
+    _ = listen("bob")
+    letter = "Dear Ada,\nReply soon, and bring the [ladder].\n."
+    for heading in [
+      "\u{a0}write 1",
+      "\u{feff}write 1",
+      "\u{3000}write 1",
+      "write 1\u{200b}",
+      "write 1\u{200e}",
+      "wri\u{ad}te 1",
+      "write \u{ff11}",
+    ] {
+      expect send("bob", "{heading}\n{letter}") == skipped_after(odd_heading)
+      expect send("bob", "letters").count("Letter ") == 1
+      expect send("bob", "desk") == empty_desk
+    }
+
+    expect send("bob", "  write 1\n{letter}").contains("Your letter fits")
+  })
+}
+
 // ## Desks
 
 // Types a letter of several lines and its ending, and returns the answer to that.
