@@ -1,5 +1,6 @@
 // These tests run the real main on a simulated network, disk and clock.
 import tasks
+import unicode
 import server/scenarios {
   checkpoint, close, kill, move_clock, power_loss, send_sigterm, set_disk_fault, start, wait,
   write_bytes, write_bytes_until, write_file,
@@ -628,6 +629,45 @@ test "a letter that's pasted under a write with an odd or invisible character is
     }
 
     expect send("bob", "  write 1\n{letter}").contains("Your letter fits")
+  })
+}
+
+// Returns each way that one odd character can be in a line that still looks like `write #1,2`.
+fn disguises_with(char: Char) -> List<Text> {
+  heading = "write #1,2"
+  if char is ' '..='~' | '\t' | '\n' | '\r' or unicode.category(char) is :unassigned { return [] }
+  if char.is_space() or char.is_unsafe_to_print() or unicode.is_default_ignorable(char) {
+    return [0, 3, 5, 8, 10].map(at => "{heading[..at]}{char}{heading[at..]}")
+  }
+
+  plain = if unicode.is_digit(char) { "1" } else { unicode.nfkc("{char}").lower_ascii() }
+  if plain.size == 1 and heading.contains(plain) { [heading.replace(plain, "{char}")] } else { [] }
+}
+
+test "no line runs under what looks like a write and its numbers, whichever character is odd" {
+  var headings = List<Text>()
+  for code in 0..0x11_0000 {
+    char = Char.of(u32(code)) else continue
+    headings.append(disguises_with(char))
+  }
+
+  // Each of these is a blank in Braille, a keycap, or has a Cyrillic or a Turkish letter.
+  headings.extend(["\u{2800}write 1", "write 1\u{fe0f}\u{20e3}", "writ\u{435} 1", "WRİTE 1"])
+  with_server(() => {
+    post_letters_of_every_kind()
+    connection = each("guest", "bob")
+    for some_headings in headings.chunks(100) {
+      pasted = some_headings.map(it => "{it}\nReply soon, and keep the [key].\n.").join("\n")
+      expect send(connection, pasted)
+        == some_headings.map(_ => skipped_after(odd_heading)).join("\n\n")
+    }
+  })
+}
+
+test "a no-break space is also noticed from a client that sends Latin-1" {
+  with_server(() => {
+    pasted = concat([[u8(0xa0)], "write 1\nJoin us for dinner on Sunday.\n.\n"])
+    expect answer_in(write_bytes("guest", pasted, 10s).bytes()) == skipped_after(odd_heading)
   })
 }
 
