@@ -10,7 +10,7 @@ None.
 4. Nobody writes the letter that their own reply answers.
 5. A missing letter ends once, and for good: on the wall if it's written before its postmark falls due, and otherwise as a paradox.
 6. No reply or letter that the post office has accepted is lost or altered. What it refuses changes nothing, except that a letter that's refused at its closing full stop is kept as a draft.
-7. No line of a letter that's pasted under a `write` and its numbers ever runs as a command.
+7. No line of a letter that's pasted under what looks like a `write` and its numbers ever runs as a command.
 8. A quotation is never met with a different currency sign, or without its own.
 9. A desk says that a draft fits exactly when sending it then would put it on the wall, hourly allowances aside, and what goes up is the text that the desk shows.
 10. Unless its writer burns it, a kept draft is either on their desk or on the wall, never both and never neither.
@@ -37,6 +37,7 @@ None.
 - An overdue letter is refused at once, but its objects and its place in its first replier's quota are only freed when it's made a paradox. That's a moment later, or up to 2 seconds after the clock jumps. It's longer when many fall due together, as after a restart, when 2,000 take a second or two.
 - A letter that's sent as several missing ones is accepted for all of them or for none.
 - A line with nothing after `write` but digits, commas, `#` and spaces either opens a letter of several lines or starts skipping, for guests too. Its answer then ends by saying so, and the lines that follow get no answer and do nothing, until `.`, `/keep` or `/cancel` is answered "Nothing was sent." So `write 1 42` is refused for its form, though "42" can be sent under `write 1` or from a desk. A `write` with any other text skips nothing.
+- A line that would be just `write` and its numbers but for odd characters is refused for them, and starts skipping, even as a connection's first line. They are invisible and control characters, accents, spaces other than a space or a tab, other forms of its characters such as １, any script's digits, and another alphabet's letters in place of some of those in `write`.
 - The wall's reading order is the letter, and then its replies in the order that the post office accepted them, whatever its clock said.
 - No reply or letter can be edited or taken back once it's accepted, and a paradox can't be mended.
 - A desk holds five drafts, A to E, and a new one takes the first free label. A draft stays until it's accepted or burned, even if its missing letters end, and it reserves nothing.

@@ -61,9 +61,10 @@ Bob sees what's missing, and writes one letter that is both:
     wall
 
 `write 1,2` with no text takes a letter of several lines, up to a line of just a full stop. If that
-`write` is refused, as `write 1 2` is, those lines are skipped, so a letter is safe to paste. There
-are also `login`, `read`, `mine`, `paradoxes` and `quit`. Anyone can read, and players who are
-signed in hear the news as it happens. NOTES.md has the finer rules.
+`write` is refused, as `write 1 2` is, or one with an odd or invisible character, those lines are
+skipped, so a letter is safe to paste. There are also `login`, `read`, `mine`, `paradoxes` and
+`quit`. Anyone can read, and players who are signed in hear the news as it happens. NOTES.md has the
+finer rules.
 
 ### Your desk
 

@@ -12,6 +12,7 @@ pub type Refusal =
   | not_a_command
   | usage(Text)
   | unreadable
+  | odd_heading
   | bad_name
   | name_taken
   | weak_password
@@ -52,6 +53,7 @@ pub fn Refusal.explanation(self) -> Text {
     :not_a_command => "that isn't a command. Type help to see them."
     :usage(form) => "the form is: {form}"
     :unreadable => "a line has to be UTF-8 text with no control characters."
+    :odd_heading => "that line has an odd or invisible character. Type it again by hand."
     :bad_name => "a name is 2 to 20 of the letters a to z, digits and underscores."
     :name_taken => "that name is taken. If it's yours, use login."
     :weak_password => "a password needs 8 characters or more, and can't be a common one."

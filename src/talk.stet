@@ -142,7 +142,7 @@ fn Session.carry_out(edit self, edit connection: listener.Connection, line: [u8]
   {
     if @sheet.take() is some(sheet) { return @continue_sheet(sheet, line, connection.source()) }
     if line.trim().is_empty() { return none }
-    command = commands.parse(commands.read_text(line))
+    command = commands.read_command(line)
     @has_sent_command = true
     @run(edit connection, command)
   } catch e {
