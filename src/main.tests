@@ -236,6 +236,41 @@ test "a refused reply says why, and takes no number" {
   })
 }
 
+test "a quotation inside a quotation is refused" {
+  with_server(() => {
+    join(["ada"])
+    for (reply, mark) in [
+      ("You wrote “he called me “darling” twice”!", '“'),
+      (`You wrote "he called me “darling” twice"!`, '“'),
+      (`You wrote “he called me "darling" twice”!`, '"'),
+    ] {
+      expect send("ada", "reply {reply}")
+        == "Refused: the mark {mark} is out of place. Marks come in pairs, one pair at a time."
+    }
+
+    expect send("ada", "letters").starts_with("No letter is missing.")
+  })
+}
+
+test "quotations in different marks can follow each other, and can hold single marks" {
+  with_server(() => {
+    join(["ada", "bob"])
+    for reply in [
+      `“so soon” and "too late"`,
+      "„so soon“ and „too late”",
+      "”so soon” and “too late”",
+    ] {
+      expect send("ada", "reply {reply}")
+        .ends_with("must:\n  - say \"so soon\"\n  - say \"too late\"")
+    }
+
+    quotation = `say "he called me ‘darling’ twice"`
+    expect send("ada", "reply You wrote “he called me ‘darling’ twice”!")
+      .ends_with("must:\n  - {quotation}")
+    expect send("bob", "write 4 He called me a fool, twice.") == refused_for(4, quotation)
+  })
+}
+
 test "of two contradictory replies posted at once, only one is accepted" {
   with_server(() => {
     join(["ada", "bob"])
