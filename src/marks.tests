@@ -36,6 +36,31 @@ test "in any language's quotation marks, a reply requires what it quotes or is r
     == quoted.map(word => Requirement.quote(Phrase { written: word, words: [word] }))
 }
 
+const double_marks = "\"“”„\u{201f}⹂"
+
+// These are all the ways to open and close a quotation.
+const quotation_styles: List<Text> = [`""`, "“”", "””", "\u{201f}”", "„“", "„”", "⹂“", "⹂”"]
+
+test "a double mark in an open quotation closes it if they're a pair, or else is out of place" {
+  (opener, next) = (each(double_marks.char_list()), each(double_marks.char_list()))
+  reply = "{opener}so soon{next}"
+  if quotation_styles.has("{opener}{next}") {
+    expect read_reply(reply) == [:quote(Phrase { written: "so soon", words: ["so", "soon"] })]
+  } else {
+    expect read_reply(reply) fails Refusal.stray_mark(char) and char == next
+  }
+}
+
+test "no words are lost from a quotation inside another, unless it opens with a closing mark" {
+  (outer, inner) = (each(quotation_styles).char_list(), each(quotation_styles).char_list())
+  if quotation_styles.has("{outer[0]}{inner[0]}") { return }
+  expect read_reply("{outer[0]}he said {inner[0]}no{inner[1]} twice{outer[1]}") fails :stray_mark(_)
+}
+
+test "straight marks inside straight marks make two quotations" {
+  expect read_reply(`"he said "no" twice"`) == read_reply("“he said” “twice”")
+}
+
 test "a reply whose marks are unclear is refused" {
   expect read_reply("Thanks for the key.") fails :no_marks
   expect read_reply(each(`"so soon`, "[key", "~rain~ ~snow")) fails :unclosed_mark
