@@ -38,6 +38,11 @@ Saved letters and drafts are held to the rule about 's, below. But a letter that
 
 Adding 's still mentions a word, so `~mother~` also forbids "mother's". No other ending counts.
 
+A quotation can be marked "so", “so”, ”so”, „so“ or „so”. One inside another is refused, so use
+single marks there: `“he called me ‘darling’ twice”`. There's a limit: straight marks inside straight
+marks make two quotations, so `"he called me "darling" twice"` doesn't require "darling". So does
+any inner quotation that opens with a mark that can close the outer one.
+
 Letters and digits make words, and each currency sign is a word of its own, so "£5" matches "£ 5"
 but not "$5" or "5". A sign that stands for plain text, such as ™ or ½, counts as that text. Every
 other symbol, such as %, + or an emoji, is punctuation, and doesn't count. There are two limits:

@@ -5,10 +5,12 @@ import ./requirements { Contents, Phrase, Requirement }
 import ./rereading { name_with_article }
 import ./words { object_name, words_in }
 
-table Mark    | openers: Str     | closers: Str {
-  quote       | "\"“”„\u{201f}⹂" | "\"“”"
-  object      | "["              | "]"
-  unmentioned | "~"              | "~"
+table Mark       | openers: Str | closers: Str {
+  straight_quote | "\""         | "\""
+  curly_quote    | "“”\u{201f}" | "”"
+  low_quote      | "„⹂"         | "“”"
+  object         | "["          | "]"
+  unmentioned    | "~"          | "~"
 }
 
 fn Mark.opens_with(self, char: Char) -> Bool { @openers.char_list().has(char) }
@@ -50,7 +52,7 @@ fn Marked.phrase(self) -> Phrase {
 fn Marked.requirement(self) -> Requirement {
   phrase = @phrase()
   match @mark {
-    :quote => :quote(phrase)
+    :straight_quote | :curly_quote | :low_quote => :quote(phrase)
     :object => :object(phrase)
     :unmentioned => {
       [word] = phrase.words else fail Refusal.not_one_word(phrase.written)
