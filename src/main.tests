@@ -1352,6 +1352,45 @@ test "a saved letter's leave to have a word with 's reaches no other word, reply
   })
 }
 
+// ## How marks are shown
+
+fn checklist_in(page: Str) -> List<Text> {
+  page.lines().filter_map(line => line.strip_prefix("  - ").map(it => Text(it)))
+}
+
+fn promised(object: Str, number: Int) -> Text {
+  "Refused: [{object}] is promised to letter {number}, which is still traveling."
+}
+
+test "a forbidden word is shown as it was first marked, before and after a restart" {
+  with_server(() => {
+    join(["ada", "bob"])
+    _ = send("ada", "reply No ~λόγος~, no ~Straße~, no ~London~.")
+    _ = send("ada", "reply 1 I mean it: ~LONDON~.")
+    if each(false, true) {
+      kill()
+      start([])
+    }
+
+    for name in ["ada", "bob"] { _ = send("{name} again", "login {name} sealing wax") }
+    expect checklist_in(send("guest", "read 1"))
+      == ["never mention ~λόγος~", "never mention ~Straße~", "never mention ~London~"]
+    expect send("bob again", "write 1 STRASSE") == refused_for(1, "never mention ~Straße~")
+    expect send("ada again", `reply 1 "in london"`)
+      == `Refused: no letter could say "in london" and never mention ~London~.`
+  })
+}
+
+test "a promised object is named as its letter's checklist has it" {
+  with_server(() => {
+    join(["ada", "bob"])
+    for line in ["reply Thanks for the [£5 note].", "reply No ~mother~."] { _ = send("ada", line) }
+    for line in ["reply And for [the £ 5 NOTE].", "write 2 Here's a [£5 note]."] {
+      expect send("bob", line) == promised("£5 note", 1)
+    }
+  })
+}
+
 // ## Paradoxes
 
 test "a letter that nobody writes in time becomes a public paradox, and frees its object" {
