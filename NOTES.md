@@ -29,6 +29,7 @@ None.
 - Chinese, Japanese and Thai aren't matched by character, so a word there runs to the next space or punctuation.
 - An object is known by its words, without a leading "a", "an" or "the". Enclosing it mentions those words.
 - A letter that was traveling before currency signs were words needs the signs that its quotations and objects show, and its objects stay promised to it. Its ~£5~ still forbids "5". A phrase keeps its old words, and the checklist shows those, if the new ones would contradict the letter or change an object's name by more than its signs. So [$ a day] beside ~a~ is [day]. An object that's only signs keeps its article there, since [a £] and [the £] were two objects, and no new letter can have [£] meanwhile.
+- Checklists and refusals show a forbidden word as its reply marked it, punctuation and all. A letter lists it once, as it was first marked, and the prompt for several letters takes the lowest number's spelling. One that was saved before spellings were kept stays in lower case. A refusal names a promised object as it first appears on its letter's checklist.
 - A reply has to mark at least one claim. Marks can't be inside each other, a stray one is refused, and ~ ~ holds one word. A quotation takes straight, curly or low („) double marks, and others such as « » are only punctuation, inside one too. In a letter, only brackets are marks.
 - A straight mark closes only a straight one, “ closes only a low one, and ” closes any but a straight one. Any other of these marks in an open quotation is refused as out of place. A reply that was accepted before this rule keeps its requirements.
 - A letter travels from its first reply until it's written or its postmark falls due. Its objects are free again after either.

@@ -56,9 +56,9 @@ pub fn complete(letter: Letter, awaited: [Numbered]) -> Exchange {
   claim if succeeds {
     every one in awaited {
       every requirement in one.missing.requirements {
-        if requirement is :unmentioned(word) {
-          not letter.contents.words.has(word + "'s")
-            and every name in letter.contents.objects { not name.has(word + "'s") }
+        if requirement is :unmentioned(it) {
+          not letter.contents.words.has(it.word + "'s")
+            and every name in letter.contents.objects { not name.has(it.word + "'s") }
         }
       }
     }

@@ -1,6 +1,7 @@
 import ./exchanges { Letter }
 import ./letters { Post, Reply }
 import ./names { Name }
+import ./requirements { Forbidden }
 
 pub fn at_minute(minute: Int) -> Moment { Moment.epoch() + 1m * minute }
 
@@ -13,3 +14,5 @@ pub fn reply(author: Str, text: Str, minute: Int = 0) -> Reply { Reply(post(auth
 pub fn letter(author: Str, text: Str, minute: Int = 0) -> Letter {
   Letter(post(author, text, minute))
 }
+
+pub fn forbidden(word: Str) -> Forbidden { Forbidden { written: word, word } }

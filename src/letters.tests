@@ -1,4 +1,4 @@
-import ./helpers { at_minute, reply }
+import ./helpers { at_minute, forbidden, reply }
 
 // Returns a letter that's due at minute 10, with these replies from ada.
 fn missing_with(replies: [Str]) -> Missing {
@@ -29,13 +29,13 @@ test "a letter from before currency signs were words is also read for its 's" {
   quote = Phrase { written: "it's £5", words: ["it's", "5"] }
   saved = MissingV1 {
     due: at_minute(10),
-    requirements: [:unmentioned("it"), :quote(quote), :unmentioned("rain")],
+    requirements: [:unmentioned(forbidden("it")), :quote(quote), :unmentioned(forbidden("rain"))],
   }
 
   expect Missing.upgrade(MissingV2.upgrade(saved)).requirements == [
-    :unmentioned_exactly("it"),
+    :unmentioned_exactly(forbidden("it")),
     :quote(Phrase { ..quote, words: ["it's", "£", "5"] }),
-    :unmentioned("rain"),
+    :unmentioned(forbidden("rain")),
   ]
 }
 

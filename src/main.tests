@@ -220,7 +220,7 @@ test "replies gather on a missing letter, and anyone can read what they require"
       The letter must:
         - enclose [brass key]
         - say "the tide was late"
-        - never mention ~mother~
+        - never mention ~Mother~
       """
   })
 }
@@ -1111,7 +1111,7 @@ fn with_old_data(scenario: fn()) {
 test "a letter from before currency signs were words needs its signs, and keeps its object" {
   with_old_data(() => {
     expect send("cy", "reply Thanks for the [£5 note].")
-      == "Refused: [£ 5 note] is promised to letter 1, which is still traveling."
+      == "Refused: [£5 note] is promised to letter 1, which is still traveling."
     expect send("cy", "reply 1 ~£~").starts_with("Refused: no letter could")
     expect send("bob", "write 1 You owe me $5. Here is a [5 note].") == """
       Refused: your letter doesn't fit its replies.

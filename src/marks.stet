@@ -1,7 +1,7 @@
 // Reads the marks in what players write: "a quotation", [an object] and a ~word~ never mentioned.
 import ./limits { max_letter_size, max_marks_per_reply, max_reply_size }
 import ./refusal { Refusal }
-import ./requirements { Contents, Phrase, Requirement }
+import ./requirements { Contents, Forbidden, Phrase, Requirement }
 import ./rereading { name_with_article }
 import ./words { object_name, words_in }
 
@@ -56,7 +56,7 @@ fn Marked.requirement(self) -> Requirement {
     :object => :object(phrase)
     :unmentioned => {
       [word] = phrase.words else fail Refusal.not_one_word(phrase.written)
-      :unmentioned(word)
+      :unmentioned(Forbidden { written: phrase.written, word })
     }
   }
 }

@@ -6,7 +6,7 @@ test "each mark in a reply is a requirement" {
   expect read_reply(reply) == [
     :object(Phrase { written: "a Brass key", words: ["brass", "key"] }),
     :quote(Phrase { written: "The tide, was late", words: ["the", "tide", "was", "late"] }),
-    :unmentioned("mother"),
+    :unmentioned(Forbidden { written: "Mother", word: "mother" }),
   ]
   expect read_reply("“so soon”") == read_reply(`"so soon"`)
 }
@@ -167,7 +167,8 @@ fn expect_own_marks_satisfy(reply: Str) {
   if find_contradiction(requirements) is not none { return }
 
   // An object's article isn't part of its name, so a writer would leave it out if it's forbidden.
-  is_article_forbidden = requirements.any(it => it is :unmentioned("a" | "an" | "the"))
+  is_article_forbidden =
+    requirements.any(one => one is :unmentioned(it) and it.word is "a" | "an" | "the")
   for requirement in requirements {
     if is_article_forbidden and requirement is :unmentioned(_) { continue }
     expect read_letter(letter).satisfies(requirement)

@@ -5,7 +5,7 @@ import ./layout { bullets, date_and_time, in_margin, letters_numbered, numbered,
 import ./letters { Missing, Post }
 import ./names { Name }
 import ./refusal { Refusal }
-import ./requirements { Requirement }
+import ./requirements { Requirement, describe_all }
 import ./state { State }
 
 const letters_per_page = 10
@@ -209,4 +209,4 @@ fn replies(posts: [Post]) -> Text {
   posts.map(post => "{post.author} replies:\n{in_margin(post.text)}").join("\n")
 }
 
-fn checklist(requirements: [Requirement]) -> Text { bullets(requirements.map(it => it.describe())) }
+fn checklist(requirements: [Requirement]) -> Text { bullets(describe_all(requirements)) }

@@ -1,31 +1,56 @@
 // What a reply can require of a letter, when a letter meets it, and when no letter could.
+import server/store
 import ./quotes { appears_at, has_quote }
 
 // `written` is what the player typed. It's only for showing, and `words` is what counts.
 pub data Phrase { written: Text, words: List<Text> }
 
+// The same, for a word that's never mentioned.
+pub data Forbidden { written: Text, word: Text }
+
+pub Forbidden is store.Row {
+  version = 2
+
+  // Only the word was saved at first.
+  fn upgrade(take old: Text) -> Forbidden { Forbidden { written: old, word: old } }
+}
+
 pub type Requirement =
   | quote(Phrase)
   | object(Phrase)
-  | unmentioned(Text)  // either as it is or with 's
+  | unmentioned(Forbidden)  // either as it is or with 's
   // This allows the word with 's. No reply makes one, and rereading.stet says which letters have
   // it.
-  | unmentioned_exactly(Text)
+  | unmentioned_exactly(Forbidden)
 
 // Completes the sentence "The letter must …".
 pub fn Requirement.describe(self) -> Text {
   match self {
     :quote(quote) => "say \"{quote.written}\""
     :object(object) => "enclose [{object.written}]"
-    :unmentioned(word) | :unmentioned_exactly(word) => "never mention ~{word}~"
+    :unmentioned(it) | :unmentioned_exactly(it) => "never mention ~{it.written}~"
   }
+}
+
+// Describes each in turn. A word that's forbidden twice is only given as it was first marked.
+pub fn describe_all(requirements: [Requirement]) -> List<Text> {
+  var lines = List<Text>(), listed = Set<Text>()
+  for requirement in requirements {
+    if requirement is :unmentioned(it) | :unmentioned_exactly(it) and not listed.add(it.word) {
+      continue
+    }
+
+    lines.push(requirement.describe())
+  }
+
+  lines
 }
 
 fn Requirement.forbidden_words(self) -> List<Text> {
   match self {
     :quote(_) | :object(_) => []
-    :unmentioned(word) => [word, word + "'s"]
-    :unmentioned_exactly(word) => [word]
+    :unmentioned(it) => [it.word, it.word + "'s"]
+    :unmentioned_exactly(it) => [it.word]
   }
 }
 
@@ -38,8 +63,8 @@ pub spec fn meets(words: [Text], objects: [List<Text>], requirement: Requirement
   match requirement {
     :quote(quote) => any at in 0..=words.size { appears_at(words, quote.words, at) }
     :object(object) => objects.has(object.words)
-    :unmentioned(word) => lacks(words, objects, word) and lacks(words, objects, word + "'s")
-    :unmentioned_exactly(word) => lacks(words, objects, word)
+    :unmentioned(it) => lacks(words, objects, it.word) and lacks(words, objects, it.word + "'s")
+    :unmentioned_exactly(it) => lacks(words, objects, it.word)
   }
 }
 
@@ -65,7 +90,7 @@ fn Contents.has_word(self, word: Text) -> Bool {
 // ## Contradictions
 
 // One requirement puts a word in the letter, and another says that it was never mentioned. `word`
-// is the one that was marked, so it may lack the other's 's.
+// is as it was marked, so it may lack the other's 's.
 pub data Contradiction { word: Text, needed_by: Requirement }
 
 pub spec fn needs(requirement: Requirement, word: Text) -> Bool {
@@ -80,8 +105,9 @@ pub spec fn is_consistent(requirements: [Requirement]) -> Bool {
   every complaint in requirements {
     match complaint {
       :quote(_) | :object(_) => true
-      :unmentioned(word) => none_needs(requirements, word) and none_needs(requirements, word + "'s")
-      :unmentioned_exactly(word) => none_needs(requirements, word)
+      :unmentioned(it) =>
+        none_needs(requirements, it.word) and none_needs(requirements, it.word + "'s")
+      :unmentioned_exactly(it) => none_needs(requirements, it.word)
     }
   }
 }
@@ -94,11 +120,11 @@ pub fn find_contradiction(requirements: [Requirement]) -> Contradiction? {
   claim (result is none) == is_consistent(requirements)
 
   for complaint in requirements {
-    :unmentioned(word) | :unmentioned_exactly(word) = complaint else continue
+    :unmentioned(marked) | :unmentioned_exactly(marked) = complaint else continue
     forbidden = complaint.forbidden_words()
     for other in requirements {
       if forbidden.any(it => other.needs_word(it)) {
-        return Contradiction { word, needed_by: other }
+        return Contradiction { word: marked.written, needed_by: other }
       }
     }
   }

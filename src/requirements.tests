@@ -1,3 +1,4 @@
+import ./helpers { forbidden }
 import ./words { words_in }
 
 fn phrase(text: Str) -> Phrase { Phrase { written: text, words: words_in(text) } }
@@ -18,15 +19,19 @@ test "an object has to be enclosed, under its whole name" {
 }
 
 test "a word is mentioned by the letter or by an object's name, but not by a longer word" {
-  expect not letter().satisfies(:unmentioned(each("tide", "brass")))
-  expect letter().satisfies(:unmentioned(each("gain", "tides")))
+  expect not letter().satisfies(:unmentioned(forbidden(each("tide", "brass"))))
+  expect letter().satisfies(:unmentioned(forbidden(each("gain", "tides"))))
 }
 
 test "only a word that's both needed and unmentioned is a contradiction" {
   needed_by: Requirement = each(:quote(phrase("red rain")), :object(phrase("rain hat")))
   contradiction = Contradiction { word: "rain", needed_by }
-  expect find_contradiction([needed_by, :unmentioned("rain")]) == contradiction
-  expect find_contradiction([:unmentioned("rain"), needed_by]) == contradiction
-  expect find_contradiction([needed_by, :unmentioned("ran"), :unmentioned("ran")]) is none
+  expect find_contradiction([needed_by, :unmentioned(forbidden("rain"))]) == contradiction
+  expect find_contradiction([:unmentioned(forbidden("rain")), needed_by]) == contradiction
+  expect find_contradiction([
+    needed_by,
+    :unmentioned(forbidden("ran")),
+    :unmentioned(forbidden("ran")),
+  ]) is none
   expect find_contradiction([]) is none
 }

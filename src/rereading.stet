@@ -6,7 +6,7 @@ import ./words { articles, is_currency_sign, object_name, words_in }
 // There was no contradiction while "mother's" didn't mention ~mother~.
 pub spec fn was_consistent(saved: [Requirement]) -> Bool {
   every complaint in saved {
-    if complaint is :unmentioned(word) | :unmentioned_exactly(word) { none_needs(saved, word) }
+    if complaint is :unmentioned(it) | :unmentioned_exactly(it) { none_needs(saved, it.word) }
   }
 }
 
@@ -30,7 +30,9 @@ fn reread_object(object: Phrase, saved: [Requirement]) -> Phrase {
 
 // New words mustn't make a contradiction, as [$ a day] would beside ~a~. It was saved as [day].
 fn with_words(phrase: Phrase, take words: List<Text>, saved: [Requirement]) -> Phrase {
-  if words.any(word => saved.has(:unmentioned(word)) or saved.has(:unmentioned_exactly(word))) {
+  if saved.any(
+    other => other is :unmentioned(it) | :unmentioned_exactly(it) and words.has(it.word)
+  ) {
     return as_it_was_read(phrase)
   }
 
@@ -71,16 +73,16 @@ pub fn allow_needed_possessives(saved: [Requirement]) -> List<Requirement> {
 
   // Nothing else is let off the new rule, or changed.
   claim result.size == saved.size and every i in 0..saved.size {
-    if saved[i] is :unmentioned(word) and not none_needs(saved, word + "'s") {
-      result[i] == :unmentioned_exactly(word)
+    if saved[i] is :unmentioned(it) and not none_needs(saved, it.word + "'s") {
+      result[i] == :unmentioned_exactly(it)
     } else {
       result[i] == saved[i]
     }
   }
 
   saved.map(requirement => {
-    if requirement is :unmentioned(word) and saved.any(other => other.needs_word(word + "'s")) {
-      :unmentioned_exactly(word)
+    if requirement is :unmentioned(it) and saved.any(other => other.needs_word(it.word + "'s")) {
+      :unmentioned_exactly(it)
     } else {
       requirement
     }

@@ -1,3 +1,4 @@
+import ./helpers { forbidden }
 import ./marks { read_letter, read_reply }
 
 table Token | typed: Str {
@@ -37,7 +38,7 @@ test "saved objects with different names keep different names" {
       object = saved_object(List.filled_by(count, i => Token.all[code / 5.pow(i) % 5]))
       if object.words.is_empty() { continue }
       for unmentioned in ["rain", "a", "the"] {
-        now = reread_object(object, [:unmentioned(unmentioned)])
+        now = reread_object(object, [:unmentioned(forbidden(unmentioned))])
         expect saved_as.get_or_insert(now.words, object.words) == object.words
         expect read_letter("[{now.written}]").objects.last() == now.words
         name = object_name(now.written)
@@ -50,12 +51,12 @@ test "saved objects with different names keep different names" {
 fn phrase(written: Str, words: [Text]) -> Phrase { Phrase { written, words } }
 
 test "a phrase that can't safely be read again keeps its words, and shows them" {
-  expect reread([:object(phrase("$ a day", ["day"])), :unmentioned("a")])
-    == [:object(phrase("day", ["day"])), :unmentioned("a")]
+  expect reread([:object(phrase("$ a day", ["day"])), :unmentioned(forbidden("a"))])
+    == [:object(phrase("day", ["day"])), :unmentioned(forbidden("a"))]
 
   // These are from before characters were spelled out.
-  expect reread([:quote(phrase("Henry Ⅷ", ["henry"])), :unmentioned("viii")])
-    == [:quote(phrase("henry", ["henry"])), :unmentioned("viii")]
+  expect reread([:quote(phrase("Henry Ⅷ", ["henry"])), :unmentioned(forbidden("viii"))])
+    == [:quote(phrase("henry", ["henry"])), :unmentioned(forbidden("viii"))]
   expect reread([:object(phrase("½ cup", ["cup"]))]) == [:object(phrase("cup", ["cup"]))]
 }
 

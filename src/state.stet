@@ -278,9 +278,19 @@ fn State.check_object_is_free(self, name: List<Text>, numbers: [Int]) {
     }
   }
 
-  for number in @traveling.all_with_key(it => it.object, object_key(name)).keys() {
-    if not numbers.has(number) { fail Refusal.object_promised(name.join(" "), number) }
+  key = object_key(name)
+  for number in @traveling.all_with_key(it => it.object, key).keys() {
+    if not numbers.has(number) {
+      fail Refusal.object_promised(@as_listed(number, key), number)
+    }
   }
+}
+
+// Returns the object as it first appears on its letter's checklist.
+fn State.as_listed(self, number: Int, key: Str) -> Text {
+  objects = @traveling.get(number)?.objects() else panic("an indexed letter is traveling")
+  objects.first_where(it => object_key(it.words) == key)?.written
+    else panic("an indexed object is promised")
 }
 
 // No other letter has the object, under this name or an older one.

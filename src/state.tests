@@ -6,8 +6,8 @@ test "an object is promised to one traveling letter, however it's spelled" {
   expect state.post_first_reply(reply("ada", `[key] "brass key"`), 10m) == 2
 
   thanks = reply("bob", each("[brass key]", "[cup] [A Brass-Key]"))
-  expect state.post_first_reply(thanks, 10m) fails :object_promised("brass key", 1)
-  expect state.post_further_reply(2, thanks) fails :object_promised("brass key", 1)
+  expect state.post_first_reply(thanks, 10m) fails :object_promised("the brass key", 1)
+  expect state.post_further_reply(2, thanks) fails :object_promised("the brass key", 1)
   state.post_further_reply(1, thanks)
 }
 
