@@ -1100,13 +1100,15 @@ fn start_on(files: [(Str, [u8])]) {
   start(["--listen", "127.0.0.1:8090"])
 }
 
-fn with_old_data(scenario: fn()) {
+fn with_saved(files: [(Str, [u8])], scenario: fn()) {
   scenarios.run(main, autostart: false, () => {
-    start_on(old_data)
+    start_on(files)
     join(["bob", "cy"])
     scenario()
   })
 }
+
+fn with_old_data(scenario: fn()) { with_saved(old_data, scenario) }
 
 test "a letter from before currency signs were words needs its signs, and keeps its object" {
   with_old_data(() => {
@@ -1455,6 +1457,108 @@ test "every refusal names a promised object as it was first marked" (
     }
 
     expect send("bob", "send A") == refusal
+  })
+}
+
+// ## Marks that an older build read differently
+
+// The first build saved these replies of ada's, on 2027-01-07. It took ʼ for a letter.
+//   1  Thanks for [fatherʼs watch].
+//   2  No ~donʼt~.
+//   3  [сімʼя], [ŉ boek], and two objects with U+0301: one before "key", and one by itself
+//   4  "I don't", but no ~donʼt~ and no ~canʼt~
+//   5  [motherʼs ring]
+//   6  [mother's ring]
+//   7  No ~ʼ~
+//   8  No ~wonʼt~, which ben wrote as: I won't.
+//   9  "I don't" ~donʼt~, which became a paradox
+const first_data = embed "first_build/"
+
+// The build of commit 38f5bdf then opened that data. It saved letters 1 to 6 again, each
+// with the further reply ~rain~, and accepted the first reply a second time as letter 10.
+const reopened_data = embed "first_build_reopened/"
+
+fn with_first_data(scenario: fn()) {
+  if each(false, true) {
+    with_saved(reopened_data, scenario)
+  } else {
+    with_saved(first_data, scenario)
+  }
+}
+
+fn expect_written(numbers: Str, text: Str) {
+  expect send("bob", "write {numbers} {text}").starts_with("Your letter fits")
+}
+
+test "a mark that the first build saved is met or broken by the text that its checklist shows" {
+  with_first_data(() => {
+    expect send("cy", "reply Thanks for [fatherʼs watch].") == promised("fatherʼs watch", 1)
+    for text in ["I donʼt.", "I don't."] {
+      expect send("bob", "write 2 {text}") == refused_for(2, "never mention ~donʼt~")
+    }
+
+    expect_written("1", "Here is [fatherʼs watch].")
+    expect send("bob", "write 3 [сімʼя] [ŉ boek] [key]") == refused_for(3, "enclose [\u{301}]")
+    expect_written("3", "[сімʼя] [ŉ boek] [\u{301}key] [\u{301}]")
+  })
+}
+
+test "a saved letter that now needs a forbidden word is let off that word, and no other" {
+  with_first_data(() => {
+    expect checklist_in(send("bob", "read 4"))[..2] == [`say "I don't"`, "never mention ~canʼt~"]
+    expect send("bob", "write 4 I don't, and can't.") == refused_for(4, "never mention ~canʼt~")
+    expect send("cy", "reply 4 ~donʼt~").starts_with("Refused: no letter could")
+    expect_written("4", "I don't.")
+  })
+}
+
+test "a saved letter that's left with nothing to meet still has a checklist" {
+  with_first_data(() => {
+    expect send("bob", "read 7").ends_with("The letter must:\n  - have some words")
+    expect_written("7", "Sun.")
+  })
+}
+
+test "two saved objects that now read alike are told apart by their spellings" {
+  with_first_data(() => {
+    (first, its_own, second, theirs) =
+      each((5, "motherʼs ring", 6, "mother's ring"), (6, "mother's ring", 5, "motherʼs ring"))
+    for line in ["write {first} [{theirs}]", "reply {first} [{theirs}]", "write 2 [{theirs}]"] {
+      expect send("bob", line).contains("is promised to letter")
+    }
+
+    expect send("cy", "reply {first} [The {its_own}] ~snow~").starts_with("Your reply joins")
+    expect_written("{first}", "[{its_own}]")
+    expect send("cy", "reply [{its_own}]") == promised(theirs, second)
+    expect_written("{second}", "[{its_own}]")
+    expect send("cy", "reply [{its_own}]").starts_with("Your reply has arrived")
+  })
+}
+
+test "an object that an older build promised twice leaves both letters possible to write" {
+  with_saved(reopened_data, () => {
+    for number in each([1, 10], [10, 1]) {
+      expect send("cy", "reply [father's watch]").contains("is promised to letter")
+      expect_written("{number}", each("[fatherʼs watch]", "[father's watch]"))
+    }
+  })
+}
+
+test "the first build's wall and paradoxes are as they were" {
+  with_first_data(() => {
+    expect send("guest", "wall") == """
+      === Letter 8, 2027-01-07 16:51 UTC ===
+      ben writes:
+        | I won't.
+      ada replies:
+        | No ~wonʼt~
+      """
+    expect send("guest", "paradoxes") == """
+      === Paradox: letter 9, 2027-01-07 16:52 UTC ===
+      Nobody ever wrote it, and yet:
+      ada replies:
+        | "I don't" ~donʼt~
+      """
   })
 }
 

@@ -1,0 +1,2 @@
+
+3291230730 3915 5 3 3733
