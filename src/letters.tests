@@ -1,4 +1,6 @@
-import ./helpers { at_minute, forbidden, reply }
+import unicode
+import ./helpers { at_minute, forbidden, post, reply }
+import ./words { words_in }
 
 // Returns a letter that's due at minute 10, with these replies from ada.
 fn missing_with(replies: [Str]) -> Missing {
@@ -47,4 +49,59 @@ test "a letter can't lose or change a requirement, or gain one without a reply" 
 
   requirements = marks.read_reply(each("[cup]", "~rain~ [cup]", "~rain~ ~dew~ [cup]"))
   expect not Missing { ..later, requirements }.adds_replies_to(earlier)
+}
+
+// ## Letters that the first build saved
+
+fn first_build_words(text: Str) -> List<Text> {
+  visible = unicode.split_where(text, char => unicode.is_default_ignorable(char)).join("")
+  runs = unicode.split_where(visible.replace("’", "'"), char => {
+    is_accent = unicode.category(char) is :nonspacing_mark | :spacing_mark
+    not (unicode.is_letter(char) or unicode.is_digit(char) or is_accent or char == '\'')
+  })
+
+  runs.map(run => unicode.name_key(unicode.nfkc(run.trim_chars("'")))).filter(it => it != "")
+}
+
+pub type Kind = quote | object | unmentioned
+
+// Returns what the first build made of a mark, or none if it refused it.
+pub fn first_build_mark(kind: Kind, written: Str) -> Requirement? {
+  var words = first_build_words(written)
+  if words.is_empty() { return none }
+  match kind {
+    :quote => :quote(Phrase { written, words })
+    :object => {
+      while words.size > 1 and words[0] is "a" | "an" | "the" { _ = words.remove(0) }
+      :object(Phrase { written, words })
+    }
+    :unmentioned => if words is [word] { :unmentioned(forbidden(word)) } else { none }
+  }
+}
+
+pub fn upgraded(requirements: [Requirement]) -> Missing {
+  saved = MissingV1 { due: at_minute(10), replies: [post("ada", "Thanks.")], requirements }
+  Missing.upgrade(MissingV2.upgrade(saved))
+}
+
+test "whatever characters a saved mark has, the text on its checklist meets or breaks it" {
+  set_time_limit(120s)
+  for code in 0..0x11_0000 {
+    char = Char.of(u32(code)) else continue
+    if unicode.category(char) is :unassigned | :private_use or char.is_unsafe_to_print() {
+      continue
+    }
+
+    if char is '[' | ']' { continue }  // No mark could have one inside it.
+    for text in ["{char}", "{char}b{char}c{char}"] {
+      if first_build_words(text) == words_in(text) { continue }
+      for saved in Kind.all.filter_map(kind => first_build_mark(kind, text)) {
+        requirements = upgraded([saved]).requirements
+        expect requirements.size == 1 or saved is :unmentioned(_)
+        for it in requirements {
+          expect marks.read_letter(it.describe()).satisfies(it) == (it is :quote(_) | :object(_))
+        }
+      }
+    }
+  }
 }
