@@ -1,12 +1,13 @@
 # Notes
 
 ## Open questions
-None.
+- **How far should a saved forbidden word be relaxed, if its letter now has to contain it?** It's dropped, and leaves the checklist, since the letter must have that very word. The alternative is to go on forbidding just the spelling that was marked.
+- **What if an older build already promised one object twice, in the same spelling?** The build before this one could, with the first build's [fatherʼs watch]. Nothing tells the two apart, so each letter has to enclose it and neither is refused for the other. The alternative is to drop the later letter's mark.
 
 ## Rules that must always hold
 1. A letter is accepted only if it satisfies every marked claim in its replies, with quotations word for word.
-2. A reply that contradicts a letter's requirements, or itself, is refused. So every missing letter can be written.
-3. No object is promised to two letters that travel at the same time.
+2. A reply that contradicts a letter's requirements, or itself, is refused. So every missing letter can be written, whichever build saved it.
+3. No object is promised to two letters that travel at the same time, and no upgrade changes that.
 4. Nobody writes the letter that their own reply answers.
 5. A missing letter ends once, and for good: on the wall if it's written before its postmark falls due, and otherwise as a paradox.
 6. No reply or letter that the post office has accepted is lost or altered. What it refuses changes nothing, except that a letter that's refused at its closing full stop is kept as a draft.
@@ -17,6 +18,7 @@ None.
 11. Until a draft is on the wall, nothing that another player sees or can do depends on it, beyond their address's allowance.
 12. A word that a new reply forbids can't be slipped into the letter by adding 's to it.
 13. Quotations and objects match by their exact words, so "mother's" is no way to say "mother".
+14. A saved mark is met or broken by the text that its checklist shows. No upgrade changes the wall or a paradox.
 
 ## Other rules
 - "Word for word" is the same words in the same order, with none between. Case, punctuation and line breaks don't count.
@@ -29,6 +31,9 @@ None.
 - Chinese, Japanese and Thai aren't matched by character, so a word there runs to the next space or punctuation.
 - An object is known by its words, without a leading "a", "an" or "the". Enclosing it mentions those words.
 - A letter that was traveling before currency signs were words needs the signs that its quotations and objects show, and its objects stay promised to it. Its ~£5~ still forbids "5". A phrase keeps its old words, and the checklist shows those, if the new ones would contradict the letter or change an object's name by more than its signs. So [$ a day] beside ~a~ is [day]. An object that's only signs keeps its article there, since [a £] and [the £] were two objects, and no new letter can have [£] meanwhile.
+- A mark that an older build saved is read from the text on its checklist. A forbidden word that's now several, such as ~col·lecció~, forbids each and lists each, and one that's now no word, such as ~ʼ~, is dropped. A letter with no mark left must just "have some words". An object that's only accents or ʼ is enclosed by copying it, so brackets around those aren't an empty mark in a letter.
+- If that reading makes a saved letter need a word that it forbids, that one forbidden word is dropped. If it only needs the word with 's, it may have that, as above. Its other marks are held to the new reading.
+- If that reading gives two saved letters' objects one name, such as [motherʼs ring] and [mother's ring], they stay two objects. While both travel, neither letter can enclose or be thanked for the other's spelling, and any other spelling is taken as its own. No third letter can have that name until both have ended.
 - Checklists and refusals show a forbidden word as its reply marked it, punctuation and all. A letter lists it once, as it was first marked, and the prompt for several letters takes the lowest number's spelling. One that was saved before spellings were kept stays in lower case. A refusal names a promised object as it first appears on its letter's checklist.
 - A reply has to mark at least one claim. Marks can't be inside each other, a stray one is refused, and ~ ~ holds one word. A quotation takes straight, curly or low („) double marks, and others such as « » are only punctuation, inside one too. In a letter, only brackets are marks.
 - A straight mark closes only a straight one, “ closes only a low one, and ” closes any but a straight one. Any other of these marks in an open quotation is refused as out of place. A reply that was accepted before this rule keeps its requirements.

@@ -58,7 +58,7 @@ pub fn complete(letter: Letter, awaited: [Numbered]) -> Exchange {
       every requirement in one.missing.requirements {
         if requirement is :unmentioned(it) {
           not letter.contents.words.has(it.word + "'s")
-            and every name in letter.contents.objects { not name.has(it.word + "'s") }
+            and every object in letter.contents.objects { not object.words.has(it.word + "'s") }
         }
       }
     }

@@ -5,7 +5,8 @@ import ./marks
 import ./names { Name }
 import ./refusal { Refusal }
 import ./requirements { Phrase, Requirement, find_contradiction, is_consistent }
-import ./rereading { allow_needed_possessives, was_consistent }
+import ./rereading { allow_needed_possessives, read_as_shown, was_consistent }
+import ./words { spelling_of }
 
 // Something that a player wrote.
 pub data Post {
@@ -42,10 +43,22 @@ pub type Missing {
   claim is_consistent(@requirements)
 
 pub Missing is store.Row {
+  version = 4
+  fn upgrade(take old: MissingV3) -> Missing {
+    Missing { due: old.due, replies: old.replies, requirements: read_as_shown(old.requirements) }
+  }
+}
+
+// A missing letter as it was saved while a mark's words could differ from those that it showed.
+type MissingV3 { due: Moment, replies: List<Post> = [], requirements: List<Requirement> = [] }
+  // allow(slow-guard): the limits on replies and their marks keep the list short.
+  claim is_consistent(@requirements)
+
+pub MissingV3 is store.Row {
   version = 3
-  fn upgrade(take old: MissingV2) -> Missing {
+  fn upgrade(take old: MissingV2) -> MissingV3 {
     requirements = allow_needed_possessives(old.requirements)
-    Missing { due: old.due, replies: old.replies, requirements }
+    MissingV3 { due: old.due, replies: old.replies, requirements }
   }
 }
 
@@ -81,8 +94,16 @@ pub fn Missing.objects(self) -> List<Phrase> {
   @requirements.filter_map(it => if it is :object(object) { object } else { none })
 }
 
-pub spec fn Missing.is_promised(self, name: List<Text>) -> Bool {
-  any requirement in @requirements { requirement is :object(object) and object.words == name }
+pub fn Missing.is_promised(self, name: List<Text>) -> Bool {
+  @requirements.any(requirement => requirement is :object(object) and object.words == name)
+}
+
+pub fn Missing.is_promised_as(self, name: List<Text>, spelling: Str) -> Bool {
+  @requirements.any(requirement => {
+    requirement is :object(object)
+      and object.words == name
+      and spelling_of(object.written) == spelling
+  })
 }
 
 pub fn Missing.add_reply(edit self, reply: Reply) {

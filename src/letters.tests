@@ -34,7 +34,7 @@ test "a letter from before currency signs were words is also read for its 's" {
     requirements: [:unmentioned(forbidden("it")), :quote(quote), :unmentioned(forbidden("rain"))],
   }
 
-  expect Missing.upgrade(MissingV2.upgrade(saved)).requirements == [
+  expect Missing.upgrade(MissingV3.upgrade(MissingV2.upgrade(saved))).requirements == [
     :unmentioned_exactly(forbidden("it")),
     :quote(Phrase { ..quote, words: ["it's", "£", "5"] }),
     :unmentioned(forbidden("rain")),
@@ -81,7 +81,7 @@ pub fn first_build_mark(kind: Kind, written: Str) -> Requirement? {
 
 pub fn upgraded(requirements: [Requirement]) -> Missing {
   saved = MissingV1 { due: at_minute(10), replies: [post("ada", "Thanks.")], requirements }
-  Missing.upgrade(MissingV2.upgrade(saved))
+  Missing.upgrade(MissingV3.upgrade(MissingV2.upgrade(saved)))
 }
 
 test "whatever characters a saved mark has, the text on its checklist meets or breaks it" {

@@ -2,7 +2,7 @@
 import ./limits { max_letter_size, max_marks_per_reply, max_reply_size }
 import ./refusal { Refusal }
 import ./requirements { Contents, Forbidden, Phrase, Requirement }
-import ./rereading { name_with_article }
+import ./rereading { enclosed_name, name_with_article }
 import ./words { object_name, words_in }
 
 table Mark       | openers: Str | closers: Str {
@@ -43,14 +43,13 @@ fn marked_parts(text: Str, marks: [Mark]) -> List<Marked> {
   parts
 }
 
-fn Marked.phrase(self) -> Phrase {
-  words = if @mark is :object { object_name(@text) } else { words_in(@text) }
+fn Marked.phrase(self, take words: List<Text>) -> Phrase {
   if words.is_empty() { fail Refusal.empty_mark }
   Phrase { written: @text.words().list().join(" "), words }
 }
 
 fn Marked.requirement(self) -> Requirement {
-  phrase = @phrase()
+  phrase = @phrase(if @mark is :object { object_name(@text) } else { words_in(@text) })
   match @mark {
     :straight_quote | :curly_quote | :low_quote => :quote(phrase)
     :object => :object(phrase)
@@ -79,7 +78,8 @@ pub fn read_letter(text: Str) -> Contents {
   if text.size > max_letter_size { fail Refusal.letter_too_long }
   words = words_in(text)
   if words.is_empty() { fail Refusal.blank_letter }
-  enclosures = marked_parts(text, [:object]).map(part => part.phrase())
-  older_names = enclosures.filter_map(it => name_with_article(it.written))
-  Contents { words, objects: enclosures.map(it => it.words) + older_names }
+  enclosures = marked_parts(text, [:object]).map(part => part.phrase(enclosed_name(part.text)))
+  under_older_names =
+    enclosures.filter_map(it => Phrase { ..it, words: try name_with_article(it.written) })
+  Contents { words, objects: enclosures + under_older_names }
 }

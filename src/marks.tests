@@ -79,9 +79,15 @@ test "a reply and a letter may be as large as their limits, and no larger" {
 }
 
 test "a letter marks only its enclosures" {
-  expect read_letter(`Take "the [Brass key] ~ now.`)
-    == Contents { words: ["take", "the", "brass", "key", "now"], objects: [["brass", "key"]] }
+  expect read_letter(`Take "the [Brass key] ~ now.`) == Contents {
+    words: ["take", "the", "brass", "key", "now"],
+    objects: [Phrase { written: "Brass key", words: ["brass", "key"] }],
+  }
+
   expect read_letter("Take the [key") fails :unclosed_mark
+  expect read_letter(
+    "Take {each("[]", "[...]", "[🔑]", "[❤\u{fe0f}]", "[≠]", "[’]")}"
+  ) fails :empty_mark
   expect read_letter("...") fails :blank_letter
 }
 

@@ -209,4 +209,11 @@ fn replies(posts: [Post]) -> Text {
   posts.map(post => "{post.author} replies:\n{in_margin(post.text)}").join("\n")
 }
 
-fn checklist(requirements: [Requirement]) -> Text { bullets(describe_all(requirements)) }
+// An upgrade can leave a letter with no requirement, and a page can't have a blank line.
+fn checklist(requirements: [Requirement]) -> Text {
+  if requirements.is_empty() {
+    bullets(["have some words"])
+  } else {
+    bullets(describe_all(requirements))
+  }
+}

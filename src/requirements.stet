@@ -54,22 +54,22 @@ fn Requirement.forbidden_words(self) -> List<Text> {
   }
 }
 
-// A letter's words in order, and the names of the objects that it encloses.
-pub data Contents { words: List<Text>, objects: List<List<Text>> }
+// A letter's words in order, and the objects that it encloses.
+pub data Contents { words: List<Text>, objects: List<Phrase> }
 
 // ## Meeting a requirement
 
-pub spec fn meets(words: [Text], objects: [List<Text>], requirement: Requirement) -> Bool {
+pub spec fn meets(words: [Text], objects: [Phrase], requirement: Requirement) -> Bool {
   match requirement {
     :quote(quote) => any at in 0..=words.size { appears_at(words, quote.words, at) }
-    :object(object) => objects.has(object.words)
+    :object(object) => any enclosed in objects { enclosed.words == object.words }
     :unmentioned(it) => lacks(words, objects, it.word) and lacks(words, objects, it.word + "'s")
     :unmentioned_exactly(it) => lacks(words, objects, it.word)
   }
 }
 
-spec fn lacks(words: [Text], objects: [List<Text>], word: Text) -> Bool {
-  not words.has(word) and every name in objects { not name.has(word) }
+spec fn lacks(words: [Text], objects: [Phrase], word: Text) -> Bool {
+  not words.has(word) and every object in objects { not object.words.has(word) }
 }
 
 pub fn Contents.satisfies(self, requirement: Requirement) -> Bool {
@@ -77,14 +77,14 @@ pub fn Contents.satisfies(self, requirement: Requirement) -> Bool {
 
   match requirement {
     :quote(quote) => has_quote(@words, quote.words)
-    :object(object) => @objects.has(object.words)
+    :object(object) => @objects.any(enclosed => enclosed.words == object.words)
     :unmentioned(_) | :unmentioned_exactly(_) =>
       not requirement.forbidden_words().any(word => @has_word(word))
   }
 }
 
 fn Contents.has_word(self, word: Text) -> Bool {
-  @words.has(word) or @objects.any(name => name.has(word))
+  @words.has(word) or @objects.any(object => object.words.has(word))
 }
 
 // ## Contradictions
@@ -136,7 +136,7 @@ pub fn find_contradiction(requirements: [Requirement]) -> Contradiction? {
 pub proof fn no_letter_meets_a_contradiction(
   requirements: [Requirement],
   words: [Text],
-  objects: [List<Text>],
+  objects: [Phrase],
 ) {
   require every requirement in requirements { meets(words, objects, requirement) }
   claim is_consistent(requirements)
@@ -153,18 +153,16 @@ spec fn plainest_words(requirements: [Requirement]) -> [Text] {
   if last is :quote(quote) { earlier + quote.words } else { earlier }
 }
 
-spec fn plainest_objects(requirements: [Requirement]) -> [List<Text>] {
+spec fn plainest_objects(requirements: [Requirement]) -> [Phrase] {
   claim every requirement in requirements {
-    if requirement is :object(object) { result.has(object.words) }
+    if requirement is :object(object) { result.has(object) }
   }
 
-  claim every name in result {
-    any requirement in requirements { requirement is :object(object) and object.words == name }
-  }
+  claim every object in result { requirements.has(:object(object)) }
 
   last = requirements.last() else return []
   earlier = plainest_objects(requirements[..requirements.size - 1])
-  if last is :object(object) { earlier + [object.words] } else { earlier }
+  if last is :object(object) { earlier + [object] } else { earlier }
 }
 
 // Each quotation starts where the ones before it end.

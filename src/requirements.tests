@@ -4,7 +4,7 @@ import ./words { words_in }
 fn phrase(text: Str) -> Phrase { Phrase { written: text, words: words_in(text) } }
 
 fn letter() -> Contents {
-  Contents { words: words_in("the the tide was late again"), objects: [words_in("brass key")] }
+  Contents { words: words_in("the the tide was late again"), objects: [phrase("brass key")] }
 }
 
 test "a quotation has to be the same words, in order, with none between" {

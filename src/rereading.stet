@@ -1,7 +1,7 @@
 // Brings saved requirements up to date with what a word is, by reading what their players typed,
 // and with what mentions one.
-import ./requirements { Phrase, Requirement, is_consistent, none_needs }
-import ./words { articles, is_currency_sign, object_name, words_in }
+import ./requirements { Forbidden, Phrase, Requirement, is_consistent, none_needs }
+import ./words { articles, is_currency_sign, object_name, spelling_of, words_in }
 
 // There was no contradiction while "mother's" didn't mention ~mother~.
 pub spec fn was_consistent(saved: [Requirement]) -> Bool {
@@ -87,4 +87,55 @@ pub fn allow_needed_possessives(saved: [Requirement]) -> List<Requirement> {
       requirement
     }
   })
+}
+
+// ## Marks whose saved words no text is read as
+// The steps above can leave a mark with words such as "fatherʼs", which is now read as "father's".
+// So the last step reads every mark from the text that its checklist shows.
+
+pub fn read_as_shown(saved: [Requirement]) -> List<Requirement> {
+  claim is_consistent(result)
+
+  marks = saved.flat_map(requirement => as_shown(requirement))
+  allow_needed_possessives(allow_needed_words(marks))
+}
+
+fn as_shown(saved: Requirement) -> List<Requirement> {
+  match saved {
+    :quote(quote) => [:quote(Phrase { ..quote, words: words_in(quote.written) })]
+    :object(object) => {
+      if name_with_article(object.written) == object.words { return [saved] }
+      [:object(Phrase { ..object, words: enclosed_name(object.written) })]
+    }
+    :unmentioned(it) | :unmentioned_exactly(it) => {
+      words = words_in(it.written)
+      if words is [word] { return [:unmentioned(Forbidden { ..it, word })] }
+
+      // ~col·lecció~ could be saved as one word, and so could an accent by itself.
+      words.map(word => :unmentioned(Forbidden { written: word, word }))
+    }
+  }
+}
+
+// A letter that now has to contain a forbidden word is let off that word.
+fn allow_needed_words(marks: [Requirement]) -> List<Requirement> {
+  claim was_consistent(result)
+
+  // It's let off nothing else.
+  claim every mark in marks {
+    result.has(mark)
+      or (mark is :unmentioned(it) | :unmentioned_exactly(it) and not none_needs(marks, it.word))
+  }
+
+  marks.filter(mark => {
+    :unmentioned(it) | :unmentioned_exactly(it) = mark else return true
+    not marks.any(other => other.needs_word(it.word))
+  })
+}
+
+// Returns the name that an enclosure has. A saved object may have no word, and only an accent or a
+// ʼ, and it's then known by its spelling.
+pub fn enclosed_name(written: Str) -> List<Text> {
+  name = object_name(written)
+  if name.is_empty() { [spelling_of(written)].filter(it => not it.is_empty()) } else { name }
 }

@@ -40,7 +40,7 @@ test "saved objects with different names keep different names" {
       for unmentioned in ["rain", "a", "the"] {
         now = reread_object(object, [:unmentioned(forbidden(unmentioned))])
         expect saved_as.get_or_insert(now.words, object.words) == object.words
-        expect read_letter("[{now.written}]").objects.last() == now.words
+        expect read_letter("[{now.written}]").objects.last()?.words == now.words
         name = object_name(now.written)
         expect name == now.words or names_with_articles(name).has(now.words)
       }

@@ -9,13 +9,14 @@ import ./limits { max_news_items, max_replies_per_letter, max_traveling_per_play
 import ./names { Name }
 import ./news { News }
 import ./refusal { Refusal }
-import ./requirements { Requirement, is_consistent }
+import ./requirements { Phrase, Requirement, is_consistent }
 import ./rereading { names_with_articles }
+import ./words { spelling_of }
 
 data Player { password_hash: Text }
 
 data TravelingIndexes {
-  object: store.Index<Text>,
+  object: store.Index<Text>,  // It isn't unique, since saved objects may have come to read alike.
   due: store.Due,
   first_replier: store.Index<Text>,
 }
@@ -36,7 +37,7 @@ TravelingIndexes is store.Indexes<Int, Missing> {
     for done, object in objects {
       invariant every index in 0..done { @object.has(object_key(objects[index].words)) }
 
-      @object.add_unique(object_key(object.words))
+      @object.add(object_key(object.words))
     }
   }
 }
@@ -121,6 +122,7 @@ pub State is saved_state.Stored {
       proved require loses_no_letter(before, after)
       proved require if before.ends_letters_once() { after.ends_letters_once() }
       proved require if before.promises_objects_once() { after.promises_objects_once() }
+      proved require shares_no_new_name(before, after)
     }
   }
 }
@@ -258,31 +260,56 @@ spec fn State.promises(self, number: Int, name: List<Text>) -> Bool {
 
 pub proof fn new_state_promises_objects_once() { claim State {}.promises_objects_once() }
 
-// No letter but these is promised an object whose name reads the same.
-spec fn State.is_free(self, name: List<Text>, numbers: [Int]) -> Bool {
+// Two letters' objects only have one name if both had it already, as they may after an upgrade.
+spec fn shares_no_new_name(before: State, after: State) -> Bool {
+  every first: Int, second: Int, name: List<Text> {
+    if first != second and after.promises(first, name) and after.promises(second, name) {
+      before.promises(first, name)
+    }
+  }
+}
+
+// Two saved objects that have come to read alike stay two, and their spellings tell them apart.
+// Returns whether this one belongs to these letters, and not to the other that has its name.
+fn State.is_own(self, object: Phrase, numbers: [Int], other: Int) -> Bool {
+  spelling = spelling_of(object.written)
+  numbers.any(number => @traveling.get(number)?.is_promised(object.words) == true)
+    and (numbers.any(number => @spells(number, object.words, spelling))
+      or not @spells(other, object.words, spelling))
+}
+
+fn State.spells(self, number: Int, name: List<Text>, spelling: Str) -> Bool {
+  @traveling.get(number) is some(missing) and missing.is_promised_as(name, spelling)
+}
+
+// No letter but these is promised an object whose name reads the same, unless this one is theirs.
+spec fn State.is_free(self, wanted: Phrase, numbers: [Int]) -> Bool {
   every number: Int {
     if @traveling.row(number) is some(missing) and not numbers.has(number) {
       every requirement in missing.requirements {
-        if requirement is :object(object) { object_key(object.words) != object_key(name) }
+        if requirement is :object(object) and object_key(object.words) == object_key(wanted.words) {
+          @is_own(wanted, numbers, number)
+        }
       }
     }
   }
 }
 
 // Refuses an object that's promised to any letter but these.
-fn State.check_object_is_free(self, name: List<Text>, numbers: [Int]) {
-  claim succeeds == @is_free(name, numbers)
+fn State.check_object_is_free(self, object: Phrase, numbers: [Int]) {
+  claim succeeds == @is_free(object, numbers)
   claim if succeeds {
     every number: Int {
-      if @promises(number, name) { numbers.has(number) }
+      if @promises(number, object.words) and not numbers.has(number) {
+        any own in numbers { @promises(own, object.words) }
+      }
     }
   }
 
-  key = object_key(name)
+  key = object_key(object.words)
   for number in @traveling.all_with_key(it => it.object, key).keys() {
-    if not numbers.has(number) {
-      fail Refusal.object_promised(@as_listed(number, key), number)
-    }
+    if numbers.has(number) or @is_own(object, numbers, number) { continue }
+    fail Refusal.object_promised(@as_listed(number, key), number)
   }
 }
 
@@ -294,22 +321,25 @@ fn State.as_listed(self, number: Int, key: Str) -> Text {
 }
 
 // No other letter has the object, under this name or an older one.
-spec fn State.may_promise(self, name: List<Text>, number: Int) -> Bool {
-  @is_free(name, [number])
-    and every older in names_with_articles(name) { @is_free(older, [number]) }
+spec fn State.may_promise(self, object: Phrase, number: Int) -> Bool {
+  @is_free(object, [number]) and every older in names_with_articles(object.words) {
+    @is_free(Phrase { ..object, words: older }, [number])
+  }
 }
 
 fn State.check_promises(self, number: Int, missing: Missing) {
-  claim succeeds == every object in missing.objects() { @may_promise(object.words, number) }
+  claim succeeds == every object in missing.objects() { @may_promise(object, number) }
   claim if succeeds {
     every other: Int, name: List<Text> {
-      if missing.is_promised(name) and @promises(other, name) { other == number }
+      if missing.is_promised(name) and @promises(other, name) { @promises(number, name) }
     }
   }
 
   for object in missing.objects() {
-    @check_object_is_free(object.words, [number])
-    for older in names_with_articles(object.words) { @check_object_is_free(older, [number]) }
+    @check_object_is_free(object, [number])
+    for older in names_with_articles(object.words) {
+      @check_object_is_free(Phrase { ..object, words: older }, [number])
+    }
   }
 }
 
@@ -335,7 +365,7 @@ pub fn State.answered_by(self, player: Name, count: Int) -> List<Int> {
 spec fn State.allows(self, number: Int, earlier: [Requirement], reply: Reply) -> Bool {
   is_consistent(earlier + reply.requirements)
     and every requirement in earlier + reply.requirements {
-      if requirement is :object(object) { @may_promise(object.words, number) }
+      if requirement is :object(object) { @may_promise(object, number) }
     }
 }
 
@@ -441,7 +471,7 @@ fn State.exchange_for(self, numbers: [Int], letter: Letter) -> Exchange {
   awaited = @traveling_letters(numbers)
   proof flat_map_same(awaited, one => one.missing.replies, numbers, number => @replies_to(number))
   exchange = exchanges.complete(letter, awaited)
-  for name in letter.contents.objects { @check_object_is_free(name, numbers) }
+  for object in letter.contents.objects { @check_object_is_free(object, numbers) }
   exchange
 }
 
@@ -478,14 +508,16 @@ pub fn State.post_letter(edit self, numbers: [Int], letter: Letter) -> Exchange 
   claim succeeds
     == ((every number in numbers {
       (old self).traveling.row(number) is some(missing) and letter.fits(missing)
-    }) and every name in letter.contents.objects { (old self).is_free(name, numbers) })
+    }) and every object in letter.contents.objects { (old self).is_free(object, numbers) })
 
   claim if fails { identical(self, old self) }
 
-  // It doesn't carry off an object that another letter needs.
+  // It doesn't carry off an object that another letter needs, unless it had one of that name too.
   claim if succeeds {
-    every name in letter.contents.objects {
-      every other: Int { not @promises(other, name) }
+    every object in letter.contents.objects {
+      (every other: Int { not @promises(other, object.words) })
+        or (not (old self).promises_objects_once()
+          and any own in numbers { (old self).promises(own, object.words) })
     }
   }
 
@@ -503,7 +535,7 @@ spec fn State.would_accept(self, draft: Draft, author: Name, now: Moment) -> Boo
   letter = draft.as_letter(author, now) catch _ { return false }
   (every number in draft.numbers {
     @traveling.row(number) is some(missing) and letter.fits(missing)
-  }) and every name in letter.contents.objects { @is_free(name, draft.numbers) }
+  }) and every object in letter.contents.objects { @is_free(object, draft.numbers) }
 }
 
 // Why the draft would be refused if it were sent now.

@@ -53,3 +53,13 @@ pub fn object_name(text: Str) -> List<Text> {
   while words.size > 1 and articles.has(words[0]) { _ = words.remove(0) }
   words
 }
+
+// Returns what an older build could tell two spellings of one name apart by: each ʼ, which was a
+// letter, and each accent that stands by itself.
+pub fn spelling_of(text: Str) -> Text {
+  telling = unicode.split_where(unicode.name_key(text), char => {
+    not (char == 'ʼ' or is_accent(char)) or unicode.is_default_ignorable(char)
+  })
+
+  telling.join("")
+}
