@@ -1562,6 +1562,66 @@ test "the first build's wall and paradoxes are as they were" {
   })
 }
 
+// ## The Turkish İ and ı
+
+test "I, i, İ and ı are one letter, in forbidden words, quotations and objects" {
+  with_server(() => {
+    join(["ada", "bob"])
+    for reply in ["No ~istanbul~.", "No ~ışık~.", `So "iyi geceler".`, "Thanks for the [İz]."] {
+      expect send("ada", "reply {reply}").starts_with("Your reply has arrived")
+    }
+
+    expect send("bob", "write 1 İstanbul") == refused_for(1, "never mention ~istanbul~")
+    for text in ["Işık", "işik"] {
+      expect send("bob", "write 2 {text}") == refused_for(2, "never mention ~ışık~")
+    }
+
+    expect_written("2", "isik")
+    expect_written("3", "İyi geceler")
+    expect send("ada", `reply So "İyi geceler", and no ~iyi~.`)
+      == `Refused: no letter could say "İyi geceler" and never mention ~iyi~.`
+    expect send("ada", "reply Thanks for the [iz].") == promised("İz", 4)
+  })
+}
+
+// The build of commit 38f5bdf saved these replies of ada's, on 2027-01-07.
+//   1  So "İyi geceler", and no ~iyi~.
+//   2  Thanks for the [İz].
+//   3  Thanks for the [iz].
+//   4  No ~İzmir~.
+//   5  "İyi ki", [İpek], no ~iyi~, no ~kır~
+//   6  "İzmir's bay", but no ~izmir~
+const data_before_turkish = embed "before_turkish/"
+
+test "letters that were saved while İ and i were two letters can be written in any order" {
+  order = each([0, 1, 2], [0, 2, 1], [1, 0, 2], [1, 2, 0], [2, 0, 1], [2, 1, 0])
+  texts = ["İyi geceler", "Here's the [İz].", "Here's the [iz]."]
+  with_saved(data_before_turkish, () => {
+    for index in order { expect_written("{index + 1}", texts[index]) }
+    expect send("bob", "write 4 izmir") == refused_for(4, "never mention ~i\u{307}zmir~")
+  })
+}
+
+test "saved letters that have [İz] and [iz] can't take each other's" {
+  with_saved(data_before_turkish, () => {
+    expect send("bob", "write 2 [İz] [the IZ]") == promised("iz", 3)
+    expect send("bob", "write 3 [İz]") == promised("İz", 2)
+    for line in ["reply [ız]", "reply 4 [ız]", "write 4 [ız]"] {
+      expect send("bob", line) == promised("İz", 2)
+    }
+  })
+}
+
+test "a saved letter's other marks count İ and ı as i" {
+  with_saved(data_before_turkish, () => {
+    expect send("cy", "reply [ipek]") == promised("İpek", 5)
+    expect send("bob", "write 5 Iyi ki [ipek] kir") == refused_for(5, "never mention ~kır~")
+    expect_written("5", "Iyi ki [ipek]")
+    expect send("bob", "write 6 Izmir's bay, İzmir") == refused_for(6, "never mention ~izmir~")
+    expect_written("6", "Izmir's bay")
+  })
+}
+
 // ## Paradoxes
 
 test "a letter that nobody writes in time becomes a public paradox, and frees its object" {
