@@ -66,11 +66,12 @@ fn Model.replies_to(self, numbers: [Int]) -> List<Text> {
   found
 }
 
+// I, i, İ and ı are one letter, so each kind of claim is typed with a different one.
 fn Claim.typed(self) -> Text {
   match self {
-    :quotes(first, second) => "\"{first.typed} {second.typed}\""
-    :thanks(object) => "[the {object.typed}]"
-    :misses(word) => "~{word.typed}~"
+    :quotes(first, second) => "\"{first.typed} {second.typed}\"".replace("i", "İ")
+    :thanks(object) => "[the {object.typed}]".replace("i", "I")
+    :misses(word) => "~{word.typed}~".replace("i", "ı")
   }
 }
 

@@ -77,6 +77,9 @@ table Spelled   | typed: Str {
   only_accent   | "\u{301}"
   middle_dot    | "caŀt"
   with_currency | "£ cat's cal"
+  dotted        | "İz"
+  small         | "iz"
+  dotless       | "ız's"
 }
 
 // Returns the letters that the first build would have saved. Each mark is a reply of its own.

@@ -42,6 +42,31 @@ test "a character reads as the plain text that it stands for" {
   expect exceptions_to(char => words_in("{char}") == words_in(unicode.nfkc("{char}"))) == []
 }
 
+test "a word reads the same in capitals and in small letters, by English or Turkish rules" {
+  expect exceptions_to(char => {
+    word = "a{char}b"
+    forms = [
+      unicode.upper(word),
+      unicode.lower(word),
+      unicode.upper(word.replace("i", "İ")),
+      unicode.lower(word.replace("I", "ı").replace("İ", "i")),
+    ]
+    forms.all(form => form == word or words_in(form) == words_in(word))
+  }) == []
+}
+
+test "I, i, İ and ı are one letter under any accent, however they're encoded" {
+  expect exceptions_to(char => {
+    if unicode.category(char) is not :nonspacing_mark { return true }
+    ["I", "İ", "ı"].all(letter => {
+      word = "{letter}{char}z"
+      [word, unicode.nfc(word), unicode.nfd(word)].all(it => words_in(it) == words_in("i{char}z"))
+    })
+  }) == []
+
+  expect Set.of(words_in("iz íz ïz îz įz iż lz")).size == 7
+}
+
 test "a word that has been read is one word, and reads as itself" {
   expect exceptions_to(char => words_in("a{char}b").all(word => words_in(word) == [word])) == []
 }
