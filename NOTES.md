@@ -23,6 +23,7 @@
 ## Other rules
 - "Word for word" is the same words in the same order, with none between. Case, punctuation and line breaks don't count.
 - A word is a run of letters and digits, with any apostrophes inside it. So ~mother~ allows "mothers", but not "mother-in-law". Accents count, and invisible characters don't.
+- I, i, İ and ı are one letter, in quotations, objects and forbidden words, and in saved letters and drafts too. Any other accent on an i counts.
 - A letter also mentions a word if it has that word with an apostrophe and an s after it, whatever that means, and in an enclosure too. So ~it~ forbids "it's". No other ending counts, so ~mother~ allows "mother's's", and ~mother's~ allows "mother".
 - ~mother~ contradicts a quotation or an object that has "mother's". A letter that already had both before 's counted may still have "mother's" anywhere, though not "mother", and a further ~mother~ on it is refused. Every other saved letter and draft is held to the new rule, and the wall isn't judged again.
 - A currency sign, as Unicode classes them, is a word of its own. So "£5" matches "£ 5", but not "$5", "5£" or "5". ~£~ is a fair claim, and ~£5~ is two words. Other symbols are punctuation.
@@ -32,8 +33,8 @@
 - An object is known by its words, without a leading "a", "an" or "the". Enclosing it mentions those words.
 - A letter that was traveling before currency signs were words needs the signs that its quotations and objects show, and its objects stay promised to it. Its ~£5~ still forbids "5". A phrase keeps its old words, and the checklist shows those, if the new ones would contradict the letter or change an object's name by more than its signs. So [$ a day] beside ~a~ is [day]. An object that's only signs keeps its article there, since [a £] and [the £] were two objects, and no new letter can have [£] meanwhile.
 - A mark that an older build saved is read from the text on its checklist. A forbidden word that's now several, such as ~col·lecció~, forbids each and lists each, and one that's now no word, such as ~ʼ~, is dropped. A letter with no mark left must just "have some words". An object that's only accents or ʼ is enclosed by copying it, so brackets around those aren't an empty mark in a letter.
-- If that reading makes a saved letter need a word that it forbids, that one forbidden word is dropped. If it only needs the word with 's, it may have that, as above. Its other marks are held to the new reading.
-- If that reading gives two saved letters' objects one name, such as [motherʼs ring] and [mother's ring], they stay two objects. While both travel, neither letter can enclose or be thanked for the other's spelling, and any other spelling is taken as its own. No third letter can have that name until both have ended.
+- If that reading makes a saved letter need a word that it forbids, as with "İyi geceler" beside ~iyi~, that one forbidden word is dropped. If it only needs the word with 's, it may have that, as above. Its other marks are held to the new reading.
+- If that reading gives two saved letters' objects one name, such as [İz] and [iz], or [motherʼs ring] and [mother's ring], they stay two objects. While both travel, neither letter can enclose or be thanked for the other's spelling, and any other spelling is taken as its own. No third letter can have that name until both have ended.
 - Checklists and refusals show a forbidden word as its reply marked it, punctuation and all. A letter lists it once, as it was first marked, and the prompt for several letters takes the lowest number's spelling. One that was saved before spellings were kept stays in lower case. A refusal names a promised object as it first appears on its letter's checklist.
 - A reply has to mark at least one claim. Marks can't be inside each other, a stray one is refused, and ~ ~ holds one word. A quotation takes straight, curly or low („) double marks, and others such as « » are only punctuation, inside one too. In a letter, only brackets are marks.
 - A straight mark closes only a straight one, “ closes only a low one, and ” closes any but a straight one. Any other of these marks in an open quotation is refused as out of place. A reply that was accepted before this rule keeps its requirements.

@@ -45,8 +45,10 @@ any inner quotation that opens with a mark that can close the outer one.
 
 Letters and digits make words, and each currency sign is a word of its own, so "£5" matches "£ 5"
 but not "$5" or "5". A sign that stands for plain text, such as ™ or ½, counts as that text. Every
-other symbol, such as %, + or an emoji, is punctuation, and doesn't count. There are two limits:
+other symbol, such as %, + or an emoji, is punctuation, and doesn't count. There are three limits:
 
+- A letter doesn't say what language it's in, so I, i and the Turkish İ and ı are one letter. So
+  `~kır~` forbids "kir" too.
 - Look-alike letters are different letters, so "mother" with a Cyrillic о gets past `~mother~`.
 - In Chinese, Japanese and Thai, a word runs to the next space or punctuation, so `~ ~` and
   quotations miss a word inside a sentence.

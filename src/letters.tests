@@ -41,6 +41,12 @@ test "a letter from before currency signs were words is also read for its 's" {
   ]
 }
 
+test "a letter from before currency signs were words keeps them beside a Turkish letter" {
+  object = Phrase { written: "₺5 Işık", words: ["5", "işık"] }
+  expect upgraded([:object(object)]).requirements
+    == [:object(Phrase { ..object, words: ["₺", "5", "işik"] })]
+}
+
 test "a letter can't lose or change a requirement, or gain one without a reply" {
   earlier = missing_with(["~rain~ ~fog~"])
   later = missing_with(["~rain~ ~fog~", "[cup]"])

@@ -1,7 +1,9 @@
 // Brings saved requirements up to date with what a word is, by reading what their players typed,
 // and with what mentions one.
 import ./requirements { Forbidden, Phrase, Requirement, is_consistent, none_needs }
-import ./words { articles, is_currency_sign, object_name, spelling_of, words_in }
+import ./words {
+  articles, is_currency_sign, object_name, older_words_in, spelling_of, without_articles, words_in,
+}
 
 // There was no contradiction while "mother's" didn't mention ~mother~.
 pub spec fn was_consistent(saved: [Requirement]) -> Bool {
@@ -14,7 +16,7 @@ pub fn reread(saved: [Requirement]) -> List<Requirement> {
   claim if was_consistent(saved) { was_consistent(result) }
 
   saved.map(requirement => match requirement {
-    :quote(quote) => :quote(with_words(quote, words_in(quote.written), saved))
+    :quote(quote) => :quote(with_words(quote, older_words_in(quote.written), saved))
     :object(object) => :object(reread_object(object, saved))
     :unmentioned(_) | :unmentioned_exactly(_) => requirement
   })
@@ -22,11 +24,13 @@ pub fn reread(saved: [Requirement]) -> List<Requirement> {
 
 // A name only changes by its currency signs, so two letters' objects never become one.
 fn reread_object(object: Phrase, saved: [Requirement]) -> Phrase {
-  name = name_with_article(object.written) else object_name(object.written)
+  name = name_with_article(object.written) else older_name(object.written)
   without_signs = name.filter(word => not is_currency_sign(word)).join(" ")
-  if object_name(without_signs) != object.words { return as_it_was_read(object) }
+  if older_name(without_signs) != object.words { return as_it_was_read(object) }
   with_words(object, name, saved)
 }
+
+fn older_name(text: Str) -> List<Text> { without_articles(older_words_in(text)) }
 
 // New words mustn't make a contradiction, as [$ a day] would beside ~a~. It was saved as [day].
 fn with_words(phrase: Phrase, take words: List<Text>, saved: [Requirement]) -> Phrase {
@@ -90,8 +94,8 @@ pub fn allow_needed_possessives(saved: [Requirement]) -> List<Requirement> {
 }
 
 // ## Marks whose saved words no text is read as
-// The steps above can leave a mark with words such as "fatherʼs", which is now read as "father's".
-// So the last step reads every mark from the text that its checklist shows.
+// The steps above can leave a mark with words such as "fatherʼs" or "ışık", which are now read as
+// "father's" and "işik". So the last step reads every mark from the text on its checklist.
 
 pub fn read_as_shown(saved: [Requirement]) -> List<Requirement> {
   claim is_consistent(result)

@@ -6,12 +6,28 @@ const apostrophes = "'’‘ʼ`´＇"
 
 // Returns the words in order and in lower case. Punctuation separates words, except for an
 // apostrophe inside one, so that "I can't" doesn't pass for "I can". A currency sign is a word.
-pub fn words_in(text: Str) -> List<Text> {
+pub fn words_in(text: Str) -> List<Text> { older_words_in(text).map(word => with_plain_i(word)) }
+
+// The words as they were read while İ and ı weren't i. Upgrades of saved letters rely on this.
+pub fn older_words_in(text: Str) -> List<Text> {
   plain = text.char_list().map(char => spell_out(char)).join("")
   runs = unicode.split_where(plain, char => not is_in_word(char))
   runs
     .map(run => unicode.name_key(unicode.nfkc(trim_word(run))))
     .filter(word => not word.is_empty())
+}
+
+// Turkish pairs İ with i and I with ı, and a letter doesn't say what language it's in, so all four
+// count as i. In lower case, İ is an i with a dot among its accents.
+fn with_plain_i(word: Str) -> Text {
+  if not word.contains("ı") and not word.contains("\u{307}") { return word }
+  var plain = "", is_on_i = false
+  for char in unicode.nfd(word).replace("ı", "i").chars {
+    if not is_accent(char) { is_on_i = char == 'i' }
+    if not (is_on_i and char == '\u{307}') { plain.push_char(char) }
+  }
+
+  unicode.nfc(plain)
 }
 
 // Returns the plain text that a character stands for, which may be several words.
@@ -48,17 +64,18 @@ pub fn is_currency_sign(word: Str) -> Bool { word.chars.all(char => is_currency(
 pub const articles: List<Text> = ["a", "an", "the"]
 
 // Returns the words that identify an object, so that "a brass key" is "the Brass Key".
-pub fn object_name(text: Str) -> List<Text> {
-  var words = words_in(text)
+pub fn object_name(text: Str) -> List<Text> { without_articles(words_in(text)) }
+
+pub fn without_articles(take words: List<Text>) -> List<Text> {
   while words.size > 1 and articles.has(words[0]) { _ = words.remove(0) }
   words
 }
 
-// Returns what an older build could tell two spellings of one name apart by: each ʼ, which was a
-// letter, and each accent that stands by itself.
+// Returns what an older build could tell two spellings of one name apart by: each kind of i, each
+// ʼ, which was a letter, and each accent that stands by itself.
 pub fn spelling_of(text: Str) -> Text {
   telling = unicode.split_where(unicode.name_key(text), char => {
-    not (char == 'ʼ' or is_accent(char)) or unicode.is_default_ignorable(char)
+    not (char is 'i' | 'ı' | 'ʼ' or is_accent(char)) or unicode.is_default_ignorable(char)
   })
 
   telling.join("")
