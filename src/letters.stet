@@ -98,10 +98,12 @@ pub fn Missing.is_promised(self, name: List<Text>) -> Bool {
   @requirements.any(requirement => requirement is :object(object) and object.words == name)
 }
 
-pub fn Missing.is_promised_as(self, name: List<Text>, spelling: Str) -> Bool {
+// Its checklist has this object, and in the same spelling.
+pub fn Missing.spells(self, wanted: Phrase) -> Bool {
+  spelling = spelling_of(wanted.written)
   @requirements.any(requirement => {
     requirement is :object(object)
-      and object.words == name
+      and object.words == wanted.words
       and spelling_of(object.written) == spelling
   })
 }

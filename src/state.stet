@@ -11,7 +11,6 @@ import ./news { News }
 import ./refusal { Refusal }
 import ./requirements { Phrase, Requirement, is_consistent }
 import ./rereading { names_with_articles }
-import ./words { spelling_of }
 
 data Player { password_hash: Text }
 
@@ -270,16 +269,15 @@ spec fn shares_no_new_name(before: State, after: State) -> Bool {
 }
 
 // Two saved objects that have come to read alike stay two, and their spellings tell them apart.
-// Returns whether this one belongs to these letters, and not to the other that has its name.
-fn State.is_own(self, object: Phrase, numbers: [Int], other: Int) -> Bool {
-  spelling = spelling_of(object.written)
-  numbers.any(number => @traveling.get(number)?.is_promised(object.words) == true)
-    and (numbers.any(number => @spells(number, object.words, spelling))
-      or not @spells(other, object.words, spelling))
+// This one is for these letters if they have its name too, unless only the other spells it so.
+spec fn State.is_own(self, object: Phrase, numbers: [Int], other: Int) -> Bool {
+  opaque
+  (any own in numbers { @promises(own, object.words) })
+    and ((any own in numbers { @spells(own, object) }) or not @spells(other, object))
 }
 
-fn State.spells(self, number: Int, name: List<Text>, spelling: Str) -> Bool {
-  @traveling.get(number) is some(missing) and missing.is_promised_as(name, spelling)
+spec fn State.spells(self, number: Int, object: Phrase) -> Bool {
+  @traveling.row(number) is some(missing) and missing.spells(object)
 }
 
 // No letter but these is promised an object whose name reads the same, unless this one is theirs.
@@ -308,16 +306,20 @@ fn State.check_object_is_free(self, object: Phrase, numbers: [Int]) {
 
   key = object_key(object.words)
   for number in @traveling.all_with_key(it => it.object, key).keys() {
-    if numbers.has(number) or @is_own(object, numbers, number) { continue }
-    fail Refusal.object_promised(@as_listed(number, key), number)
+    if numbers.has(number) { continue }
+    other = @traveling.get(number) else panic("an indexed letter is traveling")
+    if @is_theirs(object, numbers, other) { continue }
+    listed = other.objects().first_where(it => object_key(it.words) == key)
+      else panic("an indexed object is promised")
+    fail Refusal.object_promised(listed.written, number)
   }
 }
 
-// Returns the object as it first appears on its letter's checklist.
-fn State.as_listed(self, number: Int, key: Str) -> Text {
-  objects = @traveling.get(number)?.objects() else panic("an indexed letter is traveling")
-  objects.first_where(it => object_key(it.words) == key)?.written
-    else panic("an indexed object is promised")
+// Returns whether the object is these letters' own, though the other has one of that name.
+fn State.is_theirs(self, object: Phrase, numbers: [Int], other: Missing) -> Bool {
+  numbers.any(own => @traveling.get(own) is some(it) and it.is_promised(object.words))
+    and (numbers.any(own => @traveling.get(own) is some(it) and it.spells(object))
+      or not other.spells(object))
 }
 
 // No other letter has the object, under this name or an older one.
