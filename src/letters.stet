@@ -94,7 +94,11 @@ pub fn Missing.objects(self) -> List<Phrase> {
   @requirements.filter_map(it => if it is :object(object) { object } else { none })
 }
 
-pub fn Missing.is_promised(self, name: List<Text>) -> Bool {
+pub spec fn Missing.is_promised(self, name: List<Text>) -> Bool {
+  any requirement in @requirements { requirement is :object(object) and object.words == name }
+}
+
+pub fn Missing.has_object(self, name: List<Text>) -> Bool {
   @requirements.any(requirement => requirement is :object(object) and object.words == name)
 }
 

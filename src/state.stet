@@ -317,7 +317,7 @@ fn State.check_object_is_free(self, object: Phrase, numbers: [Int]) {
 
 // Returns whether the object is these letters' own, though the other has one of that name.
 fn State.is_theirs(self, object: Phrase, numbers: [Int], other: Missing) -> Bool {
-  numbers.any(own => @traveling.get(own) is some(it) and it.is_promised(object.words))
+  numbers.any(own => @traveling.get(own) is some(it) and it.has_object(object.words))
     and (numbers.any(own => @traveling.get(own) is some(it) and it.spells(object))
       or not other.spells(object))
 }
