@@ -2,7 +2,7 @@
 
 ## Open questions
 - **How far should a saved forbidden word be relaxed, if its letter now has to contain it?** It's dropped, and leaves the checklist, since the letter must have that very word. The alternative is to go on forbidding just the spelling that was marked.
-- **What if an older build already promised one object twice, in the same spelling?** The build before this one could, with the first build's [fatherʼs watch]. Nothing tells the two apart, so each letter has to enclose it and neither is refused for the other. The alternative is to drop the later letter's mark.
+- **What if an older build already promised one object twice, in the same spelling?** That could happen with the first build's [fatherʼs watch]. Nothing tells the two apart, so each letter has to enclose it and neither is refused for the other. The alternative is to drop the later letter's mark.
 
 ## Rules that must always hold
 1. A letter is accepted only if it satisfies every marked claim in its replies, with quotations word for word.
@@ -31,7 +31,7 @@
 - Look-alike letters are different letters, so "mother" with a Cyrillic о is another word. So is one that's joined to its neighbor by a blank-looking filler.
 - Chinese, Japanese and Thai aren't matched by character, so a word there runs to the next space or punctuation.
 - An object is known by its words, without a leading "a", "an" or "the". Enclosing it mentions those words.
-- A letter that was traveling before currency signs were words needs the signs that its quotations and objects show, and its objects stay promised to it. Its ~£5~ still forbids "5". A phrase keeps its old words, and the checklist shows those, if the new ones would contradict the letter or change an object's name by more than its signs. So [$ a day] beside ~a~ is [day]. An object that's only signs keeps its article there, since [a £] and [the £] were two objects, and no new letter can have [£] meanwhile.
+- A letter that was traveling before currency signs were words needs the signs that its quotations and objects show, and its objects stay promised to it. Its ~£5~ still forbids "5". A phrase has its old words on the checklist instead, if the new ones would contradict the letter or change an object's name by more than its signs. So [$ a day] beside ~a~ is [day]. An object that's only signs keeps its article there, since [a £] and [the £] were two objects, and no new letter can have [£] meanwhile.
 - A mark that an older build saved is read from the text on its checklist. A forbidden word that's now several, such as ~col·lecció~, forbids each and lists each, and one that's now no word, such as ~ʼ~, is dropped. A letter with no mark left must just "have some words". An object that's only accents or ʼ is enclosed by copying it, so brackets around those aren't an empty mark in a letter.
 - If that reading makes a saved letter need a word that it forbids, as with "İyi geceler" beside ~iyi~, that one forbidden word is dropped. If it only needs the word with 's, it may have that, as above. Its other marks are held to the new reading.
 - If that reading gives two saved letters' objects one name, such as [İz] and [iz], or [motherʼs ring] and [mother's ring], they stay two objects. While both travel, neither letter can enclose or be thanked for the other's spelling, and any other spelling is taken as its own. No third letter can have that name until both have ended.

@@ -25,8 +25,14 @@ Data from older builds opens as it is, and its players have empty desks. Copy th
 you may want to go back, since any older build refuses it once this one has saved a reply or a
 paradox. One from before desks refuses it after a kept draft too.
 
-Saved letters and drafts are held to the rule about 's, below. But a letter that already had to say
-"mother's" and never mention `~mother~` still allows "mother's", so that it can be written.
+Saved letters and drafts are read by today's rules, below, and a saved mark is met or broken by the
+text that its checklist shows. A mark is only relaxed so that every letter can still be written:
+
+- A letter that has to say "mother's" and never mention `~mother~` still allows "mother's".
+- A letter that now has to contain a forbidden word, as with "İyi geceler" and `~iyi~`, is let off
+  that word.
+- Two letters' objects that now have one name, such as [İz] and [iz], stay two, and neither letter
+  can enclose the other's spelling. If they're spelled alike, both letters can enclose it.
 
 ## Playing
 
@@ -39,9 +45,9 @@ Saved letters and drafts are held to the rule about 's, below. But a letter that
 Adding 's still mentions a word, so `~mother~` also forbids "mother's". No other ending counts.
 
 A quotation can be marked "so", “so”, ”so”, „so“ or „so”. One inside another is refused, so use
-single marks there: `“he called me ‘darling’ twice”`. There's a limit: straight marks inside straight
-marks make two quotations, so `"he called me "darling" twice"` doesn't require "darling". So does
-any inner quotation that opens with a mark that can close the outer one.
+single marks there: `“he called me ‘darling’ twice”`. There's a limit: straight marks inside
+straight marks make two quotations, so `"he called me "darling" twice"` doesn't require "darling".
+It's the same for any inner quotation that opens with a mark that can close the outer one.
 
 Letters and digits make words, and each currency sign is a word of its own, so "£5" matches "£ 5"
 but not "$5" or "5". A sign that stands for plain text, such as ™ or ½, counts as that text. Every
@@ -97,8 +103,8 @@ and it reserves nothing, so a draft that fits now may not fit later. `/keep`, an
 ## What's proved
 
 The proofs begin once a line has been read as a command, and its text as words and marks. That
-reading is only tested, including that capitals and every kind of apostrophe are read alike.
-REVIEWS.md has a case where it fails, with the Turkish İ and ı.
+reading is only tested, including that capitals and every kind of apostrophe are read alike,
+and where a quotation ends.
 
 The proofs trust the library that saves the data. They don't cover a command that crashes, a post
 that's over an hourly allowance, or a change that can't be saved. A player is a name, and nothing
@@ -115,12 +121,13 @@ stops one person from having several.
 - A first reply's postmark is its time plus its journey, which is from a minute to a week.
 - A reply is accepted exactly when its letter is new or still missing, it's in time and within the
   limits on replies and traveling letters, it contradicts nothing, and no other letter has its
-  objects. An overdue letter has its objects until it's made a paradox.
+  objects. An overdue letter has its objects until it's made a paradox. "Of old data", below, says
+  whose an object is if an upgrade left two letters with its name.
 - A letter is accepted exactly when each letter that it's sent as is still missing, it meets all
   their requirements, it comes before their postmarks, it isn't from anyone who replied to them, and
   it encloses no other letter's object.
 - A forbidden word isn't in the accepted letter or its enclosures, either as it is or with 's. "Of
-  old data", below, has the one exception.
+  old data", below, has the exceptions.
 - What goes on the wall is that letter, with exactly those numbers and their replies, in the order
   that the replies were accepted. Replies that the first build saved come first, by their clock
   times, so those can be out of order among themselves.
@@ -149,23 +156,26 @@ stops one person from having several.
 **Of every change,** including those of any command that's added later:
 
 - No missing letter's requirements contradict each other.
-- No object is promised to two traveling letters.
+- No object comes to be promised to two traveling letters. Two only have objects of one name if both
+  did before the change.
 - A traveling letter keeps its postmark, its replies and its requirements.
 - A letter only stops traveling to go on the wall or to become a paradox, and it ends only once.
 - A letter on the wall came before its postmarks, isn't from anyone who replied, and has lost none
   of its replies. A paradox was overdue, and is just as it was when it traveled.
 - The wall, the paradoxes and each player's password are never altered.
 
-**Of old data:** a missing letter that an older build saved is brought up to date with the rules
-about currency signs and 's. The rules above hold from then on, and count a saved [a £] and [the £]
-as two objects.
+**Of old data:** a missing letter that an older build saved is brought up to date with what a word
+is, and with the rule about 's. The rules above hold from then on, and count a saved [a £] and
+[the £] as two objects.
 
 - The update never gives a letter a contradiction.
-- A saved `~mother~` still allows "mother's" exactly when its letter has to contain "mother's".
+- Once its marks have been read afresh, a letter only loses a forbidden word if it has to contain
+  that word. A `~mother~` that it keeps allows "mother's" exactly when it has to contain "mother's".
+- If two letters have objects of one name, only they can enclose it or be thanked for it, and each
+  is refused just the spellings that the other alone has. Telling spellings apart is only tested.
 
-It's only tested that the update keeps a letter's postmark, replies and requirements, leaves it
-possible to write, and keeps its objects from other letters. REVIEWS.md has a case from the first
-build's data where that fails.
+Reading the marks afresh is only tested. So is that the update keeps a letter's postmark and
+replies, leaves it possible to write, and keeps its objects from other letters.
 
 **Of each line on a connection:**
 

@@ -1,5 +1,7 @@
 # Reviews
 
+The five bugs below have since been fixed. The points for the owner stay as they are.
+
 ## 2027-01-07, of commit 2586105
 
 I played against the built server, and found two bugs. Both are narrow.

@@ -1,5 +1,5 @@
 // Brings saved requirements up to date with what a word is, by reading what their players typed,
-// and with what mentions one.
+// and with what mentions one. The steps are in the order that letters.stet takes them.
 import ./requirements { Forbidden, Phrase, Requirement, is_consistent, none_needs }
 import ./words {
   articles, is_currency_sign, object_name, older_words_in, spelling_of, without_articles, words_in,
