@@ -5,45 +5,17 @@ import server/scenarios {
   checkpoint, close, kill, move_clock, power_loss, send_sigterm, set_disk_fault, start, wait,
   write_bytes, write_bytes_until, write_file,
 }
-import ./pages
 import ./refusal { Refusal }
+import ./scenes/answers {
+  checklist_in, empty_desk, not_kept, on_desk, promised, refused_for, signed_out, skipped_after,
+  skipping, texts_in,
+}
+import ./scenes/client {
+  address, answer_in, expect_written, join, keep, listen, log_in, send, type_letter, wait_for_saves,
+  with_server,
+}
 
 with scenarios
-
-fn with_server(scenario: fn()) {
-  scenarios.run(main, settings: ["--listen", "127.0.0.1:8090"], scenario)
-}
-
-// Sends a line on the named connection, which stays open. Returns the answer without any news, or
-// nothing if there wasn't one.
-fn send(connection: Str, line: Str) -> Text {
-  received =
-    write_bytes_until(connection, "{line}\n", 10s, so_far => answer_in(so_far.bytes()) != "")
-  answer_in(received.bytes())
-}
-
-fn answer_in(received: [u8]) -> Text {
-  text = received.utf8_lossy()
-  text.trim_prefix(pages.greeting)
-    .lines()
-    .filter(line => not line.starts_with("* "))
-    .join("\n")
-    .trim()
-}
-
-// Returns what has arrived since the connection's last answer.
-fn listen(connection: Str) -> Text { write_bytes(connection, "", 1s).bytes().utf8_lossy().trim() }
-
-// Each player has a connection with their own name.
-fn join(names: [Str]) {
-  for name in names {
-    expect send(name, "join {name} sealing wax").starts_with("Welcome, {name}. ")
-  }
-}
-
-// A post whose connection was cut may still be on its way to the disk. Changes are saved in order,
-// so once a later one is confirmed, that post's fate is settled.
-fn wait_for_saves() { join(["latecomer"]) }
 
 // ## Players and connections
 
@@ -227,7 +199,7 @@ test "replies gather on a missing letter, and anyone can read what they require"
 
 test "a refused reply says why, and takes no number" {
   with_server(() => {
-    expect send("guest", "reply ~tide~").starts_with("Refused: that's for correspondents.")
+    expect send("guest", "reply ~tide~") == signed_out
     join(["ada"])
     expect send("ada", `reply "low tide" ~tide~`)
       == `Refused: no letter could say "low tide" and never mention ~tide~.`
@@ -292,7 +264,7 @@ test "when two new letters are promised one object at once, only one gets it" {
     join(["ada", "bob"])
     answers = simulate(only: [], () => tasks.map(["ada", "bob"], name => send(name, "reply [cup]")))
     expect answers.count(answer => answer.starts_with("Your reply has arrived")) == 1
-    expect answers.has("Refused: [cup] is promised to letter 1, which is still traveling.")
+    expect answers.has(promised("cup", 1))
   })
 }
 
@@ -312,7 +284,7 @@ test "an object with the longest name is promised like any other" {
     expect send("ada", "reply [{name}b]").starts_with("Your reply has arrived")
     expect send("ada", "reply [{name}a]")
       .ends_with("a] is promised to letter 1, which is still traveling.")
-    expect send("bob", "write 1 [{name}a]").starts_with("Your letter fits")
+    expect_written("1", "[{name}a]")
   })
 }
 
@@ -327,7 +299,7 @@ test "whatever fails, a confirmed reply is kept, with its requirement and its ob
     was_saved = page.contains("| Thanks for the [cup].")
     expect was_saved or not answer.starts_with("Your reply joins")
     expect page.contains("- never mention ~rain~") and page.contains("- enclose [cup]") == was_saved
-    _ = send("later", "login ada sealing wax")
+    log_in("later", "ada")
     expect send("later", "reply [cup]").starts_with(
       if was_saved { "Refused: [cup] is promised to letter 1" } else { "Your reply has arrived" }
     )
@@ -392,12 +364,11 @@ test "replies stay in order on the wall when the clock is set back during a rest
     power_loss()
     move_clock(-2h)
     start([])
-    _ = send("later", "login ada sealing wax")
+    log_in("later", "ada")
     _ = send("later", "reply 1 three ~x~")
-    _ = send("later", "login bob sealing wax")
+    log_in("later", "bob")
     _ = send("later", "write 1,2 Sun.")
-    expect send("guest", "wall").lines().filter_map(line => line.strip_prefix("  | "))
-      == ["Sun.", "one ~x~", "two ~x~", "three ~x~"]
+    expect texts_in(send("guest", "wall")) == ["Sun.", "one ~x~", "two ~x~", "three ~x~"]
   })
 }
 
@@ -496,18 +467,12 @@ test "a typed letter that's canceled, unreadable or overtaken by a reply isn't p
       == "Refused: a line has to be UTF-8 text with no control characters.\n{not_kept}"
     _ = send("bob", "write 1")
     _ = send("ada", "reply 1 ~sun~")
-    expect send("bob", "Sun.\n.").ends_with("letter 1 must never mention ~sun~\n{on_desk("A")}")
+    expect send("bob", "Sun.\n.") == "{refused_for(1, "never mention ~sun~")}\n{on_desk("A")}"
     expect send("bob", "wall").starts_with("The wall is bare.")
   })
 }
 
 // ## Pasted letters
-
-const skipping =
-  "Anything you send now is skipped, until a line of just a full stop (.) or /cancel."
-
-// Returns the two answers to a `write` line that's refused, and to the letter that's under it.
-fn skipped_after(refusal: Str) -> Text { "Refused: {refusal}\n{skipping}\n\nNothing was sent." }
 
 test "a letter that's pasted just after someone else wrote it is skipped" {
   with_server(() => {
@@ -539,9 +504,8 @@ test "any lines are skipped under mistyped numbers, but none under a letter of o
       == skipped_after("the form is: write NUMBER[,NUMBER...] [TEXT]")
     expect send("bob", "mine") == "You haven't replied to anything yet."
 
-    expect send("bob", "write 1 Goodbye.")
-      == "Refused: your letter doesn't fit its replies.\n  - letter 1 must say \"hello\""
-    expect send("bob", "write 1 Hello.").starts_with("Your letter fits")
+    expect send("bob", "write 1 Goodbye.") == refused_for(1, `say "hello"`)
+    expect_written("1", "Hello.")
   })
 }
 
@@ -708,22 +672,7 @@ test "a no-break space is also noticed from a client that sends Latin-1" {
 
 // ## Desks
 
-// Types a letter of several lines and its ending, and returns the answer to that.
-fn type_letter(connection: Str, numbers: Str, text: Str, ending: Str) -> Text {
-  expect send(connection, "write {numbers}").starts_with("Your letter must:")
-  send(connection, "{text}\n{ending}")
-}
-
-fn on_desk(label: Str) -> Text { "It's on your desk as draft {label}." }
-
-fn keep(connection: Str, numbers: Str, text: Str, label: Str = "A") {
-  expect type_letter(connection, numbers, text, "/keep") == on_desk(label)
-}
-
-const not_kept = "It wasn't kept."
-const empty_desk = "Your desk is empty."
 const no_draft_a = "Refused: there's no draft A on your desk."
-const signed_out = "Refused: that's for correspondents. Use join or login first."
 
 test "the prompt for a letter of several lines gives each way to end it" {
   with_server(() => {
@@ -742,16 +691,16 @@ test "a refused letter is kept, amended and sent" {
   with_server(() => {
     join(["ada", "bob"])
     _ = send("ada", "reply Thanks for the [brass key]. No word of ~mother~!")
-    reason = "your letter doesn't fit its replies.\n  - letter 1 must never mention ~mother~"
+    refusal = refused_for(1, "never mention ~mother~")
     expect type_letter("bob", "1", "Dear Ada,\n\nMother sends the [brass key].", ".")
-      == "Refused: {reason}\n{on_desk("A")}"
+      == "{refusal}\n{on_desk("A")}"
     expect send("bob", "desk") == "Draft A, for 1: doesn't fit."
     expect send("bob", "desk a") == """
       Draft A, for 1: doesn't fit.
         1 | Dear Ada,
         2 |
         3 | Mother sends the [brass key].
-      It would be refused: {reason}
+      It would be refused: {refusal.trim_prefix("Refused: ")}
       """
 
     amended = send("bob", "amend A 3 Father sends the [brass key].")
@@ -779,11 +728,10 @@ test "a kept draft is private, survives a crash, and is judged afresh" {
 
     kill()
     start([])
-    for name in ["bob", "cy"] { _ = send("{name} again", "login {name} sealing wax") }
+    for name in ["bob", "cy"] { log_in("{name} again", name) }
     expect send("bob again", "desk A") == "Draft A, for 1: fits.\n  1 | The tide was late."
     _ = send("cy again", "reply 1 And the [owl]?")
-    expect send("bob again", "send A")
-      == "Refused: your letter doesn't fit its replies.\n  - letter 1 must enclose [owl]"
+    expect send("bob again", "send A") == refused_for(1, "enclose [owl]")
     expect send("bob again", "desk") == "Draft A, for 1: doesn't fit."
     expect send("bob again", "insert A 2 Here's an [owl].")
       == "Draft A, for 1: fits.\n  1 | The tide was late.\n  2 | Here's an [owl]."
@@ -896,7 +844,7 @@ test "a full desk warns the writer and keeps no more, but a letter that fits sti
     }
 
     expect send("bob", "write 1").contains("\nYour desk is full, so this letter can't be kept.\n")
-    expect send("bob", "Goodbye.\n.").ends_with("letter 1 must say \"hello\"\n{not_kept}")
+    expect send("bob", "Goodbye.\n.") == "{refused_for(1, `say "hello"`)}\n{not_kept}"
     expect type_letter("bob", "1", "Hello.", "/keep") == "Refused: your desk is full.\n{not_kept}"
     expect send("bob", "burn C") == "Draft C is burned."
     expect send("bob", "burn C") == "Refused: there's no draft C on your desk."
@@ -932,11 +880,11 @@ test "a letter of one line, /cancel and a dropped connection keep nothing" {
   with_server(() => {
     join(["ada", "bob"])
     _ = send("ada", `reply "hello"`)
-    expect send("bob", "write 1 Goodbye.").ends_with(`must say "hello"`)
+    expect send("bob", "write 1 Goodbye.") == refused_for(1, `say "hello"`)
     expect type_letter("bob", "1", "Goodbye.", "/cancel") == "You tear the letter up."
     _ = send("bob", "write 1\nGoodbye.")
     close("bob")
-    _ = send("later", "login bob sealing wax")
+    log_in("later", "bob")
     expect send("later", "desk") == empty_desk
   })
 }
@@ -950,7 +898,7 @@ test "whatever fails, a letter is on the desk if its writer was told so, and not
     answer = simulate(() => send("bob", ending))
     wait_for_saves()
 
-    _ = send("later", "login bob sealing wax")
+    log_in("later", "bob")
     page = send("later", "desk A")
     was_kept = page.starts_with("Draft A, for 1: doesn't fit.\n  1 | Goodbye.\n")
     expect if was_kept { not answer.ends_with(not_kept) } else { page == no_draft_a }
@@ -974,7 +922,7 @@ test "two letters that are kept at once never share the last place on a desk" {
     join(["ada", "bob"])
     _ = send("ada", `reply "hello"`)
     for label in ["A", "B", "C", "D"] { keep("bob", "1", "Hello.", label) }
-    _ = send("twin", "login bob sealing wax")
+    log_in("twin", "bob")
     names: List<Str> = ["bob", "twin"]
     for name in names { _ = send(name, "write 1\nFrom {name}.") }
     answers = simulate(only: [], () => tasks.map(names, name => send(name, ".")))
@@ -989,7 +937,7 @@ test "a draft that's sent on two connections at once goes on the wall once, and 
     join(["ada", "bob"])
     _ = send("ada", `reply "hello"`)
     keep("bob", "1", "Hello.")
-    _ = send("twin", "login bob sealing wax")
+    log_in("twin", "bob")
     answers = simulate(only: [], () => tasks.map(["bob", "twin"], name => send(name, "send A")))
     wall = send("guest", "wall")
     expect answers.sorted() == [no_draft_a, "Your letter fits, and goes up on the wall.\n{wall}"]
@@ -1003,7 +951,7 @@ test "a draft that's burned as it's sent is either burned or on the wall" {
     join(["ada", "bob"])
     _ = send("ada", `reply "hello"`)
     keep("bob", "1", "Hello.")
-    _ = send("twin", "login bob sealing wax")
+    log_in("twin", "bob")
     (sent, burned) =
       simulate(only: [], () => tasks.all(() => send("bob", "send A"), () => send("twin", "burn A")))
     was_sent = send("guest", "wall").contains("| Hello.")
@@ -1017,7 +965,7 @@ test "a draft that's amended as it's sent goes up as it was judged, and doesn't 
     join(["ada", "bob"])
     _ = send("ada", `reply "hello"`)
     keep("bob", "1", "Hello.")
-    _ = send("twin", "login bob sealing wax")
+    log_in("twin", "bob")
     (sent, amended) = simulate(
       only: [],
       () => tasks.all(() => send("bob", "send A"), () => send("twin", "amend A 1 Goodbye.")),
@@ -1038,7 +986,7 @@ test "whatever fails as a draft is sent, it's on the desk or on the wall, and ne
     answer = simulate(() => send("bob", "send A"))
     wait_for_saves()
 
-    _ = send("later", "login bob sealing wax")
+    log_in("later", "bob")
     (desk, page) = (send("later", "desk"), send("later", "read 1"))
     was_sent = desk == empty_desk and page.contains("bob writes:\n  | Hello.\n")
     was_left = desk == "Draft A, for 1: fits." and page.starts_with("Letter 1 is missing.")
@@ -1066,11 +1014,11 @@ test "a letter has to quote a sum in its own currency" {
     expect send("ada", `reply So "you owe me £5"? And no word of ~€~.`)
       .starts_with("Your reply has arrived")
     for text in ["You owe me $5.", "You owe me 5."] {
-      expect send("bob", "write 1 {text}").ends_with(`letter 1 must say "you owe me £5"`)
+      expect send("bob", "write 1 {text}") == refused_for(1, `say "you owe me £5"`)
     }
 
-    expect send("bob", "write 1 You owe me £5, or 6€.").ends_with("letter 1 must never mention ~€~")
-    expect send("bob", "write 1 You owe me £ 5!").starts_with("Your letter fits")
+    expect send("bob", "write 1 You owe me £5, or 6€.") == refused_for(1, "never mention ~€~")
+    expect_written("1", "You owe me £ 5!")
   })
 }
 
@@ -1097,7 +1045,7 @@ const old_data = embed "before_currency/"
 fn start_on(files: [(Str, [u8])]) {
   for (name, contents) in files { write_file("data/{name}", contents) }
   move_clock(-24h * 52)  // to the morning after
-  start(["--listen", "127.0.0.1:8090"])
+  start(["--listen", address])
 }
 
 fn with_saved(files: [(Str, [u8])], scenario: fn()) {
@@ -1112,16 +1060,14 @@ fn with_old_data(scenario: fn()) { with_saved(old_data, scenario) }
 
 test "a letter from before currency signs were words needs its signs, and keeps its object" {
   with_old_data(() => {
-    expect send("cy", "reply Thanks for the [£5 note].")
-      == "Refused: [£5 note] is promised to letter 1, which is still traveling."
+    expect send("cy", "reply Thanks for the [£5 note].") == promised("£5 note", 1)
     expect send("cy", "reply 1 ~£~").starts_with("Refused: no letter could")
     expect send("bob", "write 1 You owe me $5. Here is a [5 note].") == """
       Refused: your letter doesn't fit its replies.
         - letter 1 must say "You owe me £5"
         - letter 1 must enclose [£5 note]
       """
-    expect send("bob", "write 1 You owe me £5. Here is a [£5 note].")
-      .starts_with("Your letter fits")
+    expect_written("1", "You owe me £5. Here is a [£5 note].")
     expect send("cy", "read 5").ends_with(`| "A ¥5 fine"`)
   })
 }
@@ -1136,15 +1082,14 @@ test "data from before there were desks opens with empty ones" {
 
 test "saved letters that have [a €] and [the €] keep it from new ones until both have ended" {
   with_old_data(() => {
-    expect send("bob", "write 2 Here is [the €].").ends_with("letter 2 must enclose [a €]")
-    for (number, object) in [(2, "[a €]"), (3, "[the €]")] {
-      expect send("cy", "reply [€]")
-        == "Refused: {object} is promised to letter {number}, which is still traveling."
-      expect send("bob", "write {number} Here is {object}.").starts_with("Your letter fits")
+    expect send("bob", "write 2 Here is [the €].") == refused_for(2, "enclose [a €]")
+    for (number, object) in [(2, "a €"), (3, "the €")] {
+      expect send("cy", "reply [€]") == promised(object, number)
+      expect_written("{number}", "Here is [{object}].")
     }
 
     expect send("cy", "reply [a €]").contains("Letter 6 is missing.")
-    expect send("bob", "write 6 Here is [the €].").starts_with("Your letter fits")
+    expect_written("6", "Here is [the €].")
   })
 }
 
@@ -1153,11 +1098,11 @@ test "each letter from before currency signs were words is written by copying it
     // Letter 1 is saved again in the new form, and the others stay in the old one.
     expect send("cy", `reply 1 "$2"`).starts_with("Your reply joins")
     power_loss()
-    start(["--listen", "127.0.0.1:8090"])
-    _ = send("later", "login bob sealing wax")
+    start(["--listen", address])
+    log_in("later", "bob")
 
     for number in 1..=4 {
-      checklist = send("later", "read {number}").lines().filter_map(it => it.strip_prefix("  - "))
+      checklist = checklist_in(send("later", "read {number}"))
       for object in checklist.filter_map(it => it.strip_prefix("enclose ")) {
         expect send("later", "reply {object}").contains("is promised to letter {number}")
       }
@@ -1170,10 +1115,6 @@ test "each letter from before currency signs were words is written by copying it
 
 // ## Words that end in 's
 
-fn refused_for(number: Int, requirement: Str) -> Text {
-  "Refused: your letter doesn't fit its replies.\n  - letter {number} must {requirement}"
-}
-
 // Ada posts the reply. Each of bob's letters is refused for its one requirement, and then the
 // fitting one goes on the wall.
 fn expect_judged(reply: Str, refused: [(Str, Str)], fitting: Str) {
@@ -1184,7 +1125,7 @@ fn expect_judged(reply: Str, refused: [(Str, Str)], fitting: Str) {
       expect send("bob", "write 1 {text}") == refused_for(1, requirement)
     }
 
-    expect send("bob", "write 1 {fitting}").starts_with("Your letter fits")
+    expect_written("1", "{fitting}")
     expect send("guest", "wall").contains("bob writes:\n  | {fitting}\n")
   })
 }
@@ -1277,7 +1218,7 @@ const data_before_possessives = embed "before_possessives/"
 fn with_data_before_possessives(scenario: fn()) {
   scenarios.run(main, autostart: false, () => {
     start_on(data_before_possessives)
-    expect send("bob", "login bob sealing wax").starts_with("Welcome back, bob.")
+    log_in("bob", "bob")
     join(["cy"])
     scenario()
   })
@@ -1324,9 +1265,9 @@ test "a saved letter that needs a forbidden word with 's can still be written" {
       """)
     expect send("bob", "write 3 Mother's well, says mother.")
       == refused_for(3, "never mention ~mother~")
-    expect send("bob", "write 3 Mother's well.").starts_with("Your letter fits")
+    expect_written("3", "Mother's well.")
     expect send("cy", "reply [cat's cradle]").contains("is promised to letter 4")
-    expect send("bob", "write 4 Here's a [cat's cradle].").starts_with("Your letter fits")
+    expect_written("4", "Here's a [cat's cradle].")
   })
 }
 
@@ -1343,8 +1284,8 @@ test "a saved letter's leave to have a word with 's reaches no other word, reply
     // Letter 3 is saved again in the new form, and the others stay in the old one.
     expect send("cy", `reply 3 "mother's ring" ~rain~`).starts_with("Your reply joins")
     power_loss()
-    start(["--listen", "127.0.0.1:8090"])
-    _ = send("later", "login bob sealing wax")
+    start(["--listen", address])
+    log_in("later", "bob")
 
     text = "Mother's well, and has mother's ring."
     expect send("later", "write 3 {text} Father's ill.") == refused_for(3, "never mention ~father~")
@@ -1356,14 +1297,6 @@ test "a saved letter's leave to have a word with 's reaches no other word, reply
 
 // ## How marks are shown
 
-fn checklist_in(page: Str) -> List<Text> {
-  page.lines().filter_map(line => line.strip_prefix("  - ").map(it => Text(it)))
-}
-
-fn promised(object: Str, number: Int) -> Text {
-  "Refused: [{object}] is promised to letter {number}, which is still traveling."
-}
-
 test "a forbidden word is shown as it was first marked, before and after a restart" {
   with_server(() => {
     join(["ada", "bob"])
@@ -1374,7 +1307,7 @@ test "a forbidden word is shown as it was first marked, before and after a resta
       start([])
     }
 
-    for name in ["ada", "bob"] { _ = send("{name} again", "login {name} sealing wax") }
+    for name in ["ada", "bob"] { log_in("{name} again", name) }
     expect checklist_in(send("guest", "read 1"))
       == ["never mention ~λόγος~", "never mention ~Straße~", "never mention ~London~"]
     expect send("bob again", "write 1 STRASSE") == refused_for(1, "never mention ~Straße~")
@@ -1484,10 +1417,6 @@ fn with_first_data(scenario: fn()) {
   } else {
     with_saved(first_data, scenario)
   }
-}
-
-fn expect_written(numbers: Str, text: Str) {
-  expect send("bob", "write {numbers} {text}").starts_with("Your letter fits")
 }
 
 test "a mark that the first build saved is met or broken by the text that its checklist shows" {
@@ -1685,7 +1614,7 @@ test "postmarks fall due while the server is down, and setting the clock back me
     wait(3s)
     move_clock(-2h)
 
-    _ = send("later", "login bob sealing wax")
+    log_in("later", "bob")
     expect send("later", "write 1 Sun.").contains("it's a paradox now")
     expect send("later", "paradoxes").count("=== Paradox") == 1
     expect send("later", "write 3 Sun.").starts_with("Your letter fits")
