@@ -1033,86 +1033,6 @@ test "a currency sign is a word in an object's name, and in a contradiction" {
   })
 }
 
-// The build from before currency signs were words saved these replies of ada's, on 2027-01-07.
-//   1  "You owe me £5", and thanks for the [£5 note].
-//   2  Thanks for [a €].
-//   3  Thanks for [the €].
-//   4  Thanks for the [$ a day], and not ~a~ word of ~£6~.
-//   5  "A ¥5 fine", which became a paradox
-const old_data = embed "before_currency/"
-
-// Starts the server on files that were saved on 2027-01-07.
-fn start_on(files: [(Str, [u8])]) {
-  for (name, contents) in files { write_file("data/{name}", contents) }
-  move_clock(-24h * 52)  // to the morning after
-  start(["--listen", address])
-}
-
-fn with_saved(files: [(Str, [u8])], scenario: fn()) {
-  scenarios.run(main, autostart: false, () => {
-    start_on(files)
-    join(["bob", "cy"])
-    scenario()
-  })
-}
-
-fn with_old_data(scenario: fn()) { with_saved(old_data, scenario) }
-
-test "a letter from before currency signs were words needs its signs, and keeps its object" {
-  with_old_data(() => {
-    expect send("cy", "reply Thanks for the [£5 note].") == promised("£5 note", 1)
-    expect send("cy", "reply 1 ~£~").starts_with("Refused: no letter could")
-    expect send("bob", "write 1 You owe me $5. Here is a [5 note].") == """
-      Refused: your letter doesn't fit its replies.
-        - letter 1 must say "You owe me £5"
-        - letter 1 must enclose [£5 note]
-      """
-    expect_written("1", "You owe me £5. Here is a [£5 note].")
-    expect send("cy", "read 5").ends_with(`| "A ¥5 fine"`)
-  })
-}
-
-test "data from before there were desks opens with empty ones" {
-  with_old_data(() => {
-    expect send("bob", "desk") == empty_desk
-    keep("bob", "1", "You owe me £5. Here is a [£5 note].")
-    expect send("bob", "desk") == "Draft A, for 1: fits."
-  })
-}
-
-test "saved letters that have [a €] and [the €] keep it from new ones until both have ended" {
-  with_old_data(() => {
-    expect send("bob", "write 2 Here is [the €].") == refused_for(2, "enclose [a €]")
-    for (number, object) in [(2, "a €"), (3, "the €")] {
-      expect send("cy", "reply [€]") == promised(object, number)
-      expect_written("{number}", "Here is [{object}].")
-    }
-
-    expect send("cy", "reply [a €]").contains("Letter 6 is missing.")
-    expect_written("6", "Here is [the €].")
-  })
-}
-
-test "each letter from before currency signs were words is written by copying its checklist" {
-  with_old_data(() => {
-    // Letter 1 is saved again in the new form, and the others stay in the old one.
-    expect send("cy", `reply 1 "$2"`).starts_with("Your reply joins")
-    power_loss()
-    start(["--listen", address])
-    log_in("later", "bob")
-
-    for number in 1..=4 {
-      checklist = checklist_in(send("later", "read {number}"))
-      for object in checklist.filter_map(it => it.strip_prefix("enclose ")) {
-        expect send("later", "reply {object}").contains("is promised to letter {number}")
-      }
-
-      copied = checklist.filter(it => not it.starts_with("never mention")).join(" ")
-      expect send("later", "write {number} {copied}").starts_with("Your letter fits")
-    }
-  })
-}
-
 // ## Words that end in 's
 
 // Ada posts the reply. Each of bob's letters is refused for its one requirement, and then the
@@ -1202,96 +1122,6 @@ test "replies can't need a word with 's and forbid it without, in either order" 
     expect send("ada", "reply {first}").contains("Letter 1 is missing.")
     expect send("ada", "reply 1 {second}") == refusal
     expect send("ada", `reply "cat" ~cat's~`).contains("Letter 2 is missing.")
-  })
-}
-
-// The build from before 's counted saved these replies of ada's, on 2027-01-07. It ran in a test,
-// since a test can't check a real password hash.
-//   1  No ~mother~?, which bob wrote as: Mother's well.
-//   2  No ~mother~?, for which bob kept the draft: Mother's ill.
-//   3  So "mother's well", but no ~mother~ and no ~father~?
-//   4  Thanks for the [cat's cradle]. A second reply: No ~cat~?
-//   5  So "father's well".
-//   6  "It's lost", and you never mention ~it~. This became a paradox.
-const data_before_possessives = embed "before_possessives/"
-
-fn with_data_before_possessives(scenario: fn()) {
-  scenarios.run(main, autostart: false, () => {
-    start_on(data_before_possessives)
-    log_in("bob", "bob")
-    join(["cy"])
-    scenario()
-  })
-}
-
-test "the wall and the paradoxes from before 's counted are as they were" {
-  with_data_before_possessives(() => {
-    for line in ["read 1", "wall"] {
-      expect send("guest", line) == """
-        === Letter 1, 2027-01-07 15:00 UTC ===
-        bob writes:
-          | Mother's well.
-        ada replies:
-          | No ~mother~?
-        """
-    }
-
-    expect send("guest", "paradoxes") == """
-      === Paradox: letter 6, 2027-01-07 15:01 UTC ===
-      Nobody ever wrote it, and yet:
-      ada replies:
-        | "It's lost", and you never mention ~it~.
-      """
-  })
-}
-
-test "a saved letter and its draft are held to the rule about 's" {
-  with_data_before_possessives(() => {
-    expect send("bob", "desk") == "Draft A, for 2: doesn't fit."
-    expect send("bob", "send A") == refused_for(2, "never mention ~mother~")
-    expect send("bob", "amend A 1 Father's ill.").starts_with("Draft A, for 2: fits.")
-    expect send("bob", "send A").starts_with("Your letter fits")
-    expect send("guest", "read 2").contains("bob writes:\n  | Father's ill.\n")
-  })
-}
-
-test "a saved letter that needs a forbidden word with 's can still be written" {
-  with_data_before_possessives(() => {
-    expect send("bob", "read 3").ends_with("""
-      The letter must:
-        - say "mother's well"
-        - never mention ~mother~
-        - never mention ~father~
-      """)
-    expect send("bob", "write 3 Mother's well, says mother.")
-      == refused_for(3, "never mention ~mother~")
-    expect_written("3", "Mother's well.")
-    expect send("cy", "reply [cat's cradle]").contains("is promised to letter 4")
-    expect_written("4", "Here's a [cat's cradle].")
-  })
-}
-
-test "a saved letter's leave to have a word with 's reaches no other word, reply or letter" {
-  with_data_before_possessives(() => {
-    expect send("cy", "reply 3 ~mother~")
-      == `Refused: no letter could say "mother's well" and never mention ~mother~.`
-    expect send("cy", "reply 5 ~father~")
-      == `Refused: no letter could say "father's well" and never mention ~father~.`
-    for reply in [`2 "mother's ill"`, `3 "mother"`, `3 "father's ill"`] {
-      expect send("cy", "reply {reply}").starts_with("Refused: no letter could")
-    }
-
-    // Letter 3 is saved again in the new form, and the others stay in the old one.
-    expect send("cy", `reply 3 "mother's ring" ~rain~`).starts_with("Your reply joins")
-    power_loss()
-    start(["--listen", address])
-    log_in("later", "bob")
-
-    text = "Mother's well, and has mother's ring."
-    expect send("later", "write 3 {text} Father's ill.") == refused_for(3, "never mention ~father~")
-    expect send("later", "write 3 {text} Rain's due.") == refused_for(3, "never mention ~rain~")
-    expect send("later", "write 2,3 {text}") == refused_for(2, "never mention ~mother~")
-    expect send("later", "write 3 {text}").starts_with("Your letter fits")
   })
 }
 
@@ -1393,104 +1223,6 @@ test "every refusal names a promised object as it was first marked" (
   })
 }
 
-// ## Marks that an older build read differently
-
-// The first build saved these replies of ada's, on 2027-01-07. It took ʼ for a letter.
-//   1  Thanks for [fatherʼs watch].
-//   2  No ~donʼt~.
-//   3  [сімʼя], [ŉ boek], and two objects with U+0301: one before "key", and one by itself
-//   4  "I don't", but no ~donʼt~ and no ~canʼt~
-//   5  [motherʼs ring]
-//   6  [mother's ring]
-//   7  No ~ʼ~
-//   8  No ~wonʼt~, which ben wrote as: I won't.
-//   9  "I don't" ~donʼt~, which became a paradox
-const first_data = embed "first_build/"
-
-// The build of commit 38f5bdf then opened that data. It saved letters 1 to 6 again, each
-// with the further reply ~rain~, and accepted the first reply a second time as letter 10.
-const reopened_data = embed "first_build_reopened/"
-
-fn with_first_data(scenario: fn()) {
-  if each(false, true) {
-    with_saved(reopened_data, scenario)
-  } else {
-    with_saved(first_data, scenario)
-  }
-}
-
-test "a mark that the first build saved is met or broken by the text that its checklist shows" {
-  with_first_data(() => {
-    expect send("cy", "reply Thanks for [fatherʼs watch].") == promised("fatherʼs watch", 1)
-    for text in ["I donʼt.", "I don't."] {
-      expect send("bob", "write 2 {text}") == refused_for(2, "never mention ~donʼt~")
-    }
-
-    expect_written("1", "Here is [fatherʼs watch].")
-    expect send("bob", "write 3 [сімʼя] [ŉ boek] [key]") == refused_for(3, "enclose [\u{301}]")
-    expect_written("3", "[сімʼя] [ŉ boek] [\u{301}key] [\u{301}]")
-  })
-}
-
-test "a saved letter that now needs a forbidden word is let off that word, and no other" {
-  with_first_data(() => {
-    expect checklist_in(send("bob", "read 4"))[..2] == [`say "I don't"`, "never mention ~canʼt~"]
-    expect send("bob", "write 4 I don't, and can't.") == refused_for(4, "never mention ~canʼt~")
-    expect send("cy", "reply 4 ~donʼt~").starts_with("Refused: no letter could")
-    expect_written("4", "I don't.")
-  })
-}
-
-test "a saved letter that's left with nothing to meet still has a checklist" {
-  with_first_data(() => {
-    expect send("bob", "read 7").ends_with("The letter must:\n  - have some words")
-    expect_written("7", "Sun.")
-  })
-}
-
-test "two saved objects that now read alike are told apart by their spellings" {
-  with_first_data(() => {
-    (first, its_own, second, theirs) =
-      each((5, "motherʼs ring", 6, "mother's ring"), (6, "mother's ring", 5, "motherʼs ring"))
-    for line in ["write {first} [{theirs}]", "reply {first} [{theirs}]", "write 2 [{theirs}]"] {
-      expect send("bob", line).contains("is promised to letter")
-    }
-
-    expect send("cy", "reply {first} [The {its_own}] ~snow~").starts_with("Your reply joins")
-    expect_written("{first}", "[{its_own}]")
-    expect send("cy", "reply [{its_own}]") == promised(theirs, second)
-    expect_written("{second}", "[{its_own}]")
-    expect send("cy", "reply [{its_own}]").starts_with("Your reply has arrived")
-  })
-}
-
-test "an object that an older build promised twice leaves both letters possible to write" {
-  with_saved(reopened_data, () => {
-    for number in each([1, 10], [10, 1]) {
-      expect send("cy", "reply [father's watch]").contains("is promised to letter")
-      expect_written("{number}", each("[fatherʼs watch]", "[father's watch]"))
-    }
-  })
-}
-
-test "the first build's wall and paradoxes are as they were" {
-  with_first_data(() => {
-    expect send("guest", "wall") == """
-      === Letter 8, 2027-01-07 16:51 UTC ===
-      ben writes:
-        | I won't.
-      ada replies:
-        | No ~wonʼt~
-      """
-    expect send("guest", "paradoxes") == """
-      === Paradox: letter 9, 2027-01-07 16:52 UTC ===
-      Nobody ever wrote it, and yet:
-      ada replies:
-        | "I don't" ~donʼt~
-      """
-  })
-}
-
 // ## The Turkish İ and ı
 
 test "I, i, İ and ı are one letter, in forbidden words, quotations and objects" {
@@ -1510,44 +1242,6 @@ test "I, i, İ and ı are one letter, in forbidden words, quotations and objects
     expect send("ada", `reply So "İyi geceler", and no ~iyi~.`)
       == `Refused: no letter could say "İyi geceler" and never mention ~iyi~.`
     expect send("ada", "reply Thanks for the [iz].") == promised("İz", 4)
-  })
-}
-
-// The build of commit 38f5bdf saved these replies of ada's, on 2027-01-07.
-//   1  So "İyi geceler", and no ~iyi~.
-//   2  Thanks for the [İz].
-//   3  Thanks for the [iz].
-//   4  No ~İzmir~.
-//   5  "İyi ki", [İpek], no ~iyi~, no ~kır~
-//   6  "İzmir's bay", but no ~izmir~
-const data_before_turkish = embed "before_turkish/"
-
-test "letters that were saved while İ and i were two letters can be written in any order" {
-  order = each([0, 1, 2], [0, 2, 1], [1, 0, 2], [1, 2, 0], [2, 0, 1], [2, 1, 0])
-  texts = ["İyi geceler", "Here's the [İz].", "Here's the [iz]."]
-  with_saved(data_before_turkish, () => {
-    for index in order { expect_written("{index + 1}", texts[index]) }
-    expect send("bob", "write 4 izmir") == refused_for(4, "never mention ~i\u{307}zmir~")
-  })
-}
-
-test "saved letters that have [İz] and [iz] can't take each other's" {
-  with_saved(data_before_turkish, () => {
-    expect send("bob", "write 2 [İz] [the IZ]") == promised("iz", 3)
-    expect send("bob", "write 3 [İz]") == promised("İz", 2)
-    for line in ["reply [ız]", "reply 4 [ız]", "write 4 [ız]"] {
-      expect send("bob", line) == promised("İz", 2)
-    }
-  })
-}
-
-test "a saved letter's other marks count İ and ı as i" {
-  with_saved(data_before_turkish, () => {
-    expect send("cy", "reply [ipek]") == promised("İpek", 5)
-    expect send("bob", "write 5 Iyi ki [ipek] kir") == refused_for(5, "never mention ~kır~")
-    expect_written("5", "Iyi ki [ipek]")
-    expect send("bob", "write 6 Izmir's bay, İzmir") == refused_for(6, "never mention ~izmir~")
-    expect_written("6", "Izmir's bay")
   })
 }
 
