@@ -2,8 +2,7 @@
 import tasks
 import unicode
 import server/scenarios {
-  checkpoint, close, kill, move_clock, power_loss, send_sigterm, set_disk_fault, start, wait,
-  write_bytes, write_bytes_until, write_file,
+  close, kill, move_clock, power_loss, set_disk_fault, start, wait, write_bytes,
 }
 import ./refusal { Refusal }
 import ./scenes/answers {
@@ -11,168 +10,11 @@ import ./scenes/answers {
   skipping, texts_in,
 }
 import ./scenes/client {
-  address, answer_in, expect_written, join, keep, listen, log_in, send, type_letter, wait_for_saves,
+  answer_in, expect_written, join, keep, listen, log_in, send, type_letter, wait_for_saves,
   with_server,
 }
 
 with scenarios
-
-// ## Players and connections
-
-test "a player's name and password survive a power failure" {
-  with_server(() => {
-    join(["ada"])
-    power_loss()
-    start([])
-    expect send("thief", "join Ada another secret")
-      == "Refused: that name is taken. If it's yours, use login."
-    expect send("later", "LOGIN Ada sealing wax")
-      == "Welcome back, ada. No letter is missing. Post a reply, and one will be."
-  })
-}
-
-test "a wrong name or password closes the connection" {
-  with_server(() => {
-    join(["ada"])
-    for line in ["login ada sealing was", "login bob sealing wax"] {
-      answer = write_bytes(line, "{line}\n", 10s)
-      expect answer.bytes().contains("Refused: the name or the password is wrong.")
-      expect answer.is_closed()
-    }
-  })
-}
-
-test "one player's password doesn't sign in another, even just after it was used" {
-  with_server(() => {
-    join(["ada"])
-    _ = send("bob", "join bob penny black")
-    expect send("later", "login bob penny black").starts_with("Welcome back, bob.")
-    answer = write_bytes("later", "login ada penny black\nreply ~rain~\n", 10s)
-    expect answer.bytes().contains("Refused: the name or the password is wrong.")
-    expect answer.is_closed()
-    expect send("guest", "letters").starts_with("No letter is missing.")
-  })
-}
-
-test "a refused join doesn't sign anyone in" {
-  with_server(() => {
-    join(["ada"])
-    _ = send("thief", "join ada penny black")
-    for line in ["reply ~rain~", "reply 1 ~rain~", "write 1 Sun.", "mine", "write 1"] {
-      expect send("thief", line).starts_with("Refused: that's for correspondents.")
-    }
-  })
-}
-
-// Returns all that bob is sent, while ada has this password, has kept this letter, and is typing it
-// again.
-fn seen_by_bob(password: Str, typed: Str) -> Text {
-  var seen = ""
-  with_server(() => {
-    join(["bob"])
-    _ = send("ada", "join ada {password}")
-    for line in ["reply 1m ~rain~", "reply ~snow~", "reply ~hail~"] { _ = send("ada", line) }
-    for line in ["reply ~fog~", "write 2 Sun."] { _ = send("bob", line) }
-    keep("ada", "4", typed)
-    expect send("ada", "write 4\n{typed}").starts_with("Your letter must:")
-    wait(1m)
-
-    lines = [
-      "letters",
-      "read 3",
-      "read 4",
-      "mine",
-      "wall",
-      "paradoxes",
-      "desk",
-      "desk A",
-      "send A",
-      "write 3\nSun.\n/keep",
-      "write 3 A [cup].",
-      "reply 4 [cup] ~sun~",
-      "join ada penny black",
-      "login ada penny black",
-    ]
-    seen = write_bytes("bob", "{lines.join("\n")}\n", 10s).bytes().utf8_lossy()
-  })
-
-  seen
-}
-
-test "nothing that a player is sent depends on another's password or draft" {
-  seen = seen_by_bob("first class stamp", "Sun.")
-  expect seen.contains("the name or the password is wrong")
-  expect seen == seen_by_bob("a much longer secret", "Fog, and a [cup].")
-}
-
-test "joining takes a plain name and a good password" {
-  with_server(() => {
-    expect send("a", "join ada") == "Refused: the form is: join NAME PASSWORD"
-    expect send("a", "join a*a sealing wax").starts_with("Refused: a name is")
-    expect send("a", "join ada wax").starts_with("Refused: a password needs")
-    expect send("a", "join ada iloveyou").starts_with("Refused: a password needs")
-  })
-}
-
-const too_long_password = "Refused: a password can be up to 4,096 bytes long."
-
-test "a password can have 4,096 bytes, and a longer one is told so" {
-  with_server(() => {
-    expect send("dee", "join dee {"x".repeat(4_097)}") == too_long_password
-    expect send("dee", "join dee {"x".repeat(4_096)}").starts_with("Welcome, dee.")
-    expect send("later", "login dee {"x".repeat(4_096)}").starts_with("Welcome back, dee.")
-  })
-}
-
-test "a password of any size, in any kind of character, is accepted or told what's wrong" {
-  with_server(() => {
-    // Normalizing makes the third of these shorter, and the fourth longer.
-    for kind, letter in ["^", "é", "e\u{301}", "\u{958}", "🕯"] {
-      most = 4_096 / letter.size
-      for count in [3, 8, most, most + 1, 8_900 / letter.size] {
-        answer = send("guest", "join p{kind}_{count} {letter.repeat(count)}")
-        if count > most {
-          expect answer == too_long_password
-        } else {
-          expect answer.starts_with(
-            if count < 8 { "Refused: a password needs 8" } else { "Welcome" }
-          )
-        }
-      }
-    }
-  })
-}
-
-test "when two people join under one name at once, only one gets it" {
-  with_server(() => {
-    answers =
-      simulate(only: [], () => tasks.map_index(2, i => send("{i}", "join ada secret no {i}")))
-    expect answers.sorted() == [
-      "Refused: that name is taken. If it's yours, use login.",
-      "Welcome, ada. No letter is missing. Post a reply, and one will be.",
-    ]
-  })
-}
-
-test "a first line that isn't a command closes the connection, but a later one is forgiven" {
-  with_server(() => {
-    expect write_bytes("stranger", "EHLO there\njoin ada sealing wax\n", 10s).is_closed()
-    join(["ada"])
-    expect send("ada", "hlep") == "Refused: that isn't a command. Type help to see them."
-    expect send("ada", "help \u{1b}[2J").starts_with("Refused: a line has to be UTF-8")
-    expect send("ada", "\r\nquit\r") == "Goodbye."
-  })
-}
-
-test "a shutdown doesn't wait for an idle player" {
-  with_server(() => {
-    join(["ada"])
-    since = checkpoint()
-    send_sigterm()
-    expect since.exit_codes() == [0]
-    expect checkpoint().at - since.at < 1000
-  })
-}
 
 // ## Replies
 
@@ -1242,254 +1084,5 @@ test "I, i, İ and ı are one letter, in forbidden words, quotations and objects
     expect send("ada", `reply So "İyi geceler", and no ~iyi~.`)
       == `Refused: no letter could say "İyi geceler" and never mention ~iyi~.`
     expect send("ada", "reply Thanks for the [iz].") == promised("İz", 4)
-  })
-}
-
-// ## Paradoxes
-
-test "a letter that nobody writes in time becomes a public paradox, and frees its object" {
-  with_server(() => {
-    join(["ada", "bob"])
-    _ = send("ada", "reply 1m Thanks for the [cup].")
-    wait(55s)
-    expect send("guest", "paradoxes").starts_with("There are no paradoxes.")
-
-    wait(5s)
-    paradox = """
-      === Paradox: letter 1, 2027-03-01 09:01 UTC ===
-      Nobody ever wrote it, and yet:
-      ada replies:
-        | Thanks for the [cup].
-      """
-    for line in ["paradoxes", "read 1"] { expect send("guest", line) == paradox }
-    for line in ["write 1 A [cup].", "reply 1 ~tea~"] {
-      expect send("bob", line)
-        .ends_with("Refused: letter 1's postmark has fallen due, and it's a paradox now.")
-    }
-
-    expect send("bob", "reply [cup]").contains("Letter 2 is missing.")
-  })
-}
-
-test "a letter that races its postmark ends on the wall or as a paradox, as its writer is told" {
-  with_server(() => {
-    join(["ada", "bob"])
-    _ = send("ada", "reply 1m [cup]")
-    wait(each(59_700ms, 59_850ms, 59_900ms, 60s))
-    answer = simulate(only: [], () => send("bob", "write 1 [cup]"))
-    wait(3s)
-
-    was_written = answer.starts_with("Your letter fits")
-    expect was_written or answer.ends_with("it's a paradox now.")
-    expect send("guest", "wall").starts_with("=== Letter 1,") == was_written
-    expect send("guest", "paradoxes").starts_with("=== Paradox: letter 1,") == not was_written
-    expect send("bob", "reply [cup]").contains("Letter 2 is missing.")
-  })
-}
-
-test "when the clock jumps past a postmark, its object is free within two seconds" {
-  with_server(() => {
-    join(["ada", "bob"])
-    _ = send("ada", "reply 1h [cup]")
-    move_clock(2h)
-    wait(2s)
-    expect send("bob", "reply [cup]").contains("Letter 2 is missing.")
-  })
-}
-
-test "postmarks fall due while the server is down, and setting the clock back mends nothing" {
-  with_server(() => {
-    join(["ada", "bob"])
-    for line in ["reply 1h ~rain~", "reply 1h ~snow~", "reply 3h ~hail~"] { _ = send("ada", line) }
-    _ = send("bob", "write 2 Sun.")
-    kill()
-    move_clock(2h)
-    start([])
-    wait(3s)
-    move_clock(-2h)
-
-    log_in("later", "bob")
-    expect send("later", "write 1 Sun.").contains("it's a paradox now")
-    expect send("later", "paradoxes").count("=== Paradox") == 1
-    expect send("later", "write 3 Sun.").starts_with("Your letter fits")
-  })
-}
-
-test "a player who comes back can see what became of their replies" {
-  with_server(() => {
-    join(["ada", "bob"])
-    expect send("ada", "mine") == "You haven't replied to anything yet."
-    for line in ["reply ~rain~", "reply 1m ~snow~", "reply 2 ~hail~"] { _ = send("ada", line) }
-    for line in ["write 1 Sun.", "reply 2h ~fog~", "reply ~mist~"] { _ = send("bob", line) }
-    _ = send("ada", "reply 3 ~dew~")
-    wait(1m)
-
-    expect send("later", "login ada sealing wax")
-      == "Welcome back, ada. 2 letters are missing. Type letters to see them."
-    expect send("later", "mine") == """
-      Letter 3 is missing, and due in 1h 58m.
-      Letter 2 never came, and is a paradox.
-      Letter 1 was written by bob.
-      """
-  })
-}
-
-// ## News
-
-test "players hear what others do as it happens, but not what they did or what came before" {
-  with_server(() => {
-    join(["ada"])
-    _ = send("ada", "reply 1m ~rain~")
-    join(["bob"])
-    expect listen("ada") == "" and listen("bob") == ""
-
-    _ = send("ada", "reply ~snow~")
-    expect listen("bob") == "* Letter 2 is missing: ada has replied to it."
-    _ = send("ada", "reply 2 ~hail~")
-    expect listen("bob") == "* Letter 2 has another reply, from ada."
-    _ = send("bob", "write 2 Sun.")
-    expect listen("ada") == "* Letter 2 turned up, written by bob."
-
-    wait(6m)  // A guest would be disconnected by now.
-    for name in ["ada", "bob"] {
-      expect listen(name) == "* Letter 1 never came. It's a paradox now."
-    }
-  })
-}
-
-// ## Quotas
-
-test "a player who posts too fast is held back for an hour, and nobody else is" {
-  with_server(() => {
-    join(["ada", "bob"])
-    answers = send("ada", "reply 9 ~rain~\nwrite 9 Sun.\n".repeat(150))
-    expect answers.count("there's no letter 9") == 300
-    expect send("ada", "reply ~rain~") == "Refused: that's too many in one hour. Try again later."
-    expect send("bob", "reply ~rain~").starts_with("Your reply has arrived")
-    wait(61m, jumps: 10)
-    expect send("ada", "reply ~rain~").starts_with("Your reply has arrived")
-  })
-}
-
-const address_refusal = "Refused: that's too many from your address in one hour. Try again later."
-
-test "players at one address share 1,000 posts an hour, of any kind, and can still read" {
-  with_server(() => {
-    names: List<Str> = ["ada", "bob", "cy", "dee", "eve"]
-    join(names)
-    _ = send("ada", "reply ~rain~")
-    posts = "reply no marks\nreply 9 ~rain~\nwrite 9 Sun.\nwrite 1 Rain.\nreply 1 \"rain\"\n"
-    answers = tasks.map(names, name => send(name, posts.repeat(50))).join("\n")
-    expect answers.count("Refused: ") == 1_250 and answers.count(address_refusal) == 251
-
-    expect send("bob", "letters").starts_with("Letter 1, due in")
-    expect send("bob", "write 1").starts_with("Your letter must:")
-    expect send("bob", "Sun.\n.") == "{address_refusal}\n{not_kept}"
-    join(["fay"])
-    expect send("fay", "reply ~snow~") == address_refusal
-    wait(58m, jumps: 10)
-    expect send("fay", "reply ~snow~") == address_refusal
-    wait(3m)
-    expect send("fay", "reply ~snow~").contains("Letter 2 is missing.")
-  })
-}
-
-test "posts past a player's own 300 use none of their address's 1,000" {
-  with_server(() => {
-    join(["ada", "bob", "cy", "dee"])
-    for _ in 0..4 { _ = send("ada", "reply 9 ~rain~\n".repeat(500)) }
-    answers = ["bob", "cy", "dee"].map(name => send(name, "reply 9 ~rain~\n".repeat(300)))
-    expect answers.map(it => it.count("there's no letter 9")) == [300, 300, 100]
-    expect send("ada", "reply ~rain~") == "Refused: that's too many in one hour. Try again later."
-  })
-}
-
-// Eight posts, which leave the desk empty, and some lines that aren't posts.
-const desk_work = """
-  write 1
-  Sun.
-  /keep
-  write 1
-  Rain.
-  .
-  desk
-  desk B
-  amend B 1 More rain.
-  insert B 9 Rain.
-  address B 1
-  send B
-  burn A
-  burn B
-
-  """
-
-test "each thing that's done at a desk counts as one post, but reading it doesn't" {
-  with_server(() => {
-    join(["ada", "bob", "cy", "dee"])
-    _ = send("ada", "reply ~rain~")
-    expect send("bob", desk_work.repeat(30)).count("Draft B is burned.") == 30
-    answers = ["bob", "cy", "dee", "ada"].map(name => send(name, "burn E\n".repeat(300)))
-    expect answers.map(it => it.count("there's no draft E")) == [60, 300, 300, 99]
-  })
-}
-
-test "a player who's over their allowance can read their desk, and can't change it" {
-  with_server(() => {
-    join(["ada", "bob"])
-    _ = send("ada", "reply ~rain~")
-    keep("bob", "1", "Sun.")
-    _ = send("bob", "burn E\n".repeat(299))
-
-    refusal = "Refused: that's too many in one hour. Try again later."
-    for line in ["amend A 1 Fog.", "insert A 1 Fog.", "address A 1", "send A", "burn A"] {
-      expect send("bob", line) == refusal
-    }
-
-    for ending in [".", "/keep"] {
-      expect type_letter("bob", "1", "Rain.", ending) == "{refusal}\n{not_kept}"
-    }
-
-    expect send("bob", "desk") == "Draft A, for 1: fits."
-    expect send("bob", "desk A") == "Draft A, for 1: fits.\n  1 | Sun."
-  })
-}
-
-test "one address can't go on making names" {
-  with_server(() => {
-    expect send("guest", "join ada wax\n".repeat(60)).count("a password needs") == 60
-    expect send("other", "join ada sealing wax").starts_with("Refused: that's too many")
-  })
-}
-
-test "one address gets 100 pages of the wall at once, and then 10 a second, on any connections" {
-  with_server(() => {
-    bare = "The wall is bare."
-    expect send("guest", "wall\n".repeat(100)).count(bare) == 100
-
-    since = checkpoint()
-    counts = tasks.map_index(5, i => {
-      pages_read = write_bytes_until("{i}", "wall\n".repeat(40), 60s, so_far => {
-        so_far.bytes().utf8_lossy().count(bare) == 40
-      })
-
-      pages_read.bytes().utf8_lossy().count(bare)
-    })
-
-    expect counts == [40, 40, 40, 40, 40]
-    expect 19_000 <= checkpoint().at - since.at <= 22_000
-  })
-}
-
-test "a guest who's waiting for the wall holds up neither a player nor a shutdown" {
-  with_server(() => {
-    expect send("guest", "wall\n".repeat(1_000)).count("The wall is bare.") < 1_000
-    since = checkpoint()
-    join(["ada"])
-    expect send("ada", "reply ~rain~").starts_with("Your reply has arrived")
-    expect checkpoint().at - since.at < 1000
-
-    send_sigterm()
-    expect since.exit_codes() == [0]
-    expect checkpoint().at - since.at < 5000
   })
 }

@@ -1,0 +1,45 @@
+// What players are told of the post, as it happens and when they come back.
+import server/scenarios { wait }
+import ./client { join, listen, send, with_server }
+
+with scenarios
+
+test "players hear what others do as it happens, but not what they did or what came before" {
+  with_server(() => {
+    join(["ada"])
+    _ = send("ada", "reply 1m ~rain~")
+    join(["bob"])
+    expect listen("ada") == "" and listen("bob") == ""
+
+    _ = send("ada", "reply ~snow~")
+    expect listen("bob") == "* Letter 2 is missing: ada has replied to it."
+    _ = send("ada", "reply 2 ~hail~")
+    expect listen("bob") == "* Letter 2 has another reply, from ada."
+    _ = send("bob", "write 2 Sun.")
+    expect listen("ada") == "* Letter 2 turned up, written by bob."
+
+    wait(6m)  // A guest would be disconnected by now.
+    for name in ["ada", "bob"] {
+      expect listen(name) == "* Letter 1 never came. It's a paradox now."
+    }
+  })
+}
+
+test "a player who comes back can see what became of their replies" {
+  with_server(() => {
+    join(["ada", "bob"])
+    expect send("ada", "mine") == "You haven't replied to anything yet."
+    for line in ["reply ~rain~", "reply 1m ~snow~", "reply 2 ~hail~"] { _ = send("ada", line) }
+    for line in ["write 1 Sun.", "reply 2h ~fog~", "reply ~mist~"] { _ = send("bob", line) }
+    _ = send("ada", "reply 3 ~dew~")
+    wait(1m)
+
+    expect send("later", "login ada sealing wax")
+      == "Welcome back, ada. 2 letters are missing. Type letters to see them."
+    expect send("later", "mine") == """
+      Letter 3 is missing, and due in 1h 58m.
+      Letter 2 never came, and is a paradox.
+      Letter 1 was written by bob.
+      """
+  })
+}
