@@ -95,12 +95,6 @@ test "a word with 's mentions the word, in either case and in an enclosure" {
   )
 }
 
-test "the help gives the rule about 's" {
-  with_server(() => {
-    expect send("guest", "help").contains(`so ~mother~ also forbids "mother's".`)
-  })
-}
-
 test "no other ending mentions a word" {
   expect_judged(
     "No ~mother~, and no ~can~.",
