@@ -1,5 +1,5 @@
 import unicode
-import ./helpers { at_minute, forbidden, post, reply }
+import ./helpers { at_minute, forbidden, post, reply, typable_characters }
 import ./words { words_in }
 
 // Returns a letter that's due at minute 10, with these replies from ada.
@@ -92,12 +92,7 @@ pub fn upgraded(requirements: [Requirement]) -> Missing {
 
 test "whatever characters a saved mark has, the text on its checklist meets or breaks it" {
   set_time_limit(120s)
-  for code in 0..0x11_0000 {
-    char = Char.of(u32(code)) else continue
-    if unicode.category(char) is :unassigned | :private_use or char.is_unsafe_to_print() {
-      continue
-    }
-
+  for char in typable_characters() {
     if char is '[' | ']' { continue }  // No mark could have one inside it.
     for text in ["{char}", "{char}b{char}c{char}"] {
       if first_build_words(text) == words_in(text) { continue }

@@ -1,4 +1,5 @@
 import unicode
+import ./helpers { every_character }
 import ./requirements { find_contradiction }
 
 test "each mark in a reply is a requirement" {
@@ -125,13 +126,7 @@ test "a letter that says a quotation meets it, however its words are spelled" {
 }
 
 fn currency_signs() -> List<Text> {
-  var signs = List<Text>()
-  for code in 0..0x11_0000 {
-    char = Char.of(u32(code)) else continue
-    if unicode.category(char) is :currency_symbol { signs.push("{char}") }
-  }
-
-  signs
+  every_character().filter(char => unicode.category(char) is :currency_symbol).map(it => "{it}")
 }
 
 test "a quotation or an object is never met with another currency sign, or without its own" {

@@ -1,7 +1,5 @@
-import ./helpers { forbidden }
+import ./helpers { forbidden, phrase }
 import ./words { words_in }
-
-fn phrase(text: Str) -> Phrase { Phrase { written: text, words: words_in(text) } }
 
 fn letter() -> Contents {
   Contents { words: words_in("the the tide was late again"), objects: [phrase("brass key")] }

@@ -1,4 +1,4 @@
-import ./helpers { forbidden }
+import ./helpers { forbidden, phrase }
 import ./marks { read_letter, read_reply }
 
 table Token | typed: Str {
@@ -47,8 +47,6 @@ test "saved objects with different names keep different names" {
     }
   }
 }
-
-fn phrase(written: Str, words: [Text]) -> Phrase { Phrase { written, words } }
 
 test "a phrase that can't safely be read again keeps its words, and shows them" {
   expect reread([:object(phrase("$ a day", ["day"])), :unmentioned(forbidden("a"))])

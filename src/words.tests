@@ -1,3 +1,5 @@
+import ./helpers { typable_characters }
+
 test "case, punctuation and spacing don't count" {
   expect words_in("  The TIDE,\nwas—late (by 2)!") == ["the", "tide", "was", "late", "by", "2"]
   expect words_in("well-worn") == ["well", "worn"]
@@ -25,17 +27,7 @@ test "an object's name leaves out its article" {
 
 // Returns the first few characters that break the rule, out of all that a player could type.
 fn exceptions_to(rule: fn(Char) -> Bool) -> List<Char> {
-  var found = List<Char>()
-  for code in 0..0x11_0000 {
-    char = Char.of(u32(code)) else continue
-    if unicode.category(char) is :unassigned | :private_use or char.is_unsafe_to_print() {
-      continue
-    }
-
-    if not rule(char) { found.push(char) }
-  }
-
-  found.first_items(8)
+  typable_characters().filter(char => not rule(char)).first_items(8)
 }
 
 test "a character reads as the plain text that it stands for" {

@@ -1,6 +1,7 @@
 // Letters of several lines, and the lines that are skipped when their `write` is refused.
 import unicode
 import server/scenarios { wait, write_bytes }
+import ../helpers { every_character }
 import ./answers { empty_desk, not_kept, on_desk, refused_for, skipped_after, skipping }
 import ./client { answer_in, expect_written, join, keep, listen, send, with_server }
 
@@ -240,11 +241,7 @@ fn disguises_with(char: Char) -> List<Text> {
 }
 
 test "no line runs under what looks like a write and its numbers, whichever character is odd" {
-  var headings = List<Text>()
-  for code in 0..0x11_0000 {
-    char = Char.of(u32(code)) else continue
-    headings.append(disguises_with(char))
-  }
+  var headings = every_character().flat_map(char => disguises_with(char))
 
   // Each of these is a blank in Braille, a keycap, or has a Cyrillic or a Turkish letter.
   headings.extend(["\u{2800}write 1", "write 1\u{fe0f}\u{20e3}", "writ\u{435} 1", "WRİTE 1"])
