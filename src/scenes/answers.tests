@@ -25,6 +25,7 @@ pub fn checklist_in(page: Str) -> List<Text> { lines_after("  - ", page) }
 // Returns the lines of a page that players wrote.
 pub fn texts_in(page: Str) -> List<Text> { lines_after("  | ", page) }
 
-fn lines_after(margin: Str, page: Str) -> List<Text> {
-  page.lines().filter_map(line => line.strip_prefix(margin).map(it => Text(it)))
+// Returns the rest of each line that begins so.
+pub fn lines_after(start: Str, page: Str) -> List<Text> {
+  page.lines().filter_map(line => line.strip_prefix(start).map(it => Text(it)))
 }

@@ -5,6 +5,22 @@ import ./client { join, keep, log_in, send, with_server }
 
 with scenarios
 
+test "a quotation or an object is listed once for each spelling, and a forbidden word once" {
+  with_server(() => {
+    join(["ada", "bob"])
+    _ = send("ada", `reply "tea" [cup] ~rain~`)
+    listed: List<Text> = [
+      `say "tea"`,
+      "enclose [cup]",
+      "never mention ~rain~",
+      `say "Tea"`,
+      "enclose [a cup]",
+    ]
+    expect checklist_in(send("ada", `reply 1 "tea" "Tea" [cup] [a cup] ~Rain~`)) == listed
+    expect checklist_in(send("bob", "write 1 Rain.")) == listed.map(it => "letter 1 must {it}")
+  })
+}
+
 test "a forbidden word is shown as it was first marked, before and after a restart" {
   with_server(() => {
     join(["ada", "bob"])

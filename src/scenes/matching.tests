@@ -1,6 +1,6 @@
 // What counts as a mark, and as saying or mentioning a word.
 import server/scenarios
-import ./answers { on_desk, promised, refused_for }
+import ./answers { checklist_in, on_desk, promised, refused_for, texts_in }
 import ./client { expect_written, join, send, type_letter, with_server }
 
 with scenarios
@@ -81,6 +81,16 @@ test "a currency sign is a word in an object's name, and in a contradiction" {
     expect send("cy", `reply "a £5 fine" and no ~£~`)
       == `Refused: no letter could say "a £5 fine" and never mention ~£~.`
     expect send("cy", "reply No ~£5~") == "Refused: ~£5~ has to be a single word."
+  })
+}
+
+test "full-width marks make no claim, and punctuation inside a sum doesn't count" {
+  with_server(() => {
+    join(["ada", "bob"])
+    reply = "So \"I owe you £5\", and no \u{ff5e}mother\u{ff5e} or \u{ff3b}key\u{ff3d}."
+    expect checklist_in(send("ada", "reply {reply}")) == [`say "I owe you £5"`]
+    expect_written("1", "Mother, I owe you £5,000,000.")
+    expect texts_in(send("bob", "wall")) == ["Mother, I owe you £5,000,000.", reply]
   })
 }
 

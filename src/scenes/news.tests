@@ -1,6 +1,6 @@
 // What players are told of the post, as it happens and when they come back.
 import server/scenarios { wait }
-import ./client { join, listen, send, with_server }
+import ./client { expect_written, join, listen, send, with_server }
 
 with scenarios
 
@@ -41,5 +41,23 @@ test "a player who comes back can see what became of their replies" {
       Letter 2 never came, and is a paradox.
       Letter 1 was written by bob.
       """
+  })
+}
+
+test "a newcomer is told what's missing, and mine lists a player's newest 30 letters" {
+  with_server(() => {
+    join(["ada", "bob"])
+    _ = send("ada", "reply No ~rain~.")
+    expect send("cy", "join cy sealing wax")
+      == "Welcome, cy. One letter is missing. Type letters to see it."
+    expect_written("1", "Sun.")
+    for number in 2..=31 {
+      _ = send("ada", "reply No ~rain~.")
+      expect_written("{number}", "Sun.")
+    }
+
+    expect send("ada", "mine")
+      == List.filled_by(30, i => "Letter {31 - i} was written by bob.").join("\n")
+    expect send("bob", "mine") == "You haven't replied to anything yet."
   })
 }

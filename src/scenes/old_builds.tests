@@ -16,6 +16,9 @@ pub type OldData =
   //   8  No ~wonʼt~, which ben wrote as: I won't.
   //   9  "I don't" ~donʼt~, which became a paradox
   | first_build
+  // The same build read ŀ, U+0140, as part of a word.
+  //   1  No ~coŀlecció~.
+  | first_build_middle_dot
   // This is from before currency signs were words, and before there were desks.
   //   1  "You owe me £5", and thanks for the [£5 note].
   //   2  Thanks for [a €].

@@ -1,5 +1,6 @@
 // Postmarks, and the letters that nobody writes in time.
 import server/scenarios { kill, move_clock, start, wait }
+import ./answers { lines_after }
 import ./client { join, log_in, send, with_server }
 
 with scenarios
@@ -70,4 +71,25 @@ test "postmarks fall due while the server is down, and setting the clock back me
     expect send("later", "paradoxes").count("=== Paradox") == 1
     expect send("later", "write 3 Sun.").starts_with("Your letter fits")
   })
+}
+
+test "the paradoxes are in pages of five, in the order that they fell due" {
+  with_server(() => {
+    join(["ada"])
+    for _ in 0..6 {
+      _ = send("ada", "reply 1m No ~rain~.")
+      wait(1s)
+    }
+
+    wait(1m)
+    newest = send("ada", "paradoxes")
+    expect paradoxes_in(newest) == ["6"]
+    expect newest.ends_with("\nThis is page 2 of 2. For another, type paradoxes and its number.")
+    expect paradoxes_in(send("ada", "paradoxes 1")) == ["1", "2", "3", "4", "5"]
+    expect send("ada", "paradoxes 3") == "Refused: there's no such page. The last is 2."
+  })
+}
+
+fn paradoxes_in(page: Str) -> List<Text> {
+  lines_after("=== Paradox: letter ", page).map(rest => Text(rest.cut(',').0))
 }

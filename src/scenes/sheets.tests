@@ -2,8 +2,8 @@
 import unicode
 import server/scenarios { wait, write_bytes }
 import ../helpers { every_character }
-import ./answers { empty_desk, not_kept, on_desk, refused_for, skipped_after, skipping }
-import ./client { answer_in, expect_written, join, keep, listen, send, with_server }
+import ./answers { empty_desk, not_kept, on_desk, refused_for, skipped_after, skipping, texts_in }
+import ./client { answer_in, expect_written, join, keep, listen, send, type_letter, with_server }
 
 with scenarios
 
@@ -55,6 +55,16 @@ test "a typed letter that's canceled, unreadable or overtaken by a reply isn't p
   })
 }
 
+test "an ending is in lower case, and may be indented, but a letter's indents aren't kept" {
+  with_server(() => {
+    join(["ada", "bob"])
+    _ = send("ada", "reply No ~rain~.")
+    expect type_letter("bob", "1", "  Sun.\n/CANCEL\n/Keep", "  .").starts_with("Your letter fits")
+    expect texts_in(send("bob", "wall")) == ["Sun.", "/CANCEL", "/Keep", "No ~rain~."]
+    expect send("bob", "desk") == empty_desk
+  })
+}
+
 // ## Skipped lines
 
 test "a letter that's pasted just after someone else wrote it is skipped" {
@@ -89,6 +99,17 @@ test "any lines are skipped under mistyped numbers, but none under a letter of o
 
     expect send("bob", "write 1 Goodbye.") == refused_for(1, `say "hello"`)
     expect_written("1", "Hello.")
+  })
+}
+
+test "a write with anything else after its number skips nothing" {
+  with_server(() => {
+    join(["ada", "bob"])
+    _ = send("ada", "reply No ~rain~.")
+    expect send("bob", "write 1:") == "Refused: the form is: write NUMBER[,NUMBER...] [TEXT]"
+    expect send("bob", "desk") == empty_desk
+    expect_written("1", "and 2")
+    expect texts_in(send("bob", "wall")) == ["and 2", "No ~rain~."]
   })
 }
 

@@ -191,6 +191,15 @@ test "a saved letter that now needs a forbidden word is let off that word, and n
   })
 }
 
+test "a saved forbidden word that's now two forbids each" {
+  with_old_data(:first_build_middle_dot, () => {
+    join(["bob"])
+    expect checklist_in(send("bob", "read 1")) == ["never mention ~col~", "never mention ~lecció~"]
+    expect send("bob", "write 1 Una col.") == refused_for(1, "never mention ~col~")
+    expect_written("1", "Un llibre.")
+  })
+}
+
 test "a saved letter that's left with nothing to meet still has a checklist" {
   with_old_data(each(:first_build, :first_build_reopened), () => {
     join(["bob"])

@@ -1,7 +1,7 @@
 // Writing a missing letter, and reading it on the wall.
 import tasks
 import server/scenarios { move_clock, power_loss, start }
-import ./answers { texts_in }
+import ./answers { lines_after, texts_in }
 import ./client { join, log_in, send, wait_for_saves, with_server }
 
 with scenarios
@@ -58,8 +58,7 @@ test "the wall is in pages, in the order that its letters were written" {
     for _ in 0..6 { _ = send("ada", "reply ~rain~") }
     for number in reverse 1..=6 { _ = send("bob", "write {number} Sun.") }
 
-    first_page =
-      send("guest", "wall 1").lines().filter_map(line => line.strip_prefix("=== Letter "))
+    first_page = lines_after("=== Letter ", send("guest", "wall 1"))
     expect first_page.map(line => line[..1]) == ["6", "5", "4", "3", "2"]
     newest = send("guest", "wall")
     expect newest.starts_with("=== Letter 1,")
