@@ -3,10 +3,9 @@ import server/store
 import ./limits { max_replies_per_letter }
 import ./marks
 import ./names { Name }
+import ./old_data/upgrades
 import ./refusal { Refusal }
 import ./requirements { Phrase, Requirement, find_contradiction, is_consistent }
-import ./rereading { allow_needed_possessives, read_as_shown, was_consistent }
-import ./words { spelling_of }
 
 // Something that a player wrote.
 pub data Post {
@@ -42,49 +41,6 @@ pub type Missing {
   // allow(slow-guard): the limits on replies and their marks keep the list short.
   claim is_consistent(@requirements)
 
-pub Missing is store.Row {
-  version = 4
-  fn upgrade(take old: MissingV3) -> Missing {
-    Missing { due: old.due, replies: old.replies, requirements: read_as_shown(old.requirements) }
-  }
-}
-
-// A missing letter as it was saved while a mark's words could differ from those that it showed.
-type MissingV3 { due: Moment, replies: List<Post> = [], requirements: List<Requirement> = [] }
-  // allow(slow-guard): the limits on replies and their marks keep the list short.
-  claim is_consistent(@requirements)
-
-pub MissingV3 is store.Row {
-  version = 3
-  fn upgrade(take old: MissingV2) -> MissingV3 {
-    requirements = allow_needed_possessives(old.requirements)
-    MissingV3 { due: old.due, replies: old.replies, requirements }
-  }
-}
-
-// A missing letter as it was saved while "mother's" didn't mention ~mother~.
-type MissingV2 { due: Moment, replies: List<Post> = [], requirements: List<Requirement> = [] }
-  // allow(slow-guard): the limits on replies and their marks keep the list short.
-  claim was_consistent(@requirements)
-
-pub MissingV2 is store.Row {
-  version = 2
-  fn upgrade(take old: MissingV1) -> MissingV2 {
-    MissingV2 {
-      due: old.due,
-      replies: old.replies,
-      requirements: rereading.reread(old.requirements),
-    }
-  }
-}
-
-// A missing letter as it was saved while currency signs were punctuation.
-type MissingV1 { due: Moment, replies: List<Post> = [], requirements: List<Requirement> = [] }
-  // allow(slow-guard): the limits on replies and their marks keep the list short.
-  claim was_consistent(@requirements)
-
-pub MissingV1 is store.Row
-
 pub fn Missing.new(due: Moment) -> Missing { Missing { due } }
 
 pub fn Missing.is_overdue(self, now: Moment) -> Bool { now >= @due }
@@ -100,16 +56,6 @@ pub spec fn Missing.is_promised(self, name: List<Text>) -> Bool {
 
 pub fn Missing.has_object(self, name: List<Text>) -> Bool {
   @requirements.any(requirement => requirement is :object(object) and object.words == name)
-}
-
-// Its checklist has this object, and in the same spelling.
-pub fn Missing.spells(self, wanted: Phrase) -> Bool {
-  spelling = spelling_of(wanted.written)
-  @requirements.any(requirement => {
-    requirement is :object(object)
-      and object.words == wanted.words
-      and spelling_of(object.written) == spelling
-  })
 }
 
 pub fn Missing.add_reply(edit self, reply: Reply) {
@@ -137,4 +83,13 @@ pub fn Missing.adds_replies_to(self, earlier: Missing) -> Bool {
     and @replies.size > earlier.replies.size
     and @replies.starts_with(earlier.replies)
     and @requirements.starts_with(earlier.requirements)
+}
+
+// A letter that an older build saved is brought up to date as it's read.
+pub Missing is store.Row {
+  version = 4
+  fn upgrade(take old: upgrades.MissingV3) -> Missing {
+    requirements = upgrades.read_as_shown(old.requirements)
+    Missing { due: old.due, replies: old.replies, requirements }
+  }
 }

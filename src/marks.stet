@@ -1,8 +1,8 @@
 // Reads the marks in what players write: "a quotation", [an object] and a ~word~ never mentioned.
 import ./limits { max_letter_size, max_marks_per_reply, max_reply_size }
+import ./old_data/old_objects
 import ./refusal { Refusal }
 import ./requirements { Contents, Forbidden, Phrase, Requirement }
-import ./rereading { enclosed_name, name_with_article }
 import ./words { object_name, words_in }
 
 table Mark       | openers: Str | closers: Str {
@@ -60,6 +60,8 @@ fn Marked.requirement(self) -> Requirement {
   }
 }
 
+fn Marked.enclosure(self) -> Phrase { @phrase(old_objects.name_or_spelling(@text)) }
+
 pub fn read_reply(text: Str) -> List<Requirement> {
   // A word that's forbidden from now on is forbidden with 's too.
   claim if succeeds {
@@ -78,8 +80,8 @@ pub fn read_letter(text: Str) -> Contents {
   if text.size > max_letter_size { fail Refusal.letter_too_long }
   words = words_in(text)
   if words.is_empty() { fail Refusal.blank_letter }
-  enclosures = marked_parts(text, [:object]).map(part => part.phrase(enclosed_name(part.text)))
-  under_older_names =
-    enclosures.filter_map(it => Phrase { ..it, words: try name_with_article(it.written) })
-  Contents { words, objects: enclosures + under_older_names }
+  enclosures = marked_parts(text, [:object]).map(part => part.enclosure())
+
+  // An older build's letter may know [a £] by its article too, so that's listed under both names.
+  Contents { words, objects: enclosures + old_objects.with_their_articles(enclosures) }
 }

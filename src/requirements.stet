@@ -19,8 +19,8 @@ pub type Requirement =
   | quote(Phrase)
   | object(Phrase)
   | unmentioned(Forbidden)  // either as it is or with 's
-  // This allows the word with 's. No reply makes one, and rereading.stet says which letters have
-  // it.
+  // This allows the word with 's. No reply makes one, and old_data/upgrades.stet says which letters
+  // have it.
   | unmentioned_exactly(Forbidden)
 
 // Completes the sentence "The letter must …".

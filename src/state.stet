@@ -8,9 +8,9 @@ import ./letters { Missing, Post, Reply }
 import ./limits { max_news_items, max_replies_per_letter, max_traveling_per_player }
 import ./names { Name }
 import ./news { News }
+import ./old_data/old_objects
 import ./refusal { Refusal }
 import ./requirements { Phrase, Requirement, is_consistent }
-import ./rereading { names_with_articles }
 
 data Player { password_hash: Text }
 
@@ -277,7 +277,7 @@ spec fn State.is_own(self, object: Phrase, numbers: [Int], other: Int) -> Bool {
 }
 
 spec fn State.spells(self, number: Int, object: Phrase) -> Bool {
-  @traveling.row(number) is some(missing) and missing.spells(object)
+  @traveling.row(number) is some(missing) and old_objects.has_spelling(missing, object)
 }
 
 // No letter but these is promised an object whose name reads the same, unless this one is theirs.
@@ -318,13 +318,14 @@ fn State.check_object_is_free(self, object: Phrase, numbers: [Int]) {
 // Returns whether the object is these letters' own, though the other has one of that name.
 fn State.is_theirs(self, object: Phrase, numbers: [Int], other: Missing) -> Bool {
   numbers.any(own => @traveling.get(own) is some(it) and it.has_object(object.words))
-    and (numbers.any(own => @traveling.get(own) is some(it) and it.spells(object))
-      or not other.spells(object))
+    and (numbers.any(
+      own => @traveling.get(own) is some(it) and old_objects.has_spelling(it, object)
+    ) or not old_objects.has_spelling(other, object))
 }
 
 // No other letter has the object, under this name or an older one.
 spec fn State.may_promise(self, object: Phrase, number: Int) -> Bool {
-  @is_free(object, [number]) and every older in names_with_articles(object.words) {
+  @is_free(object, [number]) and every older in old_objects.names_with_articles(object.words) {
     @is_free(Phrase { ..object, words: older }, [number])
   }
 }
@@ -339,7 +340,7 @@ fn State.check_promises(self, number: Int, missing: Missing) {
 
   for object in missing.objects() {
     @check_object_is_free(object, [number])
-    for older in names_with_articles(object.words) {
+    for older in old_objects.names_with_articles(object.words) {
       @check_object_is_free(Phrase { ..object, words: older }, [number])
     }
   }

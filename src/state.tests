@@ -1,5 +1,5 @@
 import ./helpers { at_minute, letter, reply }
-import ./letters { Kind, first_build_mark, upgraded }
+import ./old_data/upgrades { Kind, first_build_mark, upgraded }
 
 test "an object is promised to one traveling letter, however it's spelled" {
   var state = State {}

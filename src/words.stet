@@ -1,4 +1,5 @@
-// Says what a word is. Replies and letters are compared by their words, and by nothing else.
+// Says what a word is, since replies and letters are compared by their words. A missing letter is
+// saved with its words, so a change here needs a new step in old_data/upgrades.stet.
 import unicode
 
 // What different keyboards type for one.
@@ -6,14 +7,11 @@ const apostrophes = "'’‘ʼ`´＇"
 
 // Returns the words in order and in lower case. Punctuation separates words, except for an
 // apostrophe inside one, so that "I can't" doesn't pass for "I can". A currency sign is a word.
-pub fn words_in(text: Str) -> List<Text> { older_words_in(text).map(word => with_plain_i(word)) }
-
-// The words as they were read while İ and ı weren't i. Upgrades of saved letters rely on this.
-pub fn older_words_in(text: Str) -> List<Text> {
+pub fn words_in(text: Str) -> List<Text> {
   plain = text.char_list().map(char => spell_out(char)).join("")
   runs = unicode.split_where(plain, char => not is_in_word(char))
   runs
-    .map(run => unicode.name_key(unicode.nfkc(trim_word(run))))
+    .map(run => with_plain_i(unicode.name_key(unicode.nfkc(trim_word(run)))))
     .filter(word => not word.is_empty())
 }
 
@@ -55,7 +53,7 @@ fn is_in_word(char: Char) -> Bool {
 
 fn is_alphanumeric(char: Char) -> Bool { unicode.is_letter(char) or unicode.is_digit(char) }
 
-fn is_accent(char: Char) -> Bool { unicode.category(char) is :nonspacing_mark | :spacing_mark }
+pub fn is_accent(char: Char) -> Bool { unicode.category(char) is :nonspacing_mark | :spacing_mark }
 
 fn is_currency(char: Char) -> Bool { unicode.category(char) is :currency_symbol }
 
@@ -64,19 +62,8 @@ pub fn is_currency_sign(word: Str) -> Bool { word.chars.all(char => is_currency(
 pub const articles: List<Text> = ["a", "an", "the"]
 
 // Returns the words that identify an object, so that "a brass key" is "the Brass Key".
-pub fn object_name(text: Str) -> List<Text> { without_articles(words_in(text)) }
-
-pub fn without_articles(take words: List<Text>) -> List<Text> {
+pub fn object_name(text: Str) -> List<Text> {
+  var words = words_in(text)
   while words.size > 1 and articles.has(words[0]) { _ = words.remove(0) }
   words
-}
-
-// Returns what an older build could tell two spellings of one name apart by: each kind of i, each
-// ʼ, which was a letter, and each accent that stands by itself.
-pub fn spelling_of(text: Str) -> Text {
-  telling = unicode.split_where(unicode.name_key(text), char => {
-    not (char is 'i' | 'ı' | 'ʼ' or is_accent(char)) or unicode.is_default_ignorable(char)
-  })
-
-  telling.join("")
 }
