@@ -19,9 +19,13 @@ pub type Requirement =
   | quote(Phrase)
   | object(Phrase)
   | unmentioned(Forbidden)  // either as it is or with 's
-  // This allows the word with 's. No reply makes one, and old_data/upgrades.stet says which letters
-  // have it.
+  // This allows the word with 's. No reply makes one, and only old_data/upgrades.stet does.
   | unmentioned_exactly(Forbidden)
+
+// The word that's never to be mentioned, whether or not it's allowed with 's.
+pub fn Requirement.as_forbidden(self) -> Forbidden? {
+  if self is :unmentioned(it) | :unmentioned_exactly(it) { it } else { none }
+}
 
 // Completes the sentence "The letter must …".
 pub fn Requirement.describe(self) -> Text {
@@ -36,10 +40,7 @@ pub fn Requirement.describe(self) -> Text {
 pub fn describe_all(requirements: [Requirement]) -> List<Text> {
   var lines = List<Text>(), listed = Set<Text>()
   for requirement in requirements {
-    if requirement is :unmentioned(it) | :unmentioned_exactly(it) and not listed.add(it.word) {
-      continue
-    }
-
+    if requirement.as_forbidden() is some(it) and not listed.add(it.word) { continue }
     lines.push(requirement.describe())
   }
 
@@ -78,8 +79,7 @@ pub fn Contents.satisfies(self, requirement: Requirement) -> Bool {
   match requirement {
     :quote(quote) => has_quote(@words, quote.words)
     :object(object) => @objects.any(enclosed => enclosed.words == object.words)
-    :unmentioned(_) | :unmentioned_exactly(_) =>
-      not requirement.forbidden_words().any(word => @has_word(word))
+    else => not requirement.forbidden_words().any(word => @has_word(word))
   }
 }
 
@@ -120,7 +120,7 @@ pub fn find_contradiction(requirements: [Requirement]) -> Contradiction? {
   claim (result is none) == is_consistent(requirements)
 
   for complaint in requirements {
-    :unmentioned(marked) | :unmentioned_exactly(marked) = complaint else continue
+    marked = complaint.as_forbidden() else continue
     forbidden = complaint.forbidden_words()
     for other in requirements {
       if forbidden.any(it => other.needs_word(it)) {

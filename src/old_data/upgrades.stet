@@ -49,9 +49,11 @@ pub MissingV3 is store.Row {
 
 // There was no contradiction while "mother's" didn't mention ~mother~.
 spec fn was_consistent(saved: [Requirement]) -> Bool {
-  every complaint in saved {
-    if complaint is :unmentioned(it) | :unmentioned_exactly(it) { none_needs(saved, it.word) }
-  }
+  every mark in saved { not forbids_a_needed_word(mark, saved) }
+}
+
+spec fn forbids_a_needed_word(mark: Requirement, marks: [Requirement]) -> Bool {
+  mark is :unmentioned(it) | :unmentioned_exactly(it) and not none_needs(marks, it.word)
 }
 
 // ## Step 1: currency signs are words
@@ -63,7 +65,7 @@ fn add_currency_signs(saved: [Requirement]) -> List<Requirement> {
   saved.map(requirement => match requirement {
     :quote(quote) => :quote(with_words(quote, old_words.words_in(quote.written), saved))
     :object(object) => :object(object_with_signs(object, saved))
-    :unmentioned(_) | :unmentioned_exactly(_) => requirement
+    else => requirement
   })
 }
 
@@ -84,9 +86,7 @@ fn name_with_signs(written: Str) -> List<Text> {
 
 // New words mustn't make a contradiction, as [$ a day] would beside ~a~. It was saved as [day].
 fn with_words(phrase: Phrase, take words: List<Text>, saved: [Requirement]) -> Phrase {
-  if saved.any(
-    other => other is :unmentioned(it) | :unmentioned_exactly(it) and words.has(it.word)
-  ) {
+  if saved.any(other => other.as_forbidden() is some(it) and words.has(it.word)) {
     return as_it_was_read(phrase)
   }
 
@@ -157,13 +157,10 @@ fn allow_needed_words(marks: [Requirement]) -> List<Requirement> {
   claim was_consistent(result)
 
   // It's let off nothing else.
-  claim every mark in marks {
-    result.has(mark)
-      or (mark is :unmentioned(it) | :unmentioned_exactly(it) and not none_needs(marks, it.word))
-  }
+  claim every mark in marks { result.has(mark) or forbids_a_needed_word(mark, marks) }
 
   marks.filter(mark => {
-    :unmentioned(it) | :unmentioned_exactly(it) = mark else return true
-    not marks.any(other => other.needs_word(it.word))
+    forbidden = mark.as_forbidden() else return true
+    not marks.any(other => other.needs_word(forbidden.word))
   })
 }
