@@ -30,10 +30,7 @@ pub fn numbered(lines: [Text]) -> Text {
   rows.join("\n")
 }
 
-// Several replies may make the same claim, so a repeated item is listed once.
-pub fn bullets(items: [Text]) -> Text {
-  Set.of(items).keys().map(item => wrap(item, "  - ", "    ")).join("\n")
-}
+pub fn bullets(items: [Text]) -> Text { items.map(item => wrap(item, "  - ", "    ")).join("\n") }
 
 // Gives "Letter 3", or "Letters 3, 4 and 7".
 pub fn letters_numbered(numbers: [Int]) -> Text {

@@ -5,7 +5,7 @@ import ./layout { bullets, date_and_time, in_margin, letters_numbered, numbered,
 import ./letters { Missing, Post }
 import ./names { Name }
 import ./refusal { Refusal }
-import ./requirements { Requirement, describe_all }
+import ./requirements { Requirement, describe_without_repeats }
 import ./state { State }
 
 const letters_per_page = 10
@@ -214,6 +214,6 @@ fn checklist(requirements: [Requirement]) -> Text {
   if requirements.is_empty() {
     bullets(["have some words"])
   } else {
-    bullets(describe_all(requirements))
+    bullets(describe_without_repeats(requirements))
   }
 }

@@ -3,7 +3,7 @@ import ./limits {
   max_letter_lines, max_letter_size, max_letters_at_once, max_marks_per_reply, max_password_size,
   max_replies_per_letter, max_reply_size, max_traveling_per_player,
 }
-import ./requirements { Contradiction, Requirement, describe_all }
+import ./requirements { Contradiction, Requirement, describe_without_repeats }
 
 pub data Unmet { number: Int, requirement: Requirement }
 
@@ -98,7 +98,7 @@ pub fn Refusal.explanation(self) -> Text {
 fn list_unmet(unmet: [Unmet]) -> Text {
   var lines = List<Text>()
   for same_letter in unmet.chunks_by(it => it.number) {
-    for line in describe_all(same_letter.map(it => it.requirement)) {
+    for line in describe_without_repeats(same_letter.map(it => it.requirement)) {
       lines.push("letter {same_letter[0].number} must {line}")
     }
   }

@@ -36,15 +36,16 @@ pub fn Requirement.describe(self) -> Text {
   }
 }
 
-// Describes each in turn. A word that's forbidden twice is only given as it was first marked.
-pub fn describe_all(requirements: [Requirement]) -> List<Text> {
-  var lines = List<Text>(), listed = Set<Text>()
+// Describes each in turn. Several replies may make one claim, so a quotation or an object is given
+// once for each spelling, and a forbidden word just once, as it was first marked.
+pub fn describe_without_repeats(requirements: [Requirement]) -> List<Text> {
+  var lines = Set<Text>(), listed_words = Set<Text>()
   for requirement in requirements {
-    if requirement.as_forbidden() is some(it) and not listed.add(it.word) { continue }
-    lines.push(requirement.describe())
+    if requirement.as_forbidden() is some(it) and not listed_words.add(it.word) { continue }
+    lines.add(requirement.describe())
   }
 
-  lines
+  lines.keys()
 }
 
 fn Requirement.forbidden_words(self) -> List<Text> {
