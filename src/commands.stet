@@ -1,5 +1,4 @@
 // Turns the lines that a player types into commands.
-import unicode
 import ./desks { Label, Revision }
 import ./limits { longest_journey, max_letters_at_once, shortest_journey, usual_journey }
 import ./names { Name, parse_name }
@@ -34,10 +33,7 @@ pub fn read_text(line: [u8]) -> Text {
   text
 }
 
-pub fn read_command(line: [u8]) -> Command {
-  if line.any(byte => not is_plain(Char(byte))) and is_heading(line) { fail Refusal.odd_heading }
-  parse(read_text(line))
-}
+pub fn read_command(line: [u8]) -> Command { parse(read_text(line)) }
 
 fn parse(line: Str) -> Command {
   claim if succeeds and result is :first_reply(journey, _) { 1m <= journey <= 168h }
@@ -71,50 +67,7 @@ fn parse(line: Str) -> Command {
   }
 }
 
-// A heading looks like `write` and at most some numbers, however mistyped, so a letter may be under
-// it.
-pub fn is_heading(line: [u8]) -> Bool {
-  look = look_of(line).lower_ascii()
-  (verb, rest) = unicode.split_prefix_where(look.trim(), char => unicode.is_letter(char))
-  looks_like_write(verb.char_list()) and is_only_numbers(rest)
-}
-
-// A letter of another alphabet among the others, such as a Cyrillic е, may be a look-alike.
-fn looks_like_write(verb: [Char]) -> Bool {
-  write = "write".char_list()
-  verb.size == write.size
-    and verb.any(char => is_plain(char))
-    and every i in 0..write.size { verb[i] == write[i] or not is_plain(verb[i]) }
-}
-
-// Returns the plain text that a line could be taken for. One that isn't UTF-8 is read as Latin-1.
-fn look_of(line: [u8]) -> Text {
-  chars = line.utf8()?.char_list() else line.map(byte => Char(byte))
-  var look = ""
-  for char in chars {
-    if is_plain(char) {
-      look.push_char(char)
-    } else if unicode.is_digit(char) {
-      look.push('0')
-    } else if not is_easily_missed(char) {
-      look.add(unicode.nfkc("{char}"))
-    }
-  }
-
-  look
-}
-
-fn is_plain(char: Char) -> Bool { char is ' '..='~' | '\t' }
-
-fn is_easily_missed(char: Char) -> Bool {
-  char.is_space()
-    or char.is_unsafe_to_print()
-    or unicode.is_default_ignorable(char)
-    or unicode.category(char) is :format | :nonspacing_mark | :enclosing_mark
-    or char == '\u{2800}'  // the blank in Braille
-}
-
-fn is_only_numbers(text: Str) -> Bool {
+pub fn is_only_numbers(text: Str) -> Bool {
   text.chars.all(char => char is '0'..='9' | ',' | '#' or char.is_space())
 }
 

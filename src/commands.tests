@@ -25,20 +25,6 @@ test "a letter of one line needs more than digits, commas, # and spaces" {
   expect parse("write 1 2.") == :write([1], "2.")
 }
 
-test "a heading has nothing after write but digits, commas, # and spaces" {
-  expect is_heading(each("write", " WRITE\t#1, 2 ", "write 1 2", "write1", "write ,"))
-  expect not is_heading(each("", "1", "writer", "write 1.", "write 1 So", "write -1", "read 1"))
-  expect not is_heading(concat(["write 1", [u8(0xff)]]))
-}
-
-test "an odd character doesn't make a heading of any other line" {
-  line =
-    each("write 1 So", "write 1 母", "write 1 ½", "write 1 🔑", "wr ite 1", "слово 1", "read 1")
-  expect not is_heading("{each("", "\u{a0}")}{line}")
-  expect read_command("write 1 So\u{a0}\u{200b}") == :write([1], "So\u{a0}\u{200b}")
-  expect read_command("\tWRITE\t1 ") == :start_sheet([1])
-}
-
 test "a draft's label is one letter, in either case" {
   expect parse("desk") == :desk
   expect parse(each("desk a", " DESK  A ")) == :show_draft("A")

@@ -3,6 +3,15 @@ import ./commands
 import ./limits { max_letter_lines, max_letter_size }
 import ./refusal { Refusal }
 
+pub table Ending | typed: Str {
+  send           | "."
+  keep           | "/keep"
+  cancel         | "/cancel"
+}
+
+// Returns how the line ends a letter, if it does.
+pub fn ending_in(line: [u8]) -> Ending? { Ending.all.first_where(it => line.trim() == it.typed) }
+
 // A bad line is only reported when the letter ends. Otherwise the lines that were pasted after it
 // would run as commands.
 pub type Sheet {

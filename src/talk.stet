@@ -10,14 +10,15 @@ import server/rate
 import server/saved_state
 import ./accounts
 import ./commands { Command }
-import ./sheets { Sheet }
 import ./desks { Desks, Label }
+import ./headings
 import ./limits { max_letter_size, max_wall_pages_at_once, max_wall_pages_per_second }
 import ./names { Name }
 import ./news
 import ./pages
 import ./posting
 import ./refusal { Refusal }
+import ./sheets { Ending, Sheet }
 import ./state { State, database }
 
 const max_line_size = max_letter_size + 1_000  // The rest is room for the command.
@@ -39,16 +40,21 @@ pub const options: listener.Options = listener.Options {
   limits: tasks.Limits { cpu: :per_slice(10s), memory: (8 << 20) + account.hash_memory_bytes },
 }
 
+// What a connection's next line is taken as.
+type Place =
+  | at_counter      // a command
+  | writing(Sheet)  // a line of this letter
+  | skipping        // a line of a letter whose heading was refused
+
 type Session {
   player: Name? = none,
   news_heard: Int = 0,
-  sheet: Sheet? = none,
-  is_skipping: Bool = false,  // the lines of a letter that has no sheet to go on
+  place: Place = :at_counter,
   has_sent_command: Bool = false,
   is_over: Bool = false,
 }
 
-fn Session.is_in_letter(self) -> Bool { @sheet is not none or @is_skipping }
+fn Session.is_in_letter(self) -> Bool { @place is not :at_counter }
 
 pub fn handle_connection(edit connection: listener.Connection) {
   // Nobody is signed in under a name unless they've just taken it, or given its password.
@@ -103,7 +109,7 @@ fn Session.answer(edit self, edit connection: listener.Connection, line: [u8]) -
   claim @player == old @player or Session.sign_in(_, @player else "") called
 
   // No line runs as a command from a letter's heading to its end, whatever became of the heading.
-  claim if succeeds and commands.is_heading(line) and not ends_letter(line) {
+  claim if succeeds and headings.is_heading(line) and not ends_letter(line) {
     @is_in_letter() or @is_over
   }
 
@@ -112,22 +118,6 @@ fn Session.answer(edit self, edit connection: listener.Connection, line: [u8]) -
     @is_in_letter() and result is none
   }
 
-  if @is_skipping {
-    if not ends_letter(line) { return none }
-    @is_skipping = false
-    return "Nothing was sent."
-  }
-
-  page = @carry_out(edit connection, line)
-  @is_skipping = commands.is_heading(line) and @sheet is none and not @is_over
-  if @is_skipping { page.map(it => "{it}\n{pages.skipping}") } else { page }
-}
-
-fn ends_letter(line: [u8]) -> Bool {
-  line.trim() == "." or line.trim() == "/keep" or line.trim() == "/cancel"
-}
-
-fn Session.carry_out(edit self, edit connection: listener.Connection, line: [u8]) -> Text? {
   // Names are free, so whatever a line adds to the post office is rationed by its address.
   claim before saved_state.Database.change {
     any listener.Connection.source(_) returned source {
@@ -137,24 +127,50 @@ fn Session.carry_out(edit self, edit connection: listener.Connection, line: [u8]
     }
   }
 
-  // A sheet is only refused at its end, and one that's kept doesn't fail.
-  ending = if @sheet is none { "" } else { "\n{pages.not_kept}" }
-  {
-    if @sheet.take() is some(sheet) { return @continue_sheet(sheet, line, connection.source()) }
+  if @is_in_letter() {
+    @answer_in_letter(line, connection.source())
+  } else {
+    @answer_at_counter(edit connection, line)
+  }
+}
+
+spec fn ends_letter(line: [u8]) -> Bool {
+  line.trim() == "." or line.trim() == "/keep" or line.trim() == "/cancel"
+}
+
+// A change that certainly wasn't saved is refused. Of any other, the player can only be warned.
+fn answer_unsaved(failure: error.Error) -> Text {
+  Log.line("can't save a change: {failure}")
+  if failure.had_no_effect() { fail Refusal.busy }
+  "The post office can't tell whether that was saved. Look before you send it again."
+}
+
+// ## At the counter
+
+fn Session.answer_at_counter(edit self, edit connection: listener.Connection, line: [u8]) -> Text? {
+  if not headings.is_heading(line) {
     if line.trim().is_empty() { return none }
+    return @answer_command(edit connection, line)
+  }
+
+  page = if headings.has_odd_character(line) {
+    @refuse(:odd_heading)
+  } else {
+    @answer_command(edit connection, line)
+  }
+
+  if @is_in_letter() or @is_over { return page }
+  @place = :skipping
+  "{page}\n{pages.skipping}"
+}
+
+fn Session.answer_command(edit self, edit connection: listener.Connection, line: [u8]) -> Text {
+  {
     command = commands.read_command(line)
     @has_sent_command = true
-    @run(edit connection, command)
-  } catch e {
-    match e {
-      Refusal(refusal) => "{@refuse(refusal)}{ending}"
-      listener.EndReason(reason) => fail reason
-      error.Error(failure) => {
-        Log.line("can't save a change: {failure}")
-        if failure.had_no_effect() { return "{@refuse(:busy)}{ending}" }
-        "The post office can't tell whether that was saved. Look before you send it again."
-      }
-    }
+    @run(edit connection, command) catch error.Error(failure) { answer_unsaved(failure) }
+  } catch Refusal(refusal) {
+    @refuse(refusal)
   }
 }
 
@@ -262,39 +278,56 @@ fn wait_for_turn_at_wall(edit connection: listener.Connection) {
   }
 }
 
-// The letter is checked in full when it's sent. This only saves the player from writing in vain.
-fn Session.start_sheet(edit self, numbers: [Int]) -> Text {
-  author = @author()
-  state = database.state()
-  awaited = state.open_to(author, numbers, Clock.now())
-  @sheet = Sheet(numbers)
-  pages.blank_sheet(awaited, state.desks.is_full(author))
-}
-
-fn Session.continue_sheet(edit self, take sheet: Sheet, line: [u8], source: u64) -> Text? {
-  claim before posting.letter_or_draft(author, numbers, _, _) {
-    old @player == author and numbers == (old sheet).numbers
-  }
-
-  claim before posting.keep(author, _, _) { old @player == author }
-
-  if line.trim() == "." {
-    return posting.letter_or_draft(@author(), sheet.numbers, sheet.finish(), source)
-  }
-
-  if line.trim() == "/keep" { return posting.keep(@author(), sheet, source) }
-  if line.trim() == "/cancel" { return "You tear the letter up." }
-  sheet.add_line(line)
-  @sheet = sheet
-  none
-}
-
 fn Session.sign_in(edit self, name: Name) {
   @player = name
   @news_heard = database.state().latest_news
 }
 
 fn Session.author(self) -> Name { @player else fail Refusal.signed_out }
+
+// ## In a letter
+
+// The letter is checked in full when it's sent. This only saves the player from writing in vain.
+fn Session.start_sheet(edit self, numbers: [Int]) -> Text {
+  author = @author()
+  state = database.state()
+  awaited = state.open_to(author, numbers, Clock.now())
+  @place = :writing(Sheet(numbers))
+  pages.blank_sheet(awaited, state.desks.is_full(author))
+}
+
+// Only the line that ends the letter is answered.
+fn Session.answer_in_letter(edit self, line: [u8], source: u64) -> Text? {
+  // It's the signed-in player's letter, for the numbers in its heading.
+  claim before posting.letter_or_draft(author, numbers, _, _) {
+    old @player == author and (old @place) is :writing(sheet) and numbers == sheet.numbers
+  }
+
+  claim before posting.keep(author, _, _) { old @player == author }
+
+  ending = sheets.ending_in(line) else {
+    if edit @place is :writing(sheet) { sheet.add_line(line) }
+    return none
+  }
+
+  :writing(sheet) = replace(edit @place, :at_counter) else return "Nothing was sent."
+  @end_sheet(sheet, ending, source) catch refusal { "{pages.refused(refusal)}\n{pages.not_kept}" }
+}
+
+// A letter that's kept as a draft has its answer, so this only fails if the letter is lost.
+fn Session.end_sheet(self, sheet: Sheet, ending: Ending, source: u64) -> Text {
+  {
+    match ending {
+      :send => posting.letter_or_draft(@author(), sheet.numbers, sheet.finish(), source)
+      :keep => posting.keep(@author(), sheet, source)
+      :cancel => "You tear the letter up."
+    }
+  } catch error.Error(failure) {
+    answer_unsaved(failure)
+  }
+}
+
+// ## Closing
 
 // The listener calls this whenever a connection ends, unless handle_connection returned normally.
 pub fn send_goodbye(socket: net.Conn, reason: listener.EndReason) {
