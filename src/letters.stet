@@ -50,12 +50,13 @@ pub fn Missing.objects(self) -> List<Phrase> {
   @requirements.filter_map(it => if it is :object(object) { object } else { none })
 }
 
-pub spec fn Missing.is_promised(self, name: List<Text>) -> Bool {
-  any requirement in @requirements { requirement is :object(object) and object.words == name }
-}
-
 pub fn Missing.has_object(self, name: List<Text>) -> Bool {
   @requirements.any(requirement => requirement is :object(object) and object.words == name)
+}
+
+// This is what the claims mean by `has_object`. They're apart so that one slip can't change both.
+pub spec fn Missing.has_object_spec(self, name: List<Text>) -> Bool {
+  any requirement in @requirements { requirement is :object(object) and object.words == name }
 }
 
 pub fn Missing.add_reply(edit self, reply: Reply) {

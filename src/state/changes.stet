@@ -153,7 +153,9 @@ spec fn State.ends_letters_once(self) -> Bool {
 
 pub proof fn new_state_ends_letters_once() { claim State {}.ends_letters_once() }
 
-// No object is promised to two letters that travel at the same time.
+// This is the brief's rule: no object is promised to two letters that travel at the same time. It
+// follows from `shares_no_new_name`, but it's required too since it has no exception, and so would
+// catch a slip in that one's.
 spec fn State.promises_objects_once(self) -> Bool {
   every first: Int, second: Int, name: List<Text> {
     if @promises(first, name) and @promises(second, name) { first == second }
@@ -162,7 +164,8 @@ spec fn State.promises_objects_once(self) -> Bool {
 
 pub proof fn new_state_promises_objects_once() { claim State {}.promises_objects_once() }
 
-// Two letters' objects only have one name if both had it already, as they may after an upgrade.
+// An upgrade can leave two letters with objects of one name, and the brief's rule then says nothing
+// of the state. This one still does: two letters only have one name if both had it already.
 spec fn shares_no_new_name(before: State, after: State) -> Bool {
   every first: Int, second: Int, name: List<Text> {
     if first != second and after.promises(first, name) and after.promises(second, name) {
