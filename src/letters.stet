@@ -31,7 +31,8 @@ pub fn Reply.with_serial(self, serial: Int) -> Reply {
   Reply { ..self, post: Post { ..@post, serial } }
 }
 
-// A letter that has replies, and that nobody has written. `due` is its postmark.
+// A letter that has replies, and that nobody has written. It's traveling, or else it's a paradox.
+// `due` is its postmark.
 pub type Missing {
   pub readonly due: Moment,
   pub readonly replies: List<Post> = [],

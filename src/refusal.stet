@@ -38,7 +38,7 @@ pub type Refusal =
   | reply_too_late
   | too_many_replies
   | contradiction(Contradiction)
-  | object_promised(name: Text, number: Int)
+  | object_promised(spelling: Text, number: Int)
   | too_many_letters
   | already_written(Int)
   | too_late(Int)
@@ -81,9 +81,9 @@ pub fn Refusal.explanation(self) -> Text {
     :reply_too_late => "the postmark has fallen due."
     :too_many_replies => "a letter can have up to {max_replies_per_letter} replies."
     :contradiction(found) =>
-      "no letter could {found.needed_by.describe()} and never mention ~{found.word}~."
-    :object_promised(name, number) =>
-      "[{name}] is promised to letter {number}, which is still traveling."
+      "no letter could {found.needed_by.describe()} and never mention ~{found.spelling}~."
+    :object_promised(spelling, number) =>
+      "[{spelling}] is promised to letter {number}, which is still traveling."
     :too_many_letters => "one letter can stand for up to {max_letters_at_once} missing ones."
     :already_written(number) => "letter {number} has been written. It's on the wall."
     :too_late(number) => "letter {number}'s postmark has fallen due, and it's a paradox now."

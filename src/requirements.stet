@@ -2,18 +2,13 @@
 import server/store
 import ./quotes { appears_at, has_quote }
 
-// `written` is what the player typed. It's only for showing, and `words` is what counts.
+// A letter is judged by `words`. `written` is the text on its checklist, which is normally what the
+// player typed. That isn't only shown: old_data/ reads saved marks from it, and tells objects apart
+// by it.
 pub data Phrase { written: Text, words: List<Text> }
 
 // The same, for a word that's never mentioned.
 pub data Forbidden { written: Text, word: Text }
-
-pub Forbidden is store.Row {
-  version = 2
-
-  // Only the word was saved at first.
-  fn upgrade(take old: Text) -> Forbidden { Forbidden { written: old, word: old } }
-}
 
 pub type Requirement =
   | quote(Phrase)
@@ -56,7 +51,7 @@ fn Requirement.forbidden_words(self) -> List<Text> {
   }
 }
 
-// A letter's words in order, and the objects that it encloses.
+// A letter's words in order, and the objects that it encloses, under each name that they can have.
 pub data Contents { words: List<Text>, objects: List<Phrase> }
 
 // ## Meeting a requirement
@@ -90,9 +85,9 @@ fn Contents.has_word(self, word: Text) -> Bool {
 
 // ## Contradictions
 
-// One requirement puts a word in the letter, and another says that it was never mentioned. `word`
-// is as it was marked, so it may lack the other's 's.
-pub data Contradiction { word: Text, needed_by: Requirement }
+// One requirement puts a word in the letter, and another says that it was never mentioned.
+// `spelling` is that word as the second one marked it, so it may lack the first one's 's.
+pub data Contradiction { spelling: Text, needed_by: Requirement }
 
 pub spec fn needs(requirement: Requirement, word: Text) -> Bool {
   requirement is :quote(phrase) | :object(phrase) and phrase.words.has(word)
@@ -125,7 +120,7 @@ pub fn find_contradiction(requirements: [Requirement]) -> Contradiction? {
     forbidden = complaint.forbidden_words()
     for other in requirements {
       if forbidden.any(it => other.needs_word(it)) {
-        return Contradiction { word: marked.written, needed_by: other }
+        return Contradiction { spelling: marked.written, needed_by: other }
       }
     }
   }
@@ -193,4 +188,13 @@ pub proof fn some_letter_meets_the_rest(requirements: [Requirement]) {
   } by {
     plainest_has_quote(requirements, index)
   }
+}
+
+// ## Old data
+
+pub Forbidden is store.Row {
+  version = 2
+
+  // Older builds saved only the word.
+  fn upgrade(take old: Text) -> Forbidden { Forbidden { written: old, word: old } }
 }

@@ -23,7 +23,7 @@ test "a word is mentioned by the letter or by an object's name, but not by a lon
 
 test "only a word that's both needed and unmentioned is a contradiction" {
   needed_by: Requirement = each(:quote(phrase("red rain")), :object(phrase("rain hat")))
-  contradiction = Contradiction { word: "rain", needed_by }
+  contradiction = Contradiction { spelling: "rain", needed_by }
   expect find_contradiction([needed_by, :unmentioned(forbidden("rain"))]) == contradiction
   expect find_contradiction([:unmentioned(forbidden("rain")), needed_by]) == contradiction
   expect find_contradiction([

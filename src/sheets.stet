@@ -1,4 +1,4 @@
-// A letter that's being typed over several lines.
+// A letter that's being typed over several lines, and the lines that end it.
 import ./commands
 import ./limits { max_letter_lines, max_letter_size }
 import ./refusal { Refusal }
