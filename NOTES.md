@@ -18,7 +18,7 @@
 ## Other rules
 
 ### Words and marks
-- "Word for word" is the same words in the same order, with none between. Case, punctuation and line breaks don't count.
+- "Word for word" is the same words in the same order, with none between. Line breaks don't count.
 - A word keeps any apostrophes inside it, and a hyphen ends it, so ~mother~ forbids "mother-in-law". Accents count, apart from the dot on an i. Invisible characters don't, but a blank-looking filler joins two words into one.
 - A word is mentioned with one 's after it, whatever that means, and in an enclosure too. So ~it~ forbids "it's", and ~mother~ contradicts a quotation or an object that has "mother's". But ~mother~ allows "mother's's", and ~mother's~ allows "mother".
 - A currency sign is any that Unicode classes as one. "£5" doesn't match "5£", ~£~ is a fair claim, and ~£5~ is two words.
@@ -30,15 +30,15 @@
 
 ### Missing letters
 - A letter travels from its first reply until it's written or its postmark falls due. Its objects are free again after either.
-- A letter's first reply sets its postmark, from a minute to a week ahead, and a day unless it says. Later replies don't move it, and time passes while the server is down.
+- Later replies don't move a letter's postmark, and time passes while the server is down.
 - An overdue letter is refused at once, but its objects and its place in its first replier's quota are only freed when it's made a paradox. That's a moment later, or up to 2 seconds after the clock jumps. It's longer when many fall due together, as after a restart, when 2,000 take a second or two.
-- Anyone who hasn't replied to a letter can write it. If everyone replies to it, nobody can.
+- Anyone who hasn't replied to a letter can write it, so if everyone replies to it, nobody can.
 - A letter can enclose more than it was thanked for, except an object that's promised to another traveling letter.
 - A letter that's sent as several missing ones is accepted for all of them or for none.
 - The wall's reading order is the letter, and then its replies in the order that the post office accepted them, whatever its clock said.
 
 ### Letters of several lines, and drafts
-- A line with nothing after `write` but digits, commas, `#` and spaces either opens a letter or starts skipping, for guests too. So `write 1 42` is refused for its form, though "42" can be sent under `write 1`. A line that would be such a `write` but for odd characters is refused for them and starts skipping, even as a connection's first line. Those are invisible and control characters, accents, spaces other than a space or a tab, other forms of its characters such as １, any script's digits, and another alphabet's letters in place of some of those in `write`. The refusal ends by saying that lines are skipped, and they get no answer until `.`, `/keep` or `/cancel` is answered "Nothing was sent."
+- A line with nothing after `write` but digits, commas, `#` and spaces either opens a letter or starts skipping, for guests too. So `write 1 42` is refused for its form, though "42" can be sent under `write 1` or from a desk. A line that would be such a `write` but for odd characters is refused for them and starts skipping, even as a connection's first line. Those are invisible and control characters, accents, spaces other than a space or a tab, other forms of its characters such as １, any script's digits, and another alphabet's letters in place of some of those in `write`. The refusal ends by saying that lines are skipped, and they get no answer until `.`, `/keep` or `/cancel` is answered "Nothing was sent."
 - A letter that's refused at its full stop or at `/keep`, and can't be kept or saved, is told "It wasn't kept." One with a stray bracket can be kept. One-line letters, `/cancel` and dropped connections keep nothing, and a refused `send A` gives just its reason.
 - The prompt for a letter of several lines warns of a full desk, and mentions `/keep` even then.
 - A new draft takes the first free label, and stays even if its missing letters end.
@@ -62,7 +62,7 @@
 ### Letters that an older build saved
 - A saved letter's marks are read by today's rules, from the text on its checklist, and only differ from a new letter's in these ways:
   - **A forbidden word that the letter has to contain** is dropped, as ~iyi~ is beside "İyi geceler". If the letter only needs it with 's, it may have "mother's" anywhere, though not "mother". Either way, a new reply that forbids the word is refused.
-  - **A forbidden word that's no longer one word** forbids and lists each of its words, as ~coŀlecció~ does, or is dropped if it has none, as ~ʼ~ is. A letter with no mark left must just "have some words". A word that was saved before spellings were kept is shown in lower case, and without any currency sign.
+  - **A forbidden word that's no longer one word** forbids and lists each of its words, as ~coŀlecció~ does, or is dropped if it has none, as ~ʼ~ is. A letter with no mark left must just "have some words". A word that was saved before spellings were kept is shown in lower case, and a ~£5~ from before currency signs were words forbids "5".
   - **A phrase from before currency signs were words** has its old words on the checklist, if the new ones would contradict the letter or change an object's name by more than its signs. So [$ a day] beside ~a~ is [day].
   - **An object of only signs from before then** keeps its article, since [a £] and [the £] were two objects. No new letter can have [£] meanwhile.
   - **An object of only accents or ʼ** is enclosed by copying it, so brackets around those aren't an empty mark in a letter.
