@@ -155,6 +155,7 @@ draft too.
 ## What's proved
 
 The brief has three rules, and each is proved of the words and marks that the post office has read.
+A letter that an older build saved has some exceptions, which are under "Old data", below.
 
 1. **A letter is only accepted if it meets every marked claim of its replies.** It has each
    quotation word for word, and each object, and no forbidden word, with or without 's.
@@ -176,8 +177,8 @@ stops one person from having several.
 **Players.** A connection is only signed in under a name once its password check for that name has
 succeeded, or its `join`, which needs the name to be free. A post is made in that name, with the
 numbers and the journey that were asked for, at the time of the change. It only succeeds if the
-rules below accepted it, or kept it as a draft. If it's refused, nothing that's saved changes,
-except that a letter of several lines may become a draft.
+rules below accepted it, or kept it as a draft. A reply or a letter that's refused changes nothing
+that's saved, except that a letter of several lines may become a draft.
 
 **Replies.** A reply is accepted exactly when its letter is new or still missing, it's in time and
 within the limits on replies and traveling letters, it contradicts nothing, and no other letter has
@@ -195,7 +196,7 @@ accepted. Sending it puts its text and numbers on the wall and takes it off the 
 and otherwise only its writer's `burn` removes it. A refused letter that's kept has the text and the
 numbers that were refused, in a place that was free. Keeping, editing or burning a draft changes
 nothing but the desks, and neither those nor sending it alters another draft. No draft affects
-whether another post is accepted, and a command only reads the signed-in player's desk.
+whether another reply or letter is accepted, and a command only reads the signed-in player's desk.
 
 **Every change,** even by a command that's added later, leaves the wall, the paradoxes and the
 passwords unaltered, and a traveling letter with its postmark, replies and requirements. A letter
